@@ -1,0 +1,84 @@
+// The ranked list: each shop in its most suspicious weeks, with the widest gap first.
+import ./cards { Card, Suspect }
+import ./quarter
+import ./tally { Score, scan, tally }
+import ./town { Region, Shop, Terminal }
+
+// A region narrows the shops, and a terminal narrows the purchases too. Neither takes a card out of
+// its group.
+pub data Filter { region: Region? = none, terminal: Terminal? = none }
+
+pub fn Filter.allows(self, shop: Shop) -> Bool {
+  claim result
+    == ((@region is none or @region == some(shop.region))
+      and (if @terminal is some(terminal) { shop.has(terminal) }))
+
+  (@region else shop.region) == shop.region and shop.has(@terminal else shop.trade.usual)
+}
+
+// A shop's best window, and its scores in all of them.
+pub data Lead { best: Score, scores: List<Score> }
+
+// The earliest of the widest gaps wins, so a window is no longer than it has to be.
+pub fn lead_for(cards: [Card], shop: Shop, terminal: Terminal?) -> Lead {
+  claim result.scores == scan(cards, shop, terminal)
+  claim result.best.suspect.shop == shop and result.best.suspect.terminal == terminal
+  claim result.best.tally == tally(cards, result.best.suspect)
+  claim every window in quarter.windows {
+    tally(cards, Suspect { shop, window, terminal }).gap() <= result.best.tally.gap()
+  }
+
+  scores = scan(cards, shop, terminal)
+  best = scores.max_by(score => score.tally.gap()) else panic("there's always a window")
+  Lead { best, scores }
+}
+
+pub fn rank(cards: [Card], filter: Filter) -> List<Lead> {
+  // Each row fits the filter, has the right counts, and is in its shop's best window.
+  claim every lead in result {
+    filter.allows(lead.best.suspect.shop)
+      and lead.best.suspect.terminal == filter.terminal
+      and lead.best.tally == tally(cards, lead.best.suspect)
+  }
+
+  claim every lead in result {
+    every window in quarter.windows {
+      tally(cards, Suspect { ..lead.best.suspect, window }).gap() <= lead.best.tally.gap()
+    }
+  }
+
+  // However large a shop is, it's listed only if a greater share of affected cards went there.
+  claim every lead in result {
+    (affected, unaffected) = (lead.best.tally.affected, lead.best.tally.unaffected)
+    affected.visitors * unaffected.cards > unaffected.visitors * affected.cards
+  }
+
+  // No such shop is left out.
+  claim every shop in Shop.all {
+    every window in quarter.windows {
+      suspect = Suspect { shop, window, terminal: filter.terminal }
+      if filter.allows(shop) and tally(cards, suspect).gap() > 0 {
+        result.any(lead => lead.best.suspect.shop == shop)
+      }
+    }
+  }
+
+  // Each shop has one row, and the widest gap comes first.
+  claim every j in 0..result.size {
+    every i in 0..j { result[i].best.suspect.shop != result[j].best.suspect.shop }
+  }
+
+  claim every i in 1..result.size { result[i - 1].best.tally.gap() >= result[i].best.tally.gap() }
+
+  var leads = List<Lead>()
+  for at, shop in Shop.all {
+    invariant every lead in leads { Int(lead.best.suspect.shop) < at }
+
+    if not filter.allows(shop) { continue }
+    lead = lead_for(cards, shop, filter.terminal)
+    if lead.best.tally.gap() > 0 { leads.push(lead) }
+  }
+
+  leads.sort_by(lead => -lead.best.tally.gap())
+  leads
+}
