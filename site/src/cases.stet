@@ -1,0 +1,67 @@
+// The cases that can be worked on. A case's number decides everything in it.
+import random
+import ./cards { Card, Suspect }
+import ./quarter { DateWindow, Week }
+import ./simulation { Leak, Plot }
+import ./town { Shop, Terminal }
+
+pub type CaseNumber = Int where 1 <= it <= 9999
+
+// `sources` are where the details really leaked. Only the answer may read them.
+pub data Case { number: CaseNumber, cards: List<Card>, sources: List<Suspect> }
+
+// The first few cases are written by hand, and the rest are drawn at random.
+pub table Story | title: Str        | brief: Str {
+  autumn_wave   | "The autumn wave" | "The reports began in December, from all over town. Accept the suspect that you believe in, and see what’s left."
+  plain_sight   | "In plain sight"  | "A busy shop can hide a leak in just one type of terminal. Try the terminal filter before you accept anyone."
+  three_gangs   | "A bad quarter"   | "There are too many reports for one shop to explain. Keep going until only chance is left."
+  rumor         | "The rumor"       | "The local paper blames Colossal Superstore, since nearly every victim shops there. Is it right?"
+}
+
+pub fn story(number: CaseNumber) -> Story? { Story.all.get(number - 1) }
+
+pub fn title(number: CaseNumber) -> Text { story(number)?.title else "Random case {number}" }
+
+pub fn brief(number: CaseNumber) -> Str {
+  story(number)?.brief else "This case was drawn at random. It may have up to three leaks, or none."
+}
+
+pub fn open(number: CaseNumber) -> Case {
+  plot = if story(number) is some(written) { plot_of(written) } else { draw_plot(number) }
+  cards = simulation.make_cards(number, plot)
+  Case { number, cards, sources: plot.leaks.map(leak => leak.source) }
+}
+
+fn plot_of(written: Story) -> Plot {
+  match written {
+    :autumn_wave => Plot {
+      leaks: [leak(:gull_fuel, 2, 4, 0.6, terminal: :pump), leak(:boathouse, 6, 7, 0.3)],
+      stray_rate: 0.02,
+    }
+    :plain_sight => Plot { leaks: [leak(:colossal, 4, 5, 0.4, terminal: :kiosk)], stray_rate: 0.04 }
+    :three_gangs => Plot {
+      leaks: [leak(:clock_atm, 1, 3, 0.5), leak(:pawprint, 4, 7, 0.5), leak(:starlite, 7, 8, 0.4)],
+      stray_rate: 0.02,
+    }
+    :rumor => Plot { leaks: [], stray_rate: 0.1 }
+  }
+}
+
+fn leak(shop: Shop, first: Week, last: Week, misuse_rate: F64, terminal: Terminal? = none) -> Leak {
+  Leak { source: Suspect { shop, window: DateWindow { first, last }, terminal }, misuse_rate }
+}
+
+// A leak goes in a shop of middling size, where it has enough victims to find.
+fn draw_plot(number: CaseNumber) -> Plot {
+  var rng = random.stream(number, 1)
+  leak_count = [0, 1, 1, 2, 2, 2, 3, 3][rng.below(8)]
+  var leaks = List<Leak>()
+  for shop in rng.sample(Shop.all.filter(shop => 5 <= shop.draw <= 14), leak_count) {
+    length = rng.between(2, quarter.longest_window)
+    first = rng.between(0, simulation.first_week_of_fraud - length)
+    terminal = if shop.trade.usual != shop.trade.other { some(shop.trade.usual) } else { none }
+    leaks.push(leak(shop, first, first + length - 1, 0.4 + 0.2 * rng.float(), terminal: terminal))
+  }
+
+  Plot { leaks, stray_rate: if leaks.is_empty() { 0.1 } else { 0.025 } }
+}

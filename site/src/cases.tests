@@ -1,0 +1,23 @@
+import ./ranking { Filter, rank }
+
+test "a case is the same each time, and differs from the next" {
+  expect open(77) == open(77)
+  expect open(77).cards != open(78).cards
+}
+
+test "made-up cards are plausible" {
+  cards = open(each(1, 2, 3, 4, 500, 9999)).cards
+  expect Set.of(cards.map(card => card.number)).size == cards.size
+  expect 40 <= cards.count(card => card.is_affected()) <= 400
+  for card in cards {
+    expect card.purchases.is_sorted_by(purchase => purchase.at)
+    expect card.purchases.all(
+      purchase => purchase.shop.has(purchase.terminal) and purchase.cents > 0
+    )
+  }
+}
+
+test "the first case's larger leak tops the list, and its neighbors hide the smaller one" {
+  shops = rank(open(1).cards, Filter {}).map(lead => lead.best.suspect.shop)
+  expect shops[0] == :gull_fuel and shops[1].street == 1 and shops[2].street == 1
+}
