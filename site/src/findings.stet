@@ -1,0 +1,72 @@
+// The suspects that have been accepted, and the cards that those set aside.
+import ./cards { Card, Suspect }
+import ./tally { Score, tally }
+
+// A suspect explains an affected card that points to it. There's nothing to explain about the rest.
+pub fn explains(suspect: Suspect, card: Card) -> Bool {
+  claim result
+    == (card.purchases.any(purchase => purchase.is_fraud) and any purchase in card.purchases {
+      purchase.is_at(suspect.shop, suspect.terminal)
+        and suspect.window.has(purchase.at)
+        and every other in card.purchases { not other.is_fraud or purchase.at < other.at }
+    })
+
+  card.is_affected() and card.points_to(suspect)
+}
+
+// Returns the position of the accepted suspect that set the card aside, which is the first to
+// explain it. So no card is credited to two.
+pub fn explained_by(accepted: [Suspect], card: Card) -> Int? {
+  claim match result {
+    none => not accepted.any(suspect => explains(suspect, card))
+    some(at) => 0 <= at < accepted.size
+      and explains(accepted[at], card)
+      and every i in 0..at { not explains(accepted[i], card) }
+  }
+
+  accepted.find_where(suspect => explains(suspect, card))
+}
+
+// Returns the cards that are still compared.
+pub fn remaining(cards: [Card], accepted: [Suspect]) -> List<Card> {
+  claim result == cards.filter(card => not accepted.any(suspect => explains(suspect, card)))
+
+  // The comparison group is never touched.
+  claim result.count(card => not card.is_affected()) == cards.count(card => not card.is_affected())
+
+  cards.filter(card => explained_by(accepted, card) is none)
+}
+
+// Once it's accepted, a suspect has no affected cards left, so it can't be ranked or accepted
+// again.
+pub proof fn an_accepted_suspect_is_spent(cards: [Card], accepted: [Suspect], suspect: Suspect) {
+  require accepted.has(suspect)
+
+  claim tally(remaining(cards, accepted), suspect).affected.visitors == 0
+}
+
+// Adds the suspect, unless the remaining cards give no reason to.
+pub fn accept(edit accepted: List<Suspect>, suspect: Suspect, cards: [Card]) -> Bool {
+  claim result == (tally(remaining(cards, old accepted), suspect).gap() > 0)
+  claim accepted == if result { old accepted + [suspect] } else { old accepted }
+
+  if tally(remaining(cards, accepted), suspect).gap() <= 0 { return false }
+  accepted.push(suspect)
+  true
+}
+
+// `explained` are the numbers of the cards that an accepted suspect set aside. `exposed` are those
+// of the unaffected cards that it took, whose details may have leaked too.
+pub data Finding { suspect: Suspect, explained: List<Int>, exposed: List<Int> }
+
+pub fn findings(cards: [Card], accepted: [Suspect]) -> List<Finding> {
+  List.filled_by(accepted.size, at => Finding {
+    suspect: accepted[at],
+    explained: numbers(cards, card => explained_by(accepted, card) == some(at)),
+    exposed: numbers(cards, card => not card.is_affected() and card.points_to(accepted[at])),
+  })
+}
+
+fn numbers(cards: [Card], is_wanted: fn(Card) -> Bool) -> List<Int> {
+  cards.filter_map(card => if is_wanted(card) { some(card.number) } else { none })
+}

@@ -1,0 +1,35 @@
+import ./helpers { bought, fraud, suspect }
+
+const bakery = suspect(:crumb, 2, 3)
+const bookshop = suspect(:quill, 5, 5)
+
+fn six_cards() -> List<Card> {
+  [
+    Card(1, [bought(:crumb, 2), fraud(9)]),
+    Card(2, [bought(:crumb, 3), bought(:quill, 5), fraud(9)]),
+    Card(3, [bought(:quill, 5), fraud(9)]),
+    Card(4, [fraud(1), bought(:crumb, 2)]),
+    Card(5, [bought(:crumb, 2)]),
+    Card(6, []),
+  ]
+}
+
+test "only the affected cards that were there before their fraud are set aside" {
+  expect remaining(six_cards(), [bakery]).map(card => card.number) == [3, 4, 5, 6]
+}
+
+test "a card that two suspects explain goes to the earlier, and to the other if that's reopened" {
+  expect findings(six_cards(), [bakery, bookshop]) == [
+    Finding { suspect: bakery, explained: [1, 2], exposed: [5] },
+    Finding { suspect: bookshop, explained: [3], exposed: [] },
+  ]
+  expect findings(six_cards(), [bookshop])[0].explained == [2, 3]
+}
+
+test "a suspect can't be accepted twice, or with equal shares" {
+  var accepted = List<Suspect>()
+  expect not accept(edit accepted, bakery, six_cards())
+  expect accept(edit accepted, bookshop, six_cards())
+  expect not accept(edit accepted, bookshop, six_cards())
+  expect accepted == [bookshop]
+}
