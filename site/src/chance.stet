@@ -1,0 +1,46 @@
+// Whether luck alone could have made a gap. This advises the analyst, and has no part in the order.
+import ./quarter
+import ./tally { Tally }
+import ./town { Shop }
+
+pub table Strength | label: Str | meaning: Str {
+  strong           | "Strong"   | "Luck alone would almost never make a gap like this."
+  possible         | "Possible" | "Luck could make a gap like this now and then, so treat it with care."
+  chance           | "Chance"   | "With so many shops and weeks to try, luck alone could make a gap like this."
+}
+
+// Some shop always looks odd in some window, so a gap is judged against the whole search. That
+// doesn't shrink with a filter, or trying filters would make luck look like evidence.
+const comparisons = Shop.all.size * quarter.windows.size
+
+pub fn strength(tally: Tally) -> Strength {
+  expected_by_luck = probability(tally) * F64(comparisons)
+  if expected_by_luck < 0.005 {
+    :strong
+  } else if expected_by_luck < 0.2 {
+    :possible
+  } else {
+    :chance
+  }
+}
+
+// Fisher's exact test. If fraud had struck cards at random, this is how often at least this many of
+// the shop's visitors would have been among them.
+fn probability(tally: Tally) -> F64 {
+  (affected, unaffected) = (tally.affected, tally.unaffected)
+  visitors = affected.visitors + unaffected.visitors
+  all_ways = log_choose(affected.cards + unaffected.cards, visitors)
+  var total = 0.0
+  for hits in affected.visitors..=min(visitors, affected.cards) {
+    ways = log_choose(affected.cards, hits) + log_choose(unaffected.cards, visitors - hits)
+    total += (ways - all_ways).exp()
+  }
+
+  total
+}
+
+fn log_choose(count: Int, chosen: Int) -> F64 {
+  log_factorial(count) - log_factorial(chosen) - log_factorial(count - chosen)
+}
+
+fn log_factorial(number: Int) -> F64 { F64(number + 1).ln_gamma() }
