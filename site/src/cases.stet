@@ -1,6 +1,7 @@
 // The cases that can be worked on. A case's number decides everything in it.
 import random
 import ./cards { Card, Suspect }
+import ./practice
 import ./quarter { DateWindow, Week }
 import ./simulation { Leak, Plot }
 import ./town { Shop, Terminal }
@@ -16,6 +17,7 @@ pub table Story | title: Str        | brief: Str {
   plain_sight   | "In plain sight"  | "A busy shop can hide a leak in just one type of terminal. Try the terminal filter before you accept anyone."
   three_gangs   | "A bad quarter"   | "There are too many reports for one shop to explain. Keep going until only chance is left."
   rumor         | "The rumor"       | "The local paper blames Colossal Superstore, since nearly every victim shops there. Is it right?"
+  by_hand       | "Eighteen cards"  | "Few enough to check by hand, and too few to rule out luck. Open any card to see its purchases."
 }
 
 pub fn story(number: CaseNumber) -> Story? { Story.all.get(number - 1) }
@@ -27,24 +29,29 @@ pub fn brief(number: CaseNumber) -> Str {
 }
 
 pub fn open(number: CaseNumber) -> Case {
-  plot = if story(number) is some(written) { plot_of(written) } else { draw_plot(number) }
-  cards = simulation.make_cards(number, plot)
-  Case { number, cards, sources: plot.leaks.map(leak => leak.source) }
+  match story(number) {
+    some(:autumn_wave) => simulate(number, 0.02, [
+      leak(:gull_fuel, 2, 4, 0.6, terminal: :pump),
+      leak(:boathouse, 6, 7, 0.3),
+    ])
+    some(:plain_sight) => simulate(number, 0.04, [leak(:colossal, 4, 5, 0.4, terminal: :kiosk)])
+    some(:three_gangs) => simulate(number, 0.02, [
+      leak(:clock_atm, 1, 3, 0.5),
+      leak(:pawprint, 4, 7, 0.5),
+      leak(:starlite, 7, 8, 0.4),
+    ])
+    some(:rumor) => simulate(number, 0.1, [])
+    some(:by_hand) => Case { number, cards: practice.make_cards(), sources: practice.sources }
+    none => {
+      leaks = draw_leaks(number)
+      simulate(number, if leaks.is_empty() { 0.1 } else { 0.025 }, leaks)
+    }
+  }
 }
 
-fn plot_of(written: Story) -> Plot {
-  match written {
-    :autumn_wave => Plot {
-      leaks: [leak(:gull_fuel, 2, 4, 0.6, terminal: :pump), leak(:boathouse, 6, 7, 0.3)],
-      stray_rate: 0.02,
-    }
-    :plain_sight => Plot { leaks: [leak(:colossal, 4, 5, 0.4, terminal: :kiosk)], stray_rate: 0.04 }
-    :three_gangs => Plot {
-      leaks: [leak(:clock_atm, 1, 3, 0.5), leak(:pawprint, 4, 7, 0.5), leak(:starlite, 7, 8, 0.4)],
-      stray_rate: 0.02,
-    }
-    :rumor => Plot { leaks: [], stray_rate: 0.1 }
-  }
+fn simulate(number: CaseNumber, stray_rate: F64, leaks: List<Leak>) -> Case {
+  cards = simulation.make_cards(number, Plot { leaks, stray_rate })
+  Case { number, cards, sources: leaks.map(leak => leak.source) }
 }
 
 fn leak(shop: Shop, first: Week, last: Week, misuse_rate: F64, terminal: Terminal? = none) -> Leak {
@@ -52,7 +59,7 @@ fn leak(shop: Shop, first: Week, last: Week, misuse_rate: F64, terminal: Termina
 }
 
 // A leak goes in a shop of middling size, where it has enough victims to find.
-fn draw_plot(number: CaseNumber) -> Plot {
+fn draw_leaks(number: CaseNumber) -> List<Leak> {
   var rng = random.stream(number, 1)
   leak_count = [0, 1, 1, 2, 2, 2, 3, 3][rng.below(8)]
   var leaks = List<Leak>()
@@ -63,5 +70,5 @@ fn draw_plot(number: CaseNumber) -> Plot {
     leaks.push(leak(shop, first, first + length - 1, 0.4 + 0.2 * rng.float(), terminal: terminal))
   }
 
-  Plot { leaks, stray_rate: if leaks.is_empty() { 0.1 } else { 0.025 } }
+  leaks
 }

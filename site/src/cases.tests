@@ -21,3 +21,15 @@ test "the first case's larger leak tops the list, and its neighbors hide the sma
   shops = rank(open(1).cards, Filter {}).map(lead => lead.best.suspect.shop)
   expect shops[0] == :gull_fuel and shops[1].street == 1 and shops[2].street == 1
 }
+
+test "the eighteen cards rank as they do by hand" {
+  rows = rank(open(5).cards, Filter {}).map(lead => {
+    "{lead.best.suspect.shop.name} {lead.best.suspect.window.label()} {lead.best.tally.points().to_fixed(1)}"
+  })
+
+  expect rows == [
+    "gull_fuel Oct 19 – Nov 1 50.0",   // 4 of 6, against 2 of 12
+    "suds Oct 19 – Oct 25 41.7",       // 3 of 6, against 1 of 12
+    "boathouse Nov 16 – Nov 29 25.0",  // 2 of 6, against 1 of 12
+  ]
+}
