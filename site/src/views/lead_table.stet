@@ -1,0 +1,135 @@
+// The ranked list of suspects.
+import fields
+import extra/data_table
+import ../chance
+import ../desk
+import ../ranking { Lead }
+import ../tally { Share, Tally }
+import ../words
+
+// What the table sorts and searches by. The cells are drawn from the lead that has this `rank`.
+data LeadRow { rank: Int, merchant: Text, weeks: Int, shares: F64, gap: F64 }
+LeadRow is fields.Fields
+
+fn row_for(rank: Int, lead: Lead) -> LeadRow {
+  (suspect, tally) = (lead.best.suspect, lead.best.tally)
+  LeadRow {
+    rank,
+    merchant: suspect.shop.label,
+    weeks: suspect.window.first,
+    shares: tally.affected.percent(),
+    gap: tally.points(),
+  }
+}
+
+pub view LeadTable() {
+  live columns = [
+    data_table.column("rank", "#", searchable: false),
+    data_table.column("merchant", "Merchant"),
+    data_table.column("weeks", "Weeks", searchable: false),
+    data_table.column("shares", "Cards used there", searchable: false),
+    data_table.column("gap", "Gap", searchable: false),
+  ]
+  var query = data_table.Query { page_size: 10 }
+  live rows = List.filled_by(desk.leads.size, i => row_for(i + 1, desk.leads[i]))
+  live table = data_table.table(
+    @rows,
+    row => row.merchant,
+    @columns,
+    @query,
+    default_sort: "rank",
+    on.query: @query = value,
+  )
+
+  <section class="panel leads" aria-label="Suspects">
+    <header>
+      <hgroup>
+        <h2>"Suspects"</h2>
+        <p>"Each merchant in its most suspicious weeks, widest gap first."</p>
+      </hgroup>
+      <Legend/>
+    </header>
+    if desk.leads.is_empty() {
+      <NoLeads/>
+    } else {
+      <data_table.Table table={@table} label="Ranked suspects">
+        view cell(row, field) {
+          if desk.leads.get(row.rank - 1) is some(lead) {
+            <Cell rank={row.rank} lead={lead} field={field}/>
+          }
+        }
+      </data_table.Table>
+      <data_table.Footer table={@table}/>
+    }
+  </section>
+}
+
+pub view Legend() {
+  <p class="legend">
+    <span class="key affected">"Affected"</span>
+    <span class="key unaffected">"Unaffected"</span>
+  </p>
+}
+
+view NoLeads() {
+  <div class="empty">
+    <p>"No merchant here is shared more by affected cards than by unaffected ones."</p>
+    <button on.click={desk.clear_filter()}>"Clear the filters"</button>
+  </div>
+}
+
+view Cell(rank: Int, lead: Lead, field: Str) {
+  (suspect, tally) = (lead.best.suspect, lead.best.tally)
+
+  match field {
+    "rank" => <span class="rank">"{rank}"</span>
+    "merchant" => {
+      <strong class="merchant">{suspect.shop.label}</strong>
+      <small>{words.whereabouts(suspect.shop)}</small>
+    }
+    "weeks" => {
+      <span class="weeks">{suspect.window.label()}</span>
+      <WeekStrip lead={lead}/>
+    }
+    "shares" => {
+      <ShareBar share={tally.affected} group="affected"/>
+      <ShareBar share={tally.unaffected} group="unaffected"/>
+    }
+    else => {
+      <strong class="gap">{words.gap(tally)}</strong>
+      <StrengthBadge tally={tally}/>
+    }
+  }
+}
+
+// A square for each week, which is darker where that week's gap is wider.
+view WeekStrip(lead: Lead) {
+  <span class="strip" aria-hidden="true">
+    for week, score in lead.scores if score.suspect.window.length() == 1 key week {
+      <i
+        class.inside={lead.best.suspect.window.has_week(score.suspect.window.first)}
+        style.--heat="{(score.tally.points() / 25.0).clamp(0.0, 1.0).round_to(2)}"
+      ></i>
+    }
+  </span>
+}
+
+view ShareBar(share: Share, group: Literal) {
+  <span class="share {group}">
+    <span class="track"><i style.width="{share.percent()}%"></i></span>
+    <span class="figure">{words.percent(share)}</span>
+    <span class="sr-only">" of {group} cards"</span>
+  </span>
+}
+
+pub view StrengthBadge(tally: Tally) {
+  strength = chance.strength(tally)
+
+  <span
+    class="badge strength"
+    class.danger={strength == :strong}
+    class.warning={strength == :possible}
+  >
+    {strength.label}
+  </span>
+}

@@ -1,0 +1,23 @@
+// Figures and names, as the page writes them.
+import ./cards { Suspect }
+import ./tally { Share, Tally }
+import ./town { Shop }
+
+pub fn percent(share: Share) -> Text { "{share.percent().to_fixed(1)}%" }
+
+pub fn fraction(share: Share) -> Text {
+  "{share.visitors.with_commas()} of {share.cards.with_commas()}"
+}
+
+// The sign comes from the exact gap, so a tiny one keeps its sign when it's rounded to 0.0.
+pub fn gap(tally: Tally) -> Text {
+  sign = if tally.gap() > 0 { "+" } else if tally.gap() < 0 { "−" } else { "" }
+  "{sign}{tally.points().abs().to_fixed(1)}"
+}
+
+pub fn whereabouts(shop: Shop) -> Text { "{shop.trade.label} · {shop.region.label}" }
+
+pub fn scope(suspect: Suspect) -> Text {
+  terminal = suspect.terminal else return suspect.window.label()
+  "{suspect.window.label()} · {terminal.label} only"
+}
