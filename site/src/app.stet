@@ -1,13 +1,13 @@
 // A page for finding the shop where many cards' details leaked.
-import icons { Icon }
+import ./views/briefing { Briefing }
 import ./views/filters { Filters }
 import ./views/lead_table { LeadTable }
+import ./views/masthead { Masthead }
 
 view Page() {
-  <header class="masthead">
-    <h1><Icon name={icons.scan_search}/>"Common Purchase Point Finder"</h1>
-  </header>
+  <Masthead/>
   <main>
+    <Briefing/>
     <Filters/>
     <div class="workspace">
       <LeadTable/>

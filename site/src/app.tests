@@ -1,14 +1,58 @@
 import test_tabs { css, open_tab }
+import ./reading { merchants, open_eighteen_cards, rows }
 
 with test_tabs
 
+test "the list has the figures that were worked out by hand" {
+  tab = open_eighteen_cards()
+  expect tab.has_text(css(".story"), "6 cards were misused.")
+  expect tab.has_text(css(".story"), "for 12 unaffected cards")
+  expect rows(tab) == [
+    "Gull Point Fuel | Oct 19 – Nov 1 | 66.7% | 16.7% | +50.0",
+    "Suds Car Wash | Oct 19 – Oct 25 | 50.0% | 8.3% | +41.7",
+    "Boathouse Grill | Nov 16 – Nov 29 | 33.3% | 8.3% | +25.0",
+  ]
+}
+
 test "the filters narrow the list, and can be cleared" {
-  tab = open_tab("/")
-  expect tab.texts(css(".leads .merchant"))[0] == "Gull Point Fuel"
-  tab.click("Riverside")
-  expect tab.texts(css(".leads .merchant"))[0] == "Boathouse Grill"
-  tab.click("Web")
-  expect tab.count(css(".leads .merchant")) == 0
+  tab = open_eighteen_cards()
+  tab.click("Harbor")
+  expect merchants(tab) == ["Gull Point Fuel", "Suds Car Wash"]
+  tab.click("Fuel pump")
+  expect rows(tab) == ["Gull Point Fuel | Oct 19 – Nov 1 | 66.7% | 8.3% | +58.3"]
+  tab.click("Counter")
+  expect merchants(tab).is_empty()
   tab.click("Clear the filters")
-  expect tab.texts(css(".leads .merchant"))[0] == "Gull Point Fuel"
+  expect merchants(tab).size == 3
+}
+
+test "a new filter shows the top of the list, and not the page that was open" {
+  tab = open_tab("/")
+  tab.click("Page 2")
+  expect tab.texts(css(".rank"))[0] == "11"
+  tab.click("Counter")
+  expect tab.texts(css(".rank"))[0] == "1"
+}
+
+test "another case opens with no filter, and Back returns" {
+  tab = open_eighteen_cards()
+  tab.click("Harbor")
+  tab.type("Case", "In plain sight")
+  expect merchants(tab)[0] == "Colossal Superstore"
+  tab.back()
+  expect merchants(tab).size == 3
+}
+
+test "a random case is still there after a reload" {
+  tab = open_eighteen_cards()
+  tab.click("Random case")
+  dealt = rows(tab)
+  expect dealt.size == 10 and tab.count(css(".masthead option")) == 6
+  tab.reload()
+  expect rows(tab) == dealt
+}
+
+test "an address with no such case opens the first" {
+  tab = open_tab("/?case={each("0", "10000", "two", "")}")
+  expect tab.value("Case") == "1"
 }

@@ -6,19 +6,25 @@ import ./quarter { DateWindow, Week }
 import ./simulation { Leak, Plot }
 import ./town { Shop, Terminal }
 
-pub type CaseNumber = Int where 1 <= it <= 9999
+const last_number = 9999
+pub const first_random = Story.all.size + 1
+pub const random_count = last_number - Story.all.size
+
+pub type CaseNumber = Int where 1 <= it <= last_number
 
 // `sources` are where the details really leaked. Only the answer may read them.
 pub data Case { number: CaseNumber, cards: List<Card>, sources: List<Suspect> }
 
 // The first few cases are written by hand, and the rest are drawn at random.
 pub table Story | title: Str        | brief: Str {
-  autumn_wave   | "The autumn wave" | "The reports began in December, from all over town. Accept the suspect that you believe in, and see what’s left."
+  autumn_wave   | "The autumn wave" | "Accept the suspect that you believe in, and see who’s left."
   plain_sight   | "In plain sight"  | "A busy shop can hide a leak in just one type of terminal. Try the terminal filter before you accept anyone."
   three_gangs   | "A bad quarter"   | "There are too many reports for one shop to explain. Keep going until only chance is left."
   rumor         | "The rumor"       | "The local paper blames Colossal Superstore, since nearly every victim shops there. Is it right?"
-  by_hand       | "Eighteen cards"  | "Few enough to check by hand, and too few to rule out luck. Open any card to see its purchases."
+  by_hand       | "Eighteen cards"  | "That’s few enough to check by hand, and too few to rule out luck."
 }
+
+pub fn read_number(text: Str) -> CaseNumber? { CaseNumber.of(try text.to_int()) }
 
 pub fn story(number: CaseNumber) -> Story? { Story.all.get(number - 1) }
 

@@ -41,6 +41,12 @@ pub view LeadTable() {
     on.query: @query = value,
   )
 
+  task return_to_first_page {
+    restart on desk.number, desk.filter
+
+    @query = @query.with_page(1)
+  }
+
   <section class="panel leads" aria-label="Suspects">
     <header>
       <hgroup>

@@ -1,0 +1,21 @@
+// Ways for the page tests to read the page back.
+import test_tabs { BrowserTab, css, open_tab }
+
+// The cards of this case are written out in practice.stet.
+pub fn open_eighteen_cards() -> BrowserTab { open_tab("/?case=5") }
+
+pub fn merchants(tab: BrowserTab) -> List<Text> { tab.texts(css(".leads .merchant")) }
+
+// Returns a line for each row of the list, with its merchant, its weeks, both shares and its gap.
+pub fn rows(tab: BrowserTab) -> List<Text> {
+  weeks = tab.texts(css(".leads .weeks"))
+  affected = tab.texts(css(".leads .affected .figure"))
+  unaffected = tab.texts(css(".leads .unaffected .figure"))
+  gaps = tab.texts(css(".leads .gap"))
+  var lines = List<Text>()
+  for i, merchant in merchants(tab) {
+    lines.push("{merchant} | {weeks[i]} | {affected[i]} | {unaffected[i]} | {gaps[i]}")
+  }
+
+  lines
+}
