@@ -5,6 +5,7 @@
 :root {
   --font-size: 15px;
   --font-heading: "Iowan Old Style", "Palatino Linotype", Charter, Georgia, serif;
+  --axis-width: 2.6rem;
   --affected: light-dark(#d6401f, #ff7a59);
   --unaffected: light-dark(#5b8ca3, #6fa8c2);
 }
@@ -38,6 +39,10 @@ main { display: grid; grid-template-columns: minmax(0, 1fr); gap: 0.9rem; paddin
 .panel > header { display: flex; flex-wrap: wrap; align-items: start; justify-content: space-between; gap: 0.5rem 1rem; }
 .panel h2 { font-size: 1.3rem; }
 .panel hgroup p { font-size: 0.85rem; }
+
+.part { padding-top: 0.75rem; border-top: 1px solid var(--border); }
+.part > h3 { font-size: 0.95rem; }
+.part > p { margin-block: 0.1rem 0.6rem; font-size: 0.8rem; color: var(--muted-foreground); }
 
 /* Each group of cards has one color, wherever it's drawn. */
 .affected { --group: var(--affected); }

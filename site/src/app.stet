@@ -1,5 +1,8 @@
 // A page for finding the shop where many cards' details leaked.
+import widgets/tooltips
 import ./views/briefing { Briefing }
+import ./desk
+import ./views/dossier { Dossier }
 import ./views/filters { Filters }
 import ./views/lead_table { LeadTable }
 import ./views/masthead { Masthead }
@@ -11,6 +14,10 @@ view Page() {
     <Filters/>
     <div class="workspace">
       <LeadTable/>
+      if desk.open_lead is some(lead) and desk.open_score is some(score) {
+        <Dossier lead={lead} score={score}/>
+      }
     </div>
   </main>
+  <tooltips.Tooltips/>
 }

@@ -1,6 +1,6 @@
 // The ranked list: each shop in its most suspicious weeks, with the widest gap first.
 import ./cards { Card, Suspect }
-import ./quarter
+import ./quarter { DateWindow }
 import ./tally { Score, scan, tally }
 import ./town { Region, Shop, Terminal }
 
@@ -18,6 +18,15 @@ pub fn Filter.allows(self, shop: Shop) -> Bool {
 
 // A shop's best window, and its scores in all of them.
 pub data Lead { best: Score, scores: List<Score> }
+
+// With no window, that's the best score.
+pub fn Lead.score_in(self, window: DateWindow?) -> Score {
+  @scores.first_where(score => window == some(score.suspect.window)) else @best
+}
+
+pub fn Lead.scores_of_length(self, weeks: Int) -> List<Score> {
+  @scores.filter(score => score.suspect.window.length() == weeks)
+}
 
 // The earliest of the widest gaps wins, so a window is no longer than it has to be.
 pub fn lead_for(cards: [Card], shop: Shop, terminal: Terminal?) -> Lead {

@@ -19,3 +19,8 @@ pub fn rows(tab: BrowserTab) -> List<Text> {
 
   lines
 }
+
+// Returns the open suspect's name and weeks, and then its sum.
+pub fn dossier(tab: BrowserTab) -> List<Text> {
+  tab.texts(css(".dossier h2, .dossier .scope, .sum strong, .sum small"))
+}

@@ -15,6 +15,11 @@ pub fn gap(tally: Tally) -> Text {
   "{sign}{tally.points().abs().to_fixed(1)}"
 }
 
+pub fn whole_gap(tally: Tally) -> Text {
+  points = tally.points().round().to_int_clamped(-100, 100)
+  if points < 0 { "−{-points}" } else { "{points}" }
+}
+
 pub fn whereabouts(shop: Shop) -> Text { "{shop.trade.label} · {shop.region.label}" }
 
 pub fn scope(suspect: Suspect) -> Text {

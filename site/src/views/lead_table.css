@@ -18,3 +18,4 @@ small { display: block; color: var(--muted-foreground); }
 .track { flex: 1; min-width: 5.5rem; height: 7px; border-radius: 4px; background: var(--secondary); }
 .track i { display: block; height: 100%; border-radius: 4px; background: var(--group); transition: width 0.5s; }
 .figure { width: 3.1rem; text-align: end; }
+.merchant { width: auto; font-weight: 600; }

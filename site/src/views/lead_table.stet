@@ -5,6 +5,7 @@ import ../chance
 import ../desk
 import ../ranking { Lead }
 import ../tally { Share, Tally }
+import ../town { Shop }
 import ../words
 
 // What the table sorts and searches by. The cells are drawn from the lead that has this `rank`.
@@ -90,7 +91,13 @@ view Cell(rank: Int, lead: Lead, field: Str) {
   match field {
     "rank" => <span class="rank">"{rank}"</span>
     "merchant" => {
-      <strong class="merchant">{suspect.shop.label}</strong>
+      <button
+        class="row-link plain merchant"
+        aria-current={if desk.open_score?.suspect.shop == suspect.shop { "true" }}
+        on.click={open_dossier(suspect.shop)}
+      >
+        {suspect.shop.label}
+      </button>
       <small>{words.whereabouts(suspect.shop)}</small>
     }
     "weeks" => {
@@ -108,10 +115,16 @@ view Cell(rank: Int, lead: Lead, field: Str) {
   }
 }
 
+// The dossier may be out of sight, as it is on a phone, where it's under the list.
+fn open_dossier(shop: Shop) {
+  desk.look_at(shop)
+  Window.scroll_into_view("dossier-top")
+}
+
 // A square for each week, which is darker where that week's gap is wider.
 view WeekStrip(lead: Lead) {
   <span class="strip" aria-hidden="true">
-    for week, score in lead.scores if score.suspect.window.length() == 1 key week {
+    for week, score in lead.scores_of_length(1) key week {
       <i
         class.inside={lead.best.suspect.window.has_week(score.suspect.window.first)}
         style.--heat="{(score.tally.points() / 25.0).clamp(0.0, 1.0).round_to(2)}"

@@ -1,0 +1,17 @@
+h2 { font-family: var(--font-heading); font-size: 1.6rem; }
+header { scroll-margin: 1.5rem; }
+
+.sum {
+  display: flex;
+  align-items: baseline;
+  justify-content: space-between;
+  gap: 0.4rem;
+  padding: 0.65rem 0.9rem;
+  border-radius: 0.5rem;
+  background: var(--muted);
+}
+
+.sum strong { display: block; color: var(--group, inherit); font-size: clamp(1.25rem, 5vw, 1.7rem); line-height: 1.15; }
+.sum small { color: var(--muted-foreground); font-size: 0.8rem; }
+.sign { color: var(--muted-foreground); font-size: 1.4rem; }
+.advice { font-size: 0.88rem; }

@@ -1,0 +1,42 @@
+// All that's known about the suspect that's open.
+import ../chance
+import ../ranking { Lead }
+import ../tally { Score, Share }
+import ../words
+import ./lead_table { StrengthBadge }
+import ./week_chart { WeekChart }
+
+pub view Dossier(lead: Lead, score: Score) {
+  (suspect, tally) = (score.suspect, score.tally)
+
+  <section class="panel dossier" aria-label="Dossier">
+    <header id="dossier-top">
+      <hgroup>
+        <h2>{suspect.shop.label}</h2>
+        <p class="scope">"{words.whereabouts(suspect.shop)} · {words.scope(suspect)}"</p>
+      </hgroup>
+    </header>
+    <div class="sum">
+      <Term share={tally.affected} group="affected"/>
+      <span class="sign">"−"</span>
+      <Term share={tally.unaffected} group="unaffected"/>
+      <span class="sign">"="</span>
+      <p><strong>{words.gap(tally)}</strong> <small>"point gap"</small></p>
+    </div>
+    <p class="advice">
+      if tally.gap() > 0 {
+        <StrengthBadge tally={tally}/> " {chance.strength(tally).meaning}"
+      } else {
+        "Affected cards were no more likely to shop here than any others."
+      }
+    </p>
+    <WeekChart lead={lead} chosen={suspect.window}/>
+  </section>
+}
+
+view Term(share: Share, group: Literal) {
+  <p class="{group}">
+    <strong>{words.percent(share)}</strong>
+    <small>"{words.fraction(share)} {group}"</small>
+  </p>
+}

@@ -1,0 +1,51 @@
+import test_tabs { css }
+import ../reading { dossier, open_eighteen_cards }
+
+with test_tabs
+
+test "the top suspect is open until another is picked" {
+  tab = open_eighteen_cards()
+  expect dossier(tab) == [
+    "Gull Point Fuel", "Fuel · Harbor · Oct 19 – Nov 1",
+    "66.7%", "4 of 6 affected", "16.7%", "2 of 12 unaffected", "+50.0", "point gap",
+  ]
+  tab.click("Boathouse Grill")
+  expect dossier(tab)[..3]
+    == ["Boathouse Grill", "Restaurant · Riverside · Nov 16 – Nov 29", "33.3%"]
+  expect tab.texts(css(".merchant[aria-current]")) == ["Boathouse Grill"]
+}
+
+test "a pick follows the terminal filter, and gives way if the filter hides it" {
+  tab = open_eighteen_cards()
+  tab.click("Gull Point Fuel")
+  tab.click("Fuel pump")
+  expect dossier(tab)[1] == "Fuel · Harbor · Oct 19 – Nov 1 · Fuel pump only"
+  expect dossier(tab)[5] == "1 of 12 unaffected"
+  tab.click("All types")
+  tab.click("Riverside")
+  expect dossier(tab)[0] == "Boathouse Grill"
+}
+
+test "the grid has every window's gap, and any of them can be tried" {
+  tab = open_eighteen_cards()
+  expect tab.texts(css(".windows label span")).join(" ")
+    == [
+      "0 0 25 42 0 0 0 0 −8 0 0 0 0",
+      "0 25 50 42 0 0 0 −8 −8 0 0 0",
+      "25 50 50 42 0 0 −8 −8 −8 0 0",
+      "50 50 50 42 0 −8 −8 −8 −8 0",
+    ].join(" ")
+  expect tab.is_checked("Oct 19 – Nov 1")
+  tab.click(css(`input[aria-label="Nov 30 – Dec 6"]`))
+  expect dossier(tab)[2..7] == ["0.0%", "0 of 6 affected", "8.3%", "1 of 12 unaffected", "−8.3"]
+  expect tab.is_visible("Affected cards were no more likely to shop here than any others.")
+}
+
+test "the bars are drawn to the chart's scale" {
+  tab = open_eighteen_cards()
+  expect tab.texts(css(".weekly .axis")) == ["50%"]
+  expect tab.count(css(".bars.chosen")) == 2
+  week = `.bars.chosen[aria-label="Oct 19 – Oct 25: 33.3% of affected, 8.3% of unaffected"]`
+  expect tab.attribute(css("{week} .affected"), "style") == "height: 66.7%;"
+  expect tab.attribute(css("{week} .unaffected"), "style") == "height: 16.7%;"
+}

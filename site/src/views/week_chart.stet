@@ -1,0 +1,87 @@
+// A shop's two shares week by week, over a grid from which to choose any of its windows.
+import ../desk
+import ../quarter { DateWindow, longest_window, week_label }
+import ../ranking { Lead }
+import ../tally { Score }
+import ../words
+
+pub view WeekChart(lead: Lead, chosen: DateWindow) {
+  weeks = lead.scores_of_length(1)
+  top = scale_for(weeks)
+
+  <div class="part">
+    <h3>"Week by week"</h3>
+    <p>"The share of each group that shopped here. Affected cards drop out as they’re misused."</p>
+    <div class="weekly calendar">
+      <span class="axis">"{top}%"</span>
+      for week, score in weeks key week {
+        <Bars score={score} top={top} is_chosen={chosen.has_week(week)}/>
+      }
+    </div>
+    <WeekLabels/>
+  </div>
+  <div class="part" role="radiogroup" aria-label="Window">
+    <h3>"Every window"</h3>
+    <p>"The gap in each run of weeks. Choose one to try it. The widest is in bold."</p>
+    for length in 1..=longest_window {
+      <div class="windows calendar">
+        <span class="axis">"{length} wk"</span>
+        for score in lead.scores_of_length(length) key score.suspect.window.first {
+          <WindowChoice score={score} best={lead.best} is_chosen={score.suspect.window == chosen}/>
+        }
+      </div>
+    }
+  </div>
+}
+
+// The top of the chart is the next multiple of ten percent.
+fn scale_for(weeks: [Score]) -> Int {
+  var highest = 1.0
+  for score in weeks {
+    highest = max(highest, max(score.tally.affected.percent(), score.tally.unaffected.percent()))
+  }
+
+  (highest / 10.0).ceil().to_int_clamped(1, 10) * 10
+}
+
+view Bars(score: Score, top: Int, is_chosen: Bool) {
+  (affected, unaffected) = (score.tally.affected, score.tally.unaffected)
+  label = "{score.suspect.window.label()}: {words.percent(affected)} of affected, {words.percent(unaffected)} of unaffected"
+
+  <div class="bars" class.chosen={is_chosen} role="img" aria-label={label} data-tip={label}>
+    <i class="affected" style.height="{(100.0 * affected.percent() / F64(top)).round_to(1)}%"></i>
+    <i
+      class="unaffected"
+      style.height="{(100.0 * unaffected.percent() / F64(top)).round_to(1)}%"
+    ></i>
+  </div>
+}
+
+pub view WeekLabels() {
+  <div class="calendar dates" aria-hidden="true">
+    <span></span>
+    for week in 0..quarter.week_count by 2 { <span>{week_label(week)}</span> }
+  </div>
+}
+
+// The grid has two columns to a week, so that each choice is centered under its window.
+view WindowChoice(score: Score, best: Score, is_chosen: Bool) {
+  (suspect, points) = (score.suspect, score.tally.points())
+  heat = (points / max(best.tally.points(), 25.0)).clamp(0.0, 1.0)
+
+  <label
+    class.best={suspect == best.suspect}
+    style.--column="{2 + suspect.window.first + suspect.window.last}"
+    style.--heat="{heat.round_to(2)}"
+    data-tip="{suspect.window.label()}: {words.gap(score.tally)} points"
+  >
+    <input
+      type="radio"
+      name="window"
+      aria-label={suspect.window.label()}
+      checked={is_chosen}
+      on.change={desk.look_at(suspect.shop, window: suspect.window)}
+    />
+    <span>{words.whole_gap(score.tally)}</span>
+  </label>
+}
