@@ -48,6 +48,13 @@ main { display: grid; grid-template-columns: minmax(0, 1fr); gap: 0.9rem; paddin
 .affected { --group: var(--affected); }
 .unaffected { --group: var(--unaffected); }
 
+/* So does each finding. */
+.source-0 { --group: light-dark(#1c7c6d, #4cc4b0); }
+.source-1 { --group: light-dark(#6b4fbb, #ab94f5); }
+.source-2 { --group: light-dark(#b07d0a, #e8b93e); }
+.source-3 { --group: light-dark(#2563c9, #79a8f7); }
+.source-4 { --group: light-dark(#5d7f1c, #a3c95a); }
+
 .legend { display: flex; flex-wrap: wrap; gap: 0.15rem 0.9rem; font-size: 0.8rem; color: var(--muted-foreground); }
 .key { display: inline-flex; align-items: center; gap: 0.35rem; }
 .key::before { content: ""; width: 0.6rem; height: 0.6rem; border-radius: 50%; background: var(--group); }

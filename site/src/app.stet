@@ -1,4 +1,5 @@
 // A page for finding the shop where many cards' details leaked.
+import widgets/toasts
 import widgets/tooltips
 import ./views/briefing { Briefing }
 import ./desk
@@ -19,5 +20,6 @@ view Page() {
       }
     </div>
   </main>
+  <toasts.ToastList/>
   <tooltips.Tooltips/>
 }

@@ -1,10 +1,18 @@
 // What's on the analyst's desk: the case, her filter, and all that follows from them.
 import router
+import widgets/toasts
+import ./cards { Suspect }
 import ./cases { CaseNumber }
+import ./findings
+import ./notebook
 import ./quarter { DateWindow }
 import ./ranking { Filter, Lead }
 import ./tally { Score }
 import ./town { Region, Shop, Terminal }
+
+// After a decision, another suspect's button moves under the pointer. This pause keeps the second
+// half of a double click from pressing it.
+const pause = 600ms
 
 // A shop that she chose to look at. With no window, it's shown in its best one.
 data Pick { shop: Shop, window: DateWindow? }
@@ -18,7 +26,19 @@ var pick: Pick? = none
 
 pub live affected_count = @case.cards.count(card => card.is_affected())
 pub live unaffected_count = @case.cards.size - @affected_count
-pub live leads = ranking.rank(@case.cards, @filter)
+
+pub live accepted = notebook.accepted_in(@number)
+pub live found = findings.findings(@case.cards, @accepted)
+pub live remaining = findings.remaining(@case.cards, @accepted)
+pub live unexplained_count = @remaining.count(card => card.is_affected())
+pub live leads = ranking.rank(@remaining, @filter)
+
+// The list as it would be without the latest finding, to show what that has changed.
+live earlier_leads = if @accepted.is_empty() {
+  @leads
+} else {
+  ranking.rank(findings.remaining(@case.cards, @accepted[..@accepted.size - 1]), @filter)
+}
 
 // The shop that's open is the one that she picked, if the filter allows it, or else the top one.
 live allowed_pick = if @pick is some(pick) and @filter.allows(pick.shop) {
@@ -28,7 +48,7 @@ live allowed_pick = if @pick is some(pick) and @filter.allows(pick.shop) {
 }
 
 pub live open_lead: Lead? = if @allowed_pick is some(picked) {
-  ranking.lead_for(@case.cards, picked.shop, @filter.terminal)
+  ranking.lead_for(@remaining, picked.shop, @filter.terminal)
 } else {
   @leads.first()
 }
@@ -40,6 +60,7 @@ task start_each_case_afresh {
 
   clear_filter()
   @pick = none
+  offer_undo.stop()
 }
 
 pub fn open_case(number: CaseNumber) { router.push("?case={number}") }
@@ -55,3 +76,35 @@ pub fn set_terminal(terminal: Terminal?) { @filter.terminal = terminal }
 pub fn clear_filter() { @filter = Filter {} }
 
 pub fn look_at(shop: Shop, window: DateWindow? = none) { @pick = Pick { shop, window } }
+
+pub fn earlier_rank(shop: Shop) -> Int? {
+  (try @earlier_leads.find_where(lead => lead.best.suspect.shop == shop)) + 1
+}
+
+pub action accept(score: Score) {
+  skip if running
+
+  if notebook.accept(@case, score.suspect) {
+    @pick = none
+    offer_undo(score)
+  }
+
+  await sleep(pause)
+}
+
+action offer_undo(score: Score) {
+  restart if running
+
+  cards = score.tally.affected.visitors.with_noun("card", "cards")
+  if await toasts.show_with_button("{score.suspect.shop.label} explains {cards}.", "Undo") {
+    notebook.reopen(@number, score.suspect)
+  }
+}
+
+pub action reopen(suspect: Suspect) {
+  skip if running
+
+  offer_undo.stop()
+  notebook.reopen(@number, suspect)
+  await sleep(pause)
+}

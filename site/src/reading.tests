@@ -1,5 +1,5 @@
 // Ways for the page tests to read the page back.
-import test_tabs { BrowserTab, css, open_tab }
+import test_tabs { BrowserTab, css, open_tab, wait }
 
 // The cards of this case are written out in practice.stet.
 pub fn open_eighteen_cards() -> BrowserTab { open_tab("/?case=5") }
@@ -23,4 +23,15 @@ pub fn rows(tab: BrowserTab) -> List<Text> {
 // Returns the open suspect's name and weeks, and then its sum.
 pub fn dossier(tab: BrowserTab) -> List<Text> {
   tab.texts(css(".dossier h2, .dossier .scope, .sum strong, .sum small"))
+}
+
+// Accepts the open suspect, and waits out the pause that guards against a double click.
+pub fn accept(tab: BrowserTab) {
+  tab.click(css("#accept"))
+  wait(1s)
+}
+
+// Returns each finding's name, weeks and counts, one after another.
+pub fn findings_shown(tab: BrowserTab) -> List<Text> {
+  tab.texts(css(".finding strong, .finding small"))
 }

@@ -1,5 +1,6 @@
 // All that's known about the suspect that's open.
 import ../chance
+import ../desk
 import ../ranking { Lead }
 import ../tally { Score, Share }
 import ../words
@@ -15,6 +16,9 @@ pub view Dossier(lead: Lead, score: Score) {
         <h2>{suspect.shop.label}</h2>
         <p class="scope">"{words.whereabouts(suspect.shop)} · {words.scope(suspect)}"</p>
       </hgroup>
+      <button id="accept" class="primary" disabled={tally.gap() <= 0} on.click={desk.accept(score)}>
+        "Accept and set aside {tally.affected.visitors.with_noun("card", "cards")}"
+      </button>
     </header>
     <div class="sum">
       <Term share={tally.affected} group="affected"/>

@@ -19,3 +19,5 @@ small { display: block; color: var(--muted-foreground); }
 .track i { display: block; height: 100%; border-radius: 4px; background: var(--group); transition: width 0.5s; }
 .figure { width: 3.1rem; text-align: end; }
 .merchant { width: auto; font-weight: 600; }
+.move { font-size: 0.72rem; white-space: nowrap; }
+.move.up { color: var(--affected); font-weight: 600; }

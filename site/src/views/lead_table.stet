@@ -3,7 +3,7 @@ import fields
 import extra/data_table
 import ../chance
 import ../desk
-import ../ranking { Lead }
+import ../ranking { Filter, Lead }
 import ../tally { Share, Tally }
 import ../town { Shop }
 import ../words
@@ -43,7 +43,7 @@ pub view LeadTable() {
   )
 
   task return_to_first_page {
-    restart on desk.number, desk.filter
+    restart on desk.number, desk.filter, desk.accepted
 
     @query = @query.with_page(1)
   }
@@ -59,6 +59,9 @@ pub view LeadTable() {
     if desk.leads.is_empty() {
       <NoLeads/>
     } else {
+      if desk.leads.all(lead => chance.strength(lead.best.tally) == :chance) {
+        <p class="alert">"Nothing in this list stands out from luck."</p>
+      }
       <data_table.Table table={@table} label="Ranked suspects">
         view cell(row, field) {
           if desk.leads.get(row.rank - 1) is some(lead) {
@@ -80,8 +83,14 @@ pub view Legend() {
 
 view NoLeads() {
   <div class="empty">
-    <p>"No merchant here is shared more by affected cards than by unaffected ones."</p>
-    <button on.click={desk.clear_filter()}>"Clear the filters"</button>
+    if desk.unexplained_count == 0 {
+      <p>"Every misused card has been explained."</p>
+    } else {
+      <p>"No merchant here is shared more by affected cards than by unaffected ones."</p>
+      if desk.filter != (Filter {}) {
+        <button on.click={desk.clear_filter()}>"Clear the filters"</button>
+      }
+    }
   </div>
 }
 
@@ -89,7 +98,10 @@ view Cell(rank: Int, lead: Lead, field: Str) {
   (suspect, tally) = (lead.best.suspect, lead.best.tally)
 
   match field {
-    "rank" => <span class="rank">"{rank}"</span>
+    "rank" => {
+      <span class="rank">"{rank}"</span>
+      <Movement rank={rank} earlier={desk.earlier_rank(suspect.shop)}/>
+    }
     "merchant" => {
       <button
         class="row-link plain merchant"
@@ -112,6 +124,20 @@ view Cell(rank: Int, lead: Lead, field: Str) {
       <strong class="gap">{words.gap(tally)}</strong>
       <StrengthBadge tally={tally}/>
     }
+  }
+}
+
+view Movement(rank: Int, earlier: Int?) {
+  match earlier {
+    none => <small class="move up" data-tip="Not listed before the latest finding">"new"</small>
+    some(was) if was == rank => {}
+    some(was) => <small
+      class="move"
+      class.up={was > rank}
+      data-tip="Number {was} before the latest finding"
+    >
+      if was > rank { "▲{was - rank}" } else { "▼{rank - was}" }
+    </small>
   }
 }
 

@@ -1,16 +1,19 @@
 import icons { Icon }
-import ../cases { Story }
+import ../cases { CaseNumber, Story }
 import ../desk
+import ../notebook
+
+const written_cases: List<CaseNumber> = List.filled_by(Story.all.size, i => i + 1)
 
 pub view Masthead() {
+  // A random case stays on the menu for as long as it has findings.
+  live numbers = Set.of(written_cases + notebook.started_cases + [desk.number]).keys()
+
   <header class="masthead">
     <h1><Icon name={icons.scan_search}/>"Common Purchase Point Finder"</h1>
     <select aria-label="Case" value={desk.number} on.change={desk.open_case(value)}>
-      for number in 1..=Story.all.size {
+      for number in @numbers {
         <option value={number}>{cases.title(number)}</option>
-      }
-      if desk.number >= cases.first_random {
-        <option value={desk.number}>{cases.title(desk.number)}</option>
       }
     </select>
     <button class="ghost" on.click={desk.open_random_case()}>

@@ -1,0 +1,122 @@
+import test_tabs { css, open_tab, wait }
+import ./reading { accept, dossier, findings_shown, merchants, open_eighteen_cards, rows }
+
+with test_tabs
+
+const gull_point: List<Text> = [
+  "Gull Point Fuel", "Oct 19 – Nov 1", "4 set aside", "2 more at risk",
+]
+
+test "accepting a suspect drops its neighbor, and reveals the second source" {
+  tab = open_eighteen_cards()
+  tab.click("Accept and set aside 4 cards")
+  expect findings_shown(tab) == gull_point
+  expect tab.is_visible("2 are still unexplained.")
+  expect rows(tab) == ["Boathouse Grill | Nov 16 – Nov 29 | 100.0% | 8.3% | +91.7"]
+  expect tab.texts(css(".move")) == ["▲2"]
+
+  wait(1s)
+  accept(tab)
+  expect tab.is_visible("Every misused card has been explained.")
+  expect dossier(tab).is_empty()
+}
+
+test "what's accepted is the window and the terminal that were showing" {
+  tab = open_eighteen_cards()
+  tab.click("Fuel pump")
+  tab.click(css(`input[aria-label="Oct 19 – Oct 25"]`))
+  accept(tab)
+  tab.click("All types")
+  expect findings_shown(tab)
+    == ["Gull Point Fuel", "Oct 19 – Oct 25 · Fuel pump only", "2 set aside", "1 more at risk"]
+  expect rows(tab)[0] == "Gull Point Fuel | Oct 26 – Nov 1 | 50.0% | 8.3% | +41.7"
+}
+
+test "a window with no gap can't be accepted" {
+  tab = open_eighteen_cards()
+  tab.click(css(`input[aria-label="Oct 5 – Oct 11"]`))
+  expect tab.is_disabled(css("#accept"))
+}
+
+test "a double click accepts or reopens just one suspect" {
+  tab = open_eighteen_cards()
+  tab.double_click(css("#accept"))
+  expect findings_shown(tab) == gull_point
+  wait(1s)
+  accept(tab)
+  tab.double_click(css(".finding:first-child button.small"))
+  expect tab.count(css(".finding")) == 1
+}
+
+test "Undo and Reopen each bring back the list as it was" {
+  tab = open_eighteen_cards()
+  before = rows(tab)
+  accept(tab)
+  expect tab.is_visible("Gull Point Fuel explains 4 cards.")
+  tab.click("Undo")
+  expect rows(tab) == before
+  accept(tab)
+  tab.click("Reopen Gull Point Fuel, Oct 19 – Nov 1")
+  expect rows(tab) == before and not tab.is_visible("Undo")
+}
+
+test "reopening an earlier finding hands its cards to a later one that explains them" {
+  tab = open_eighteen_cards()
+  tab.click("Suds Car Wash")
+  accept(tab)
+  tab.click("Gull Point Fuel")
+  tab.click(css(`input[aria-label="Oct 19 – Nov 1"]`))
+  accept(tab)
+  expect findings_shown(tab)[6] == "1 set aside"
+  tab.click("Reopen Suds Car Wash, Oct 19 – Oct 25")
+  expect findings_shown(tab) == gull_point
+}
+
+test "findings belong to their case, and outlast a reload" {
+  tab = open_eighteen_cards()
+  accept(tab)
+  tab.type("Case", "The rumor")
+  expect findings_shown(tab).is_empty() and not tab.is_visible("Undo")
+  tab.type("Case", "Eighteen cards")
+  tab.reload()
+  expect findings_shown(tab) == gull_point
+}
+
+test "a random case with findings stays on the menu" {
+  tab = open_tab("/?case=100")
+  accept(tab)
+  tab.type("Case", "Eighteen cards")
+  tab.type("Case", "Random case 100")
+  expect tab.count(css(".finding")) == 1
+}
+
+test "two tabs that work on one case keep each other's findings" {
+  (first, second) = (open_eighteen_cards(), open_eighteen_cards())
+  second.click("Boathouse Grill")
+  first.click(css("#accept"))
+  second.click(css("#accept"))
+  wait(1s)
+  expect findings_shown(first) == findings_shown(second)
+  expect first.is_visible("All are explained.")
+}
+
+test "saved text that can't be read is ignored" {
+  tab = open_eighteen_cards()
+  tab.store(
+    :local,
+    "findings",
+    `{"accepted":{"5":[{"shop":"crumb","window":{"first":9,"last":2}}]}}`,
+  )
+  tab.reload()
+  expect merchants(tab).size == 3
+}
+
+test "the first case runs out of strong leads after its two sources" {
+  tab = open_tab("/")
+  quiet = "Nothing in this list stands out from luck."
+  expect merchants(tab).find("Boathouse Grill") == 3
+  accept(tab)
+  expect merchants(tab)[0] == "Boathouse Grill" and not tab.is_visible(quiet)
+  accept(tab)
+  expect tab.is_visible(quiet)
+}
