@@ -3,6 +3,7 @@ import ../cases
 import ../desk
 import ../findings { Finding }
 import ../words
+import ./wave_chart { WaveChart }
 
 pub view Briefing() {
   <section class="briefing" aria-label="The case">
@@ -13,6 +14,7 @@ pub view Briefing() {
         "{desk.unaffected_count.with_commas()} unaffected cards. {cases.brief(desk.number)}"
       </p>
     </div>
+    <WaveChart/>
     <ol class="findings" aria-label="Findings" tabindex="-1">
       for at, finding in desk.found key at { <FindingCard at={at} finding={finding}/> }
     </ol>
