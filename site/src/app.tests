@@ -28,7 +28,7 @@ test "the filters narrow the list, and can be cleared" {
 
 test "a new filter shows the top of the list, and not the page that was open" {
   tab = open_tab("/")
-  tab.click("Page 2")
+  tab.click(css(`.leads [aria-label="Page 2"]`))
   expect tab.texts(css(".rank"))[0] == "11"
   tab.click("Counter")
   expect tab.texts(css(".rank"))[0] == "1"

@@ -26,3 +26,8 @@ pub fn scope(suspect: Suspect) -> Text {
   terminal = suspect.terminal else return suspect.window.label()
   "{suspect.window.label()} · {terminal.label} only"
 }
+
+pub fn name(suspect: Suspect) -> Text { "{suspect.shop.label}, {scope(suspect)}" }
+
+// A card is known by its last four digits.
+pub fn card(number: Int) -> Text { "•• {number}" }

@@ -32,7 +32,6 @@ fn question() -> Text {
 
 view FindingCard(at: Int, finding: Finding) {
   suspect = finding.suspect
-  name = "{suspect.shop.label}, {suspect.window.label()}"
 
   <li class="finding source-{at % 5}">
     <div>
@@ -43,7 +42,7 @@ view FindingCard(at: Int, finding: Finding) {
       <strong>"{finding.explained.size} set aside"</strong>
       <small>"{finding.exposed.size} more at risk"</small>
     </div>
-    <button class="small" aria-label="Reopen {name}" on.click={desk.reopen(suspect)}>
+    <button class="small" aria-label="Reopen {words.name(suspect)}" on.click={desk.reopen(suspect)}>
       "Reopen"
     </button>
   </li>

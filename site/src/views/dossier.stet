@@ -4,6 +4,7 @@ import ../desk
 import ../ranking { Lead }
 import ../tally { Score, Share }
 import ../words
+import ./evidence { Evidence }
 import ./lead_table { StrengthBadge }
 import ./week_chart { WeekChart }
 
@@ -35,6 +36,7 @@ pub view Dossier(lead: Lead, score: Score) {
       }
     </p>
     <WeekChart lead={lead} chosen={suspect.window}/>
+    <Evidence suspect={suspect}/>
   </section>
 }
 

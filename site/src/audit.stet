@@ -1,0 +1,54 @@
+// Accounts for every purchase, to show how a suspect's purchases come down to its count of cards.
+import ./cards { Card, Suspect }
+import ./tally { tally }
+
+pub table Role | label: Str {
+  counted      | "Counts"
+  repeat       | "Repeat, so it adds nothing"
+  too_late     | "Not before the first fraud"
+  elsewhere    | "Another shop, week or terminal"
+}
+
+// Returns the part that each of a card's purchases plays in the case against a suspect.
+pub fn roles(card: Card, suspect: Suspect) -> List<Role> {
+  claim result.size == card.purchases.size
+  claim result.count(role => role == :counted) == Int(card.points_to(suspect))
+  claim every i, role in result {
+    (role == :too_late) == not card.is_evidence(card.purchases[i])
+  }
+
+  var found = List<Role>(), has_counted = false
+  for purchase in card.purchases {
+    if not card.is_evidence(purchase) {
+      found.push(:too_late)
+    } else if not suspect.took(purchase) {
+      found.push(:elsewhere)
+    } else {
+      found.push(if has_counted { :repeat } else { :counted })
+      has_counted = true
+    }
+  }
+
+  found
+}
+
+// What became of the purchases that affected cards made at a suspect.
+pub data Audit { purchases: Int, too_late: Int, repeats: Int, counted: Int }
+
+pub fn audit(cards: [Card], suspect: Suspect) -> Audit {
+  affected = cards.filter(card => card.is_affected())
+  purchases = affected.sum(card => card.purchases.count(purchase => suspect.took(purchase)))
+  too_late = affected.sum(card => {
+    card.purchases.count(purchase => suspect.took(purchase) and not card.is_evidence(purchase))
+  })
+
+  counted = tally(cards, suspect).affected.visitors
+  Audit { purchases, too_late, repeats: purchases - too_late - counted, counted }
+}
+
+// The affected cards that were used at a suspect at all, even if too late to count.
+pub fn cards_used_at(cards: [Card], suspect: Suspect) -> List<Card> {
+  cards.filter(
+    card => card.is_affected() and card.purchases.any(purchase => suspect.took(purchase))
+  )
+}

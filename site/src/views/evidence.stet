@@ -1,0 +1,104 @@
+// The cards behind a suspect's count, each with a timeline of its visits.
+import fields
+import extra/data_table
+import extra/data_table/pagination { Pagination }
+import ../audit
+import ../cards { Card, Suspect }
+import ../desk
+import ../quarter { Minute, day_label, minutes_a_week }
+import ../words
+
+data CardRow { number: Int, first_fraud: Int }
+CardRow is fields.Fields
+
+pub view Evidence(suspect: Suspect) {
+  live counts = audit.audit(desk.remaining, suspect)
+  live used = audit.cards_used_at(desk.remaining, suspect)
+
+  <div class="part">
+    <h3>"The cards behind it"</h3>
+    <p class="audit">
+      "Affected cards made {@counts.purchases.with_noun("purchase", "purchases")} here in these weeks. "
+      "Less {@counts.too_late} from the first fraud on, and {@counts.repeats.with_noun("repeat", "repeats")}, that leaves "
+      <strong>{@counts.counted.with_noun("card", "cards")}</strong>
+      "."
+    </p>
+    if not @used.is_empty() {
+      <p class="legend">
+        <span><i class="mark counted"></i>"Counts"</span>
+        <span><i class="mark repeat"></i>"Repeat"</span>
+        <span><i class="mark elsewhere"></i>"Other visit"</span>
+        <span><i class="mark too_late"></i>"Too late"</span>
+        <span><i class="mark fraud"></i>"First fraud"</span>
+      </p>
+      <CardTable key={words.name(suspect)} cards={@used} suspect={suspect}/>
+    }
+  </div>
+}
+
+view CardTable(cards: List<Card>, suspect: Suspect) {
+  live columns = [
+    data_table.column("number", "Card", width: 80),
+    data_table.column("visits", "Visits to this shop", has_data: false),
+    data_table.column("first_fraud", "First fraud", width: 116),
+  ]
+  live rows = cards.filter_map(card => some(CardRow {
+    number: card.number,
+    first_fraud: try card.first_fraud,
+  }))
+
+  var query = data_table.Query { page_size: 10 }
+  live table = data_table.table(
+    @rows,
+    row => "{row.number}",
+    @columns,
+    @query,
+    default_sort: "number",
+    on.query: @query = value,
+  )
+
+  <data_table.Table table={@table} label="Cards used here" cards={false} class="evidence">
+    view cell(row, field) {
+      card = cards.first_where(card => card.number == row.number) else return
+      match field {
+        "number" => <span>{words.card(card.number)}</span>
+        "visits" => <Timeline card={card} suspect={suspect}/>
+        else => if card.first_fraud is some(at) { {day_label(at)} }
+      }
+    }
+  </data_table.Table>
+  if @table.page_count > 1 {
+    <Pagination
+      label="Pages of cards"
+      page={@table.page_number}
+      page_count={@table.page_count}
+      on.change={@query = @query.with_page(value)}
+    />
+  }
+}
+
+view Timeline(card: Card, suspect: Suspect) {
+  roles = audit.roles(card, suspect)
+  start = position(suspect.window.first * minutes_a_week)
+
+  <span
+    class="timeline"
+    role="img"
+    aria-label={if card.points_to(suspect) { "Counts" } else { "Too late to count" }}
+  >
+    <span
+      class="band"
+      style.left="{start}%"
+      style.width="{position(suspect.window.length() * minutes_a_week)}%"
+    ></span>
+    for i, purchase in card.purchases if purchase.shop == suspect.shop key i {
+      <i class="mark {roles[i].name}" style.left="{position(purchase.at)}%"></i>
+    }
+    if card.first_fraud is some(at) { <i class="mark fraud" style.left="{position(at)}%"></i> }
+  </span>
+}
+
+// How far through the quarter a minute is, in percent.
+fn position(minute: Minute) -> F64 {
+  (100.0 * F64(minute) / F64(quarter.minute_count)).round_to(1)
+}
