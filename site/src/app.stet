@@ -7,6 +7,7 @@ import ./views/dossier { Dossier }
 import ./views/filters { Filters }
 import ./views/lead_table { LeadTable }
 import ./views/masthead { Masthead }
+import ./views/statement { StatementDialog }
 
 view Page() {
   <Masthead/>
@@ -20,6 +21,7 @@ view Page() {
       }
     </div>
   </main>
+  <StatementDialog/>
   <toasts.ToastList/>
   <tooltips.Tooltips/>
 }

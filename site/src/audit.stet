@@ -2,30 +2,30 @@
 import ./cards { Card, Suspect }
 import ./tally { tally }
 
-pub table Role | label: Str {
-  counted      | "Counts"
-  repeat       | "Repeat, so it adds nothing"
-  too_late     | "Not before the first fraud"
-  elsewhere    | "Another shop, week or terminal"
-}
+pub type Role = counted | repeat | elsewhere | too_late
 
 // Returns the part that each of a card's purchases plays in the case against a suspect.
-pub fn roles(card: Card, suspect: Suspect) -> List<Role> {
+pub fn roles(card: Card, suspect: Suspect?) -> List<Role> {
   claim result.size == card.purchases.size
-  claim result.count(role => role == :counted) == Int(card.points_to(suspect))
+  claim result.count(role => role == :counted) == Int(suspect is some(it) and card.points_to(it))
   claim every i, role in result {
     (role == :too_late) == not card.is_evidence(card.purchases[i])
   }
 
   var found = List<Role>(), has_counted = false
-  for purchase in card.purchases {
+  for at, purchase in card.purchases {
+    invariant found.count(role => role == :counted) == Int(has_counted)
+    invariant has_counted
+      == (suspect is some(it)
+        and card.purchases[..at].any(earlier => it.took(earlier) and card.is_evidence(earlier)))
+
     if not card.is_evidence(purchase) {
       found.push(:too_late)
-    } else if not suspect.took(purchase) {
-      found.push(:elsewhere)
-    } else {
+    } else if suspect is some(it) and it.took(purchase) {
       found.push(if has_counted { :repeat } else { :counted })
       has_counted = true
+    } else {
+      found.push(:elsewhere)
     }
   }
 

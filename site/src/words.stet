@@ -31,3 +31,5 @@ pub fn name(suspect: Suspect) -> Text { "{suspect.shop.label}, {scope(suspect)}"
 
 // A card is known by its last four digits.
 pub fn card(number: Int) -> Text { "•• {number}" }
+
+pub fn dollars(cents: Int) -> Text { "${(cents / 100).with_commas()}.{(cents % 100).zero_pad(2)}" }

@@ -7,6 +7,7 @@ import ../cards { Card, Suspect }
 import ../desk
 import ../quarter { Minute, day_label, minutes_a_week }
 import ../words
+import ./statement
 
 data CardRow { number: Int, first_fraud: Int }
 CardRow is fields.Fields
@@ -61,7 +62,13 @@ view CardTable(cards: List<Card>, suspect: Suspect) {
     view cell(row, field) {
       card = cards.first_where(card => card.number == row.number) else return
       match field {
-        "number" => <span>{words.card(card.number)}</span>
+        "number" => <button
+          class="row-link plain"
+          aria-label="Card {card.number}"
+          on.click={statement.open(card.number)}
+        >
+          {words.card(card.number)}
+        </button>
         "visits" => <Timeline card={card} suspect={suspect}/>
         else => if card.first_fraud is some(at) { {day_label(at)} }
       }

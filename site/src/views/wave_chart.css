@@ -24,9 +24,13 @@ figcaption > :first-child { margin-inline-end: auto; }
 
 /* The band across a tile is the card's magnetic stripe. */
 .tile {
+  min-height: 0;
+  padding: 0;
   height: min(calc(100% / var(--tallest) - 2px), 1rem);
   margin-bottom: 2px;
   border-radius: 2.5px;
   background: linear-gradient(transparent 22%, #0003 0 40%, transparent 0) var(--group);
   transition: background-color 0.5s;
 }
+
+.tile:hover { outline: 2px solid var(--foreground); }

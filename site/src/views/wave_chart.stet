@@ -2,6 +2,7 @@
 import ../desk
 import ../quarter { day_label }
 import ../wave { Tile }
+import ./statement
 
 pub view WaveChart() {
   live days = wave.by_day(desk.case.cards, desk.accepted, desk.open_score?.suspect)
@@ -15,7 +16,7 @@ pub view WaveChart() {
       }
       <span class="key unexplained">"Left over"</span>
     </figcaption>
-    <div class="days" aria-hidden="true">
+    <div class="days">
       for i, day in @days key i {
         <div class="day">
           for tile in day.tiles key tile.number { <CardTile tile={tile}/> }
@@ -26,13 +27,17 @@ pub view WaveChart() {
   </figure>
 }
 
+// There are too many tiles to tab through. The dossier's table opens the same cards by keyboard.
 view CardTile(tile: Tile) {
-  <span
+  <button
+    tabindex="-1"
     class={match tile.standing {
-      :set_aside(at) => "tile source-{at % 5}"
-      :suspected => "tile affected"
-      :unexplained => "tile unexplained"
+      :set_aside(at) => "plain tile source-{at % 5}"
+      :suspected => "plain tile affected"
+      :unexplained => "plain tile unexplained"
     }}
     data-tip="Card {tile.number}"
-  ></span>
+    aria-label="Card {tile.number}"
+    on.click={statement.open(tile.number)}
+  ></button>
 }

@@ -1,0 +1,3 @@
+.statement { width: 48rem; max-width: calc(100vw - 1.5rem); }
+header { display: flex; align-items: start; justify-content: space-between; gap: 1rem; }
+.purchases { max-height: 65vh; font-size: 0.88rem; }
