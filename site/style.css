@@ -22,9 +22,13 @@ main { display: grid; grid-template-columns: minmax(0, 1fr); gap: 0.9rem; paddin
 .workspace {
   display: grid;
   grid-template-columns: minmax(0, 7fr) minmax(0, 5fr);
+  grid-template-rows: auto 1fr;
   align-items: start;
   gap: 0.9rem;
 }
+
+.dossier { grid-area: 1 / 2 / span 2; }
+.leads:only-child { grid-column: 1 / -1; }
 
 .panel {
   display: grid;
@@ -60,5 +64,6 @@ main { display: grid; grid-template-columns: minmax(0, 1fr); gap: 0.9rem; paddin
 .key::before { content: ""; width: 0.6rem; height: 0.6rem; border-radius: 50%; background: var(--group); }
 
 @media (max-width: 66rem) {
-  .workspace { grid-template-columns: minmax(0, 1fr); }
+  .workspace { grid-template: none / minmax(0, 1fr); }
+  .dossier { grid-area: auto; }
 }

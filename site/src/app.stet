@@ -7,6 +7,7 @@ import ./views/dossier { Dossier }
 import ./views/filters { Filters }
 import ./views/lead_table { LeadTable }
 import ./views/masthead { Masthead }
+import ./views/popularity { Popularity }
 import ./views/statement { StatementDialog }
 
 view Page() {
@@ -18,6 +19,7 @@ view Page() {
       <LeadTable/>
       if desk.open_lead is some(lead) and desk.open_score is some(score) {
         <Dossier lead={lead} score={score}/>
+        <Popularity open={score.suspect}/>
       }
     </div>
   </main>

@@ -91,3 +91,11 @@ pub fn rank(cards: [Card], filter: Filter) -> List<Lead> {
   leads.sort_by(lead => -lead.best.tally.gap())
   leads
 }
+
+// Scores every shop that the filter allows in one window, whether or not it would be listed.
+pub fn survey(cards: [Card], filter: Filter, window: DateWindow) -> List<Score> {
+  Shop.all.filter(shop => filter.allows(shop)).map(shop => {
+    suspect = Suspect { shop, window, terminal: filter.terminal }
+    Score { suspect, tally: tally(cards, suspect) }
+  })
+}

@@ -5,6 +5,10 @@ import ./town { Shop }
 
 pub fn percent(share: Share) -> Text { "{share.percent().to_fixed(1)}%" }
 
+pub fn shares(tally: Tally) -> Text {
+  "{percent(tally.affected)} of affected, {percent(tally.unaffected)} of unaffected"
+}
+
 pub fn fraction(share: Share) -> Text {
   "{share.visitors.with_commas()} of {share.cards.with_commas()}"
 }

@@ -4,10 +4,11 @@ import ../quarter { DateWindow, longest_window, week_label }
 import ../ranking { Lead }
 import ../tally { Score }
 import ../words
+import ./scale
 
 pub view WeekChart(lead: Lead, chosen: DateWindow) {
   weeks = lead.scores_of_length(1)
-  top = scale_for(weeks)
+  top = scale.top_for(weeks)
 
   <div class="part">
     <h3>"Week by week"</h3>
@@ -34,30 +35,17 @@ pub view WeekChart(lead: Lead, chosen: DateWindow) {
   </div>
 }
 
-// The top of the chart is the next multiple of ten percent.
-fn scale_for(weeks: [Score]) -> Int {
-  var highest = 1.0
-  for score in weeks {
-    highest = max(highest, max(score.tally.affected.percent(), score.tally.unaffected.percent()))
-  }
-
-  (highest / 10.0).ceil().to_int_clamped(1, 10) * 10
-}
-
 view Bars(score: Score, top: Int, is_chosen: Bool) {
   (affected, unaffected) = (score.tally.affected, score.tally.unaffected)
-  label = "{score.suspect.window.label()}: {words.percent(affected)} of affected, {words.percent(unaffected)} of unaffected"
+  label = "{score.suspect.window.label()}: {words.shares(score.tally)}"
 
   <div class="bars" class.chosen={is_chosen} role="img" aria-label={label} data-tip={label}>
-    <i class="affected" style.height="{(100.0 * affected.percent() / F64(top)).round_to(1)}%"></i>
-    <i
-      class="unaffected"
-      style.height="{(100.0 * unaffected.percent() / F64(top)).round_to(1)}%"
-    ></i>
+    <i class="affected" style.height="{scale.extent(affected, top)}%"></i>
+    <i class="unaffected" style.height="{scale.extent(unaffected, top)}%"></i>
   </div>
 }
 
-pub view WeekLabels() {
+view WeekLabels() {
   <div class="calendar dates" aria-hidden="true">
     <span></span>
     for week in 0..quarter.week_count by 2 { <span>{week_label(week)}</span> }
