@@ -3,25 +3,6 @@ h2 { font-family: var(--font-heading); font-size: 2.1rem; line-height: 1.1; }
 h2 em { display: block; color: var(--affected); font-weight: 400; }
 .story p { margin-top: 0.5rem; color: var(--muted-foreground); }
 
-.findings { grid-column: 1 / -1; display: flex; flex-wrap: wrap; gap: 0.5rem; margin: 0; padding: 0; outline: none; }
-.findings:empty { display: none; }
-
-.finding {
-  display: flex;
-  flex-wrap: wrap;
-  align-items: center;
-  gap: 0.4rem 1.1rem;
-  margin: 0;
-  padding: 0.45rem 0.6rem 0.45rem 0.8rem;
-  border: 1px solid var(--border);
-  border-inline-start: 5px solid var(--group);
-  border-radius: 0.5rem;
-  background: var(--card);
-  line-height: 1.3;
-}
-
-.finding small { display: block; color: var(--muted-foreground); }
-
 @media (max-width: 66rem) {
   .briefing { grid-template-columns: minmax(0, 1fr); }
   h2 { font-size: 1.7rem; }

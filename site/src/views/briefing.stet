@@ -1,8 +1,7 @@
 // The state of the case: what happened, and how much of it has been explained.
 import ../cases
 import ../desk
-import ../findings { Finding }
-import ../words
+import ./findings_bar { FindingsBar }
 import ./wave_chart { WaveChart }
 
 pub view Briefing() {
@@ -15,9 +14,7 @@ pub view Briefing() {
       </p>
     </div>
     <WaveChart/>
-    <ol class="findings" aria-label="Findings" tabindex="-1">
-      for at, finding in desk.found key at { <FindingCard at={at} finding={finding}/> }
-    </ol>
+    <FindingsBar key={desk.number}/>
   </section>
 }
 
@@ -28,22 +25,4 @@ fn question() -> Text {
     1 => "1 is still unexplained."
     else => "{desk.unexplained_count} are still unexplained."
   }
-}
-
-view FindingCard(at: Int, finding: Finding) {
-  suspect = finding.suspect
-
-  <li class="finding source-{at % 5}">
-    <div>
-      <strong>{suspect.shop.label}</strong>
-      <small>{words.scope(suspect)}</small>
-    </div>
-    <div>
-      <strong>"{finding.explained.size} set aside"</strong>
-      <small>"{finding.exposed.size} more at risk"</small>
-    </div>
-    <button class="small" aria-label="Reopen {words.name(suspect)}" on.click={desk.reopen(suspect)}>
-      "Reopen"
-    </button>
-  </li>
 }

@@ -1,0 +1,27 @@
+import ./helpers { suspect }
+
+const pumps = Suspect { ..suspect(:gull_fuel, 2, 4), terminal: :pump }
+
+fn outcomes(accepted: [Suspect]) -> List<Outcome> { mark([pumps], accepted).map(it => it.outcome) }
+
+test "a source is found by its shop and weeks, with or without its terminal" {
+  expect outcomes([pumps]) == [:found]
+  expect outcomes([suspect(:gull_fuel, 2, 4)]) == [:found]
+  expect outcomes([suspect(:gull_fuel, 4, 6)]) == [:other_weeks]
+  expect outcomes([suspect(:gull_fuel, 0, 2)]) == [:other_weeks]
+}
+
+test "the wrong shop, weeks or terminal is innocent" {
+  wrong =
+    each(suspect(:suds, 2, 4), suspect(:gull_fuel, 5, 6), Suspect { ..pumps, terminal: :counter })
+  expect outcomes([wrong]) == [:missed, :innocent]
+}
+
+test "the headline sums up the marks" {
+  wrong = suspect(:suds, 2, 4)
+  expect headline(mark([], [])) == "There was no leak, and you blamed nobody."
+  expect headline(mark([], [wrong])) == "There was no leak."
+  expect headline(mark([pumps], [wrong])) == "A leak got away."
+  expect headline(mark([pumps], [pumps, wrong])) == "You found every leak, but blamed too much."
+  expect headline(mark([pumps], [pumps])) == "You found every leak."
+}

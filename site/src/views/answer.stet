@@ -1,0 +1,41 @@
+// A dialog that gives away where the details really leaked.
+import widgets/dialog
+import ../desk
+import ../verdict { Outcome }
+import ../words
+
+pub view Answer(on.close) {
+  marks = verdict.mark(desk.case.sources, desk.accepted)
+
+  <dialog.Dialog class="answer" aria-label="The answer" on.close={on.close()}>
+    <h2>{verdict.headline(marks)}</h2>
+    if not marks.is_empty() {
+      <ul class="list">
+        for i, mark in marks key i {
+          <li>
+            <div>
+              <strong>{mark.suspect.shop.label}</strong> <small>{words.scope(mark.suspect)}</small>
+            </div>
+            <OutcomeBadge outcome={mark.outcome}/>
+          </li>
+        }
+      </ul>
+    }
+    <p class="muted">
+      "Cards are also lost, stolen and phished one at a time, so a case can end with some that no shop explains."
+    </p>
+    <footer>
+      <button on.click={on.close()}>"Back to the case"</button>
+      <button class="primary" on.click={desk.open_random_case()}>"Try a random case"</button>
+    </footer>
+  </dialog.Dialog>
+}
+
+view OutcomeBadge(outcome: Outcome) {
+  match outcome {
+    :found => <span class="badge success">"Found"</span>
+    :other_weeks => <span class="badge warning">"Found, but your weeks differ"</span>
+    :missed => <span class="badge danger">"Missed"</span>
+    :innocent => <span class="badge">"Wrongly blamed"</span>
+  }
+}

@@ -1,0 +1,28 @@
+import test_tabs { css }
+import ../reading { accept, open_eighteen_cards }
+
+with test_tabs
+
+test "the answer marks what was found, missed and wrongly blamed" {
+  tab = open_eighteen_cards()
+  tab.click("Suds Car Wash")
+  accept(tab)
+  tab.click("Boathouse Grill")
+  accept(tab)
+  tab.click("Reveal the answer")
+  expect tab.texts(css(".answer h2, .answer strong, .answer small, .answer .badge")) == [
+    "A leak got away.",
+    "Gull Point Fuel", "Oct 19 – Nov 1 · Fuel pump only", "Missed",
+    "Boathouse Grill", "Nov 16 – Nov 29", "Found",
+    "Suds Car Wash", "Oct 19 – Oct 25", "Wrongly blamed",
+  ]
+  tab.click("Back to the case")
+  expect tab.count(css(".answer")) == 0
+}
+
+test "the answer doesn't stay open to give the next case away" {
+  tab = open_eighteen_cards()
+  tab.click("Reveal the answer")
+  tab.click("Try a random case")
+  expect tab.count(css(".answer")) == 0 and tab.value("Case") != "5"
+}

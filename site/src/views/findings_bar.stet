@@ -1,0 +1,44 @@
+// The suspects that have been accepted, and what can be done with them.
+import icons { Icon }
+import ../desk
+import ../findings { Finding }
+import ../words
+import ./answer { Answer }
+
+pub view FindingsBar() {
+  var shows_answer = false
+
+  <div class="bar" tabindex="-1">
+    if desk.found.is_empty() {
+      <p class="hint">
+        "No findings yet. A suspect that you accept goes here, with the cards that it explains."
+      </p>
+    } else {
+      <ol aria-label="Findings">
+        for at, finding in desk.found key at { <FindingCard at={at} finding={finding}/> }
+      </ol>
+    }
+    <div class="actions">
+      <button on.click={@shows_answer = true}><Icon name={icons.eye}/>"Reveal the answer"</button>
+    </div>
+    if @shows_answer { <Answer on.close={@shows_answer = false}/> }
+  </div>
+}
+
+view FindingCard(at: Int, finding: Finding) {
+  suspect = finding.suspect
+
+  <li class="finding source-{at % 5}">
+    <div>
+      <strong>{suspect.shop.label}</strong>
+      <small>{words.scope(suspect)}</small>
+    </div>
+    <div>
+      <strong>"{finding.explained.size} set aside"</strong>
+      <small>"{finding.exposed.size} more at risk"</small>
+    </div>
+    <button class="small" aria-label="Reopen {words.name(suspect)}" on.click={desk.reopen(suspect)}>
+      "Reopen"
+    </button>
+  </li>
+}
