@@ -3,18 +3,20 @@
 @palette { color: #1f5f7a; gray: warm; buttons: ink }
 
 :root {
+  scrollbar-gutter: stable;
   --font-size: 15px;
   --font-heading: "Iowan Old Style", "Palatino Linotype", Charter, Georgia, serif;
   --axis-width: 2.6rem;
   --affected: light-dark(#d6401f, #ff7a59);
-  --unaffected: light-dark(#5b8ca3, #6fa8c2);
+  --unaffected: light-dark(#3f7894, #6fa8c2);
 }
 
-body { background: light-dark(#f6f3ee, #141312); }
+html, body { background: light-dark(#f6f3ee, #141312); }
+:root:has(:modal) { overflow: hidden; }
 
 .masthead, main { max-width: 88rem; margin-inline: auto; padding-inline: clamp(0.75rem, 2vw, 1.75rem); }
 .masthead { display: flex; flex-wrap: wrap; align-items: center; gap: 0.5rem; padding-block: 0.75rem; }
-.masthead h1 { display: flex; align-items: center; gap: 0.5rem; margin-inline-end: auto; font-size: 1.2rem; }
+.masthead h1 { display: flex; align-items: center; gap: 0.5rem; margin: 0 auto 0 0; font-size: 1.2rem; }
 .masthead h1 svg { color: var(--affected); }
 
 main { display: grid; grid-template-columns: minmax(0, 1fr); gap: 0.9rem; padding-bottom: 3rem; }
@@ -41,7 +43,8 @@ main { display: grid; grid-template-columns: minmax(0, 1fr); gap: 0.9rem; paddin
 }
 
 .panel > header { display: flex; flex-wrap: wrap; align-items: start; justify-content: space-between; gap: 0.5rem 1rem; }
-.panel h2 { font-size: 1.3rem; }
+.panel > p { margin: 0; }
+.panel h2 { font-family: var(--font-heading); font-size: 1.5rem; }
 .panel hgroup p { font-size: 0.85rem; }
 
 .part { padding-top: 0.75rem; border-top: 1px solid var(--border); }
@@ -60,8 +63,8 @@ main { display: grid; grid-template-columns: minmax(0, 1fr); gap: 0.9rem; paddin
 .source-4 { --group: light-dark(#5d7f1c, #a3c95a); }
 
 .legend { display: flex; flex-wrap: wrap; gap: 0.15rem 0.9rem; font-size: 0.8rem; color: var(--muted-foreground); }
-.key { display: inline-flex; align-items: center; gap: 0.35rem; }
-.key::before { content: ""; width: 0.6rem; height: 0.6rem; border-radius: 50%; background: var(--group); }
+.key { white-space: nowrap; }
+.key::before { content: ""; display: inline-block; margin-inline-end: 0.3rem; width: 0.6rem; height: 0.6rem; border-radius: 50%; background: var(--group); }
 
 @media (max-width: 66rem) {
   .workspace { grid-template: none / minmax(0, 1fr); }

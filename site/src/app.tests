@@ -56,3 +56,27 @@ test "an address with no such case opens the first" {
   tab = open_tab("/?case={each("0", "10000", "two", "")}")
   expect tab.value("Case") == "1"
 }
+
+test "a search keeps each merchant's rank, and an acceptance brings back the whole list" {
+  tab = open_eighteen_cards()
+  tab.type("Find a merchant", "suds")
+  expect merchants(tab) == ["Suds Car Wash"] and tab.texts(css(".rank")) == ["2"]
+  tab.click("Suds Car Wash")
+  tab.click(css("#accept"))
+  expect merchants(tab) == ["Boathouse Grill", "Gull Point Fuel"]
+}
+
+test "sorting by another column keeps each row's figures together" {
+  tab = open_eighteen_cards()
+  ranked = rows(tab)
+  tab.click("Merchant")
+  expect rows(tab) == [ranked[2], ranked[0], ranked[1]]
+}
+
+test "the help opens and closes" {
+  tab = open_eighteen_cards()
+  tab.click("How it works")
+  expect tab.is_visible("Working a case")
+  tab.click("Close")
+  expect not tab.is_visible("Working a case")
+}

@@ -1,15 +1,8 @@
 import ./cards
 import ./cases
 import ./findings
+import ./helpers { counts }
 import ./ranking { Filter, rank }
-import ./tally { Share }
-
-fn counts(hit: Size, affected: Size, spared: Size, unaffected: Size) -> Tally {
-  Tally {
-    affected: Share { visitors: hit, cards: affected },
-    unaffected: Share { visitors: spared, cards: unaffected },
-  }
-}
 
 test "the probabilities are those of Fisher's lady tasting tea" {
   expect probability(counts(4, 4, 0, 4)).is_near(1.0 / 70.0, 1e-12)

@@ -1,6 +1,7 @@
-// Short ways to write cards by hand.
+// Short ways to write cards and tallies by hand.
 import ./cards { Card, Purchase, Suspect }
 import ./quarter { DateWindow, Week }
+import ./tally { Share, Tally }
 import ./town { Shop }
 
 // A purchase on the shop's usual terminal, at noon on the week's Monday.
@@ -15,4 +16,11 @@ pub fn card(take purchases: List<Purchase>) -> Card { Card(0, purchases) }
 
 pub fn suspect(shop: Shop, first: Week, last: Week) -> Suspect {
   Suspect { shop, window: DateWindow { first, last } }
+}
+
+pub fn counts(hit: Size, affected: Size, spared: Size, unaffected: Size) -> Tally {
+  Tally {
+    affected: Share { visitors: hit, cards: affected },
+    unaffected: Share { visitors: spared, cards: unaffected },
+  }
 }

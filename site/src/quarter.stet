@@ -40,9 +40,12 @@ pub fn DateWindow.has(self, minute: Minute) -> Bool {
   @has_week(minute / minutes_a_week)
 }
 
-pub fn DateWindow.label(self) -> Text {
-  "{week_label(@first)} – {format("%b %-d", (@last + 1) * minutes_a_week - 1)}"
-}
+pub fn DateWindow.start(self) -> Minute { @first * minutes_a_week }
+
+// The window's last minute, which is in it.
+pub fn DateWindow.end(self) -> Minute { (@last + 1) * minutes_a_week - 1 }
+
+pub fn DateWindow.label(self) -> Text { "{day_label(@start())} – {day_label(@end())}" }
 
 // A week is known by its Monday.
 pub fn week_label(week: Week) -> Text { day_label(week * minutes_a_week) }

@@ -19,6 +19,16 @@ pub fn gap(tally: Tally) -> Text {
   "{sign}{tally.points().abs().to_fixed(1)}"
 }
 
+// The shares and the gap are each rounded, so as they're shown they can be a tenth out.
+pub fn equals_sign(tally: Tally) -> Str {
+  shown = as_shown(tally.affected.percent()) - as_shown(tally.unaffected.percent())
+  if shown.is_near(as_shown(tally.points()), 0.01) { "=" } else { "≈" }
+}
+
+fn as_shown(number: F64) -> F64 {
+  number.to_fixed(1).to_float() else panic("it was just written")
+}
+
 pub fn whole_gap(tally: Tally) -> Text {
   points = tally.points().round().to_int_clamped(-100, 100)
   if points < 0 { "−{-points}" } else { "{points}" }

@@ -1,4 +1,3 @@
-h2 { font-family: var(--font-heading); font-size: 1.6rem; }
 header { scroll-margin: 1.5rem; }
 
 .sum {
@@ -11,6 +10,7 @@ header { scroll-margin: 1.5rem; }
   background: var(--muted);
 }
 
+.sum p { margin: 0; }
 .sum strong { display: block; color: var(--group, inherit); font-size: clamp(1.25rem, 5vw, 1.7rem); line-height: 1.15; }
 .sum small { color: var(--muted-foreground); font-size: 0.8rem; }
 .sign { color: var(--muted-foreground); font-size: 1.4rem; }

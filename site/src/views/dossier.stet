@@ -25,7 +25,7 @@ pub view Dossier(lead: Lead, score: Score) {
       <Term share={tally.affected} group="affected"/>
       <span class="sign">"−"</span>
       <Term share={tally.unaffected} group="unaffected"/>
-      <span class="sign">"="</span>
+      <span class="sign">{words.equals_sign(tally)}</span>
       <p><strong>{words.gap(tally)}</strong> <small>"point gap"</small></p>
     </div>
     <p class="advice">

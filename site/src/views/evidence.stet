@@ -86,7 +86,7 @@ view CardTable(cards: List<Card>, suspect: Suspect) {
 
 view Timeline(card: Card, suspect: Suspect) {
   roles = audit.roles(card, suspect)
-  start = position(suspect.window.first * minutes_a_week)
+  start = position(suspect.window.start())
 
   <span
     class="timeline"

@@ -1,7 +1,9 @@
 // The suspects that have been accepted, and what can be done with them.
+import browser
 import icons { Icon }
 import ../desk
 import ../findings { Finding }
+import ../report
 import ../words
 import ./answer { Answer }
 
@@ -19,10 +21,17 @@ pub view FindingsBar() {
       </ol>
     }
     <div class="actions">
+      <button disabled={desk.found.is_empty()} on.click={download()}>
+        <Icon name={icons.download}/>"Download cards"
+      </button>
       <button on.click={@shows_answer = true}><Icon name={icons.eye}/>"Reveal the answer"</button>
     </div>
     if @shows_answer { <Answer on.close={@shows_answer = false}/> }
   </div>
+}
+
+fn download() {
+  Files.download(File([report.as_csv(desk.found)], "case-{desk.number}-cards.csv"))
 }
 
 view FindingCard(at: Int, finding: Finding) {
@@ -35,7 +44,9 @@ view FindingCard(at: Int, finding: Finding) {
     </div>
     <div>
       <strong>"{finding.explained.size} set aside"</strong>
-      <small>"{finding.exposed.size} more at risk"</small>
+      <small data-tip="Unaffected cards that were used there in the same weeks">
+        "{finding.exposed.size} more at risk"
+      </small>
     </div>
     <button class="small" aria-label="Reopen {words.name(suspect)}" on.click={desk.reopen(suspect)}>
       "Reopen"

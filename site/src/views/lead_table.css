@@ -21,3 +21,7 @@ small { display: block; color: var(--muted-foreground); }
 .merchant { width: auto; font-weight: 600; }
 .move { font-size: 0.72rem; white-space: nowrap; }
 .move.up { color: var(--affected); font-weight: 600; }
+.search { width: 12rem; }
+.leads :global(tr) { --row-background: var(--card); }
+.leads :global(tr:has([aria-current])) { --row-background: var(--selected); }
+.strength { font-size: 0.75rem; }

@@ -43,18 +43,28 @@ pub view LeadTable() {
   )
 
   task return_to_first_page {
-    restart on desk.number, desk.filter, desk.accepted
+    restart on desk.filter
 
     @query = @query.with_page(1)
+  }
+
+  // A search or a sort would hide how the list has reordered.
+  task return_to_the_ranking {
+    restart on desk.number, desk.accepted
+
+    @query = data_table.Query { page_size: @query.page_size }
   }
 
   <section class="panel leads" aria-label="Suspects">
     <header>
       <hgroup>
         <h2>"Suspects"</h2>
-        <p>"Each merchant in its most suspicious weeks, widest gap first."</p>
+        <p>
+          "Each in the weeks when " <span class="key affected">"affected"</span>
+          " cards most outstrip " <span class="key unaffected">"unaffected"</span> " ones."
+        </p>
       </hgroup>
-      <Legend/>
+      <data_table.Search table={@table} label="Find a merchant" class="search"/>
     </header>
     if desk.leads.is_empty() {
       <NoLeads/>
@@ -72,13 +82,6 @@ pub view LeadTable() {
       <data_table.Footer table={@table}/>
     }
   </section>
-}
-
-pub view Legend() {
-  <p class="legend">
-    <span class="key affected">"Affected"</span>
-    <span class="key unaffected">"Unaffected"</span>
-  </p>
 }
 
 view NoLeads() {

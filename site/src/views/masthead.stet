@@ -2,10 +2,13 @@ import icons { Icon }
 import ../cases { CaseNumber, Story }
 import ../desk
 import ../notebook
+import ./help { Help }
 
 const written_cases: List<CaseNumber> = List.filled_by(Story.all.size, i => i + 1)
 
 pub view Masthead() {
+  var shows_help = false
+
   // A random case stays on the menu for as long as it has findings.
   live numbers = Set.of(written_cases + notebook.started_cases + [desk.number]).keys()
 
@@ -19,5 +22,9 @@ pub view Masthead() {
     <button class="ghost" on.click={desk.open_random_case()}>
       <Icon name={icons.dices}/>"Random case"
     </button>
+    <button class="ghost" on.click={@shows_help = true}>
+      <Icon name={icons.circle_help}/>"How it works"
+    </button>
   </header>
+  if @shows_help { <Help on.close={@shows_help = false}/> }
 }
