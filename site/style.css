@@ -6,6 +6,7 @@
   scrollbar-gutter: stable;
   --font-size: 15px;
   --font-heading: "Iowan Old Style", "Palatino Linotype", Charter, Georgia, serif;
+  --faint: color-mix(in oklab, var(--foreground) 9%, transparent);
   --axis-width: 2.6rem;
   --affected: light-dark(#d6401f, #ff7a59);
   --unaffected: light-dark(#3f7894, #6fa8c2);
@@ -15,7 +16,7 @@ html, body { background: light-dark(#f6f3ee, #141312); }
 :root:has(:modal) { overflow: hidden; }
 
 .masthead, main { max-width: 88rem; margin-inline: auto; padding-inline: clamp(0.75rem, 2vw, 1.75rem); }
-.masthead { display: flex; flex-wrap: wrap; align-items: center; gap: 0.5rem; padding-block: 0.75rem; }
+.masthead { display: flex; flex-wrap: wrap; align-items: center; gap: 0.5rem; padding-block: 0.75rem 1.1rem; }
 .masthead h1 { display: flex; align-items: center; gap: 0.5rem; margin: 0 auto 0 0; font-size: 1.2rem; }
 .masthead h1 svg { color: var(--affected); }
 
@@ -23,7 +24,7 @@ main { display: grid; grid-template-columns: minmax(0, 1fr); gap: 0.9rem; paddin
 
 .workspace {
   display: grid;
-  grid-template-columns: minmax(0, 7fr) minmax(0, 5fr);
+  grid-template-columns: minmax(630px, 7fr) minmax(0, 5fr);
   grid-template-rows: auto 1fr;
   align-items: start;
   gap: 0.9rem;
@@ -43,6 +44,8 @@ main { display: grid; grid-template-columns: minmax(0, 1fr); gap: 0.9rem; paddin
 }
 
 .panel > header { display: flex; flex-wrap: wrap; align-items: start; justify-content: space-between; gap: 0.5rem 1rem; }
+.panel tr:not(:hover, :has([aria-current])) { --row-background: var(--card); }
+.panel th { background-color: var(--card); }
 .panel > p { margin: 0; }
 .panel h2 { font-family: var(--font-heading); font-size: 1.5rem; }
 .panel hgroup p { font-size: 0.85rem; }
@@ -69,4 +72,18 @@ main { display: grid; grid-template-columns: minmax(0, 1fr); gap: 0.9rem; paddin
 @media (max-width: 66rem) {
   .workspace { grid-template: none / minmax(0, 1fr); }
   .dossier { grid-area: auto; }
+}
+
+@media (max-width: 44rem) {
+  :root { --axis-width: 2rem; }
+  .panel { padding-inline: 0.75rem; }
+  .masthead { gap: 0.5rem 0; }
+  .masthead h1 { width: 100%; }
+  .masthead select { flex: 1; }
+  .masthead button { padding-inline: 0.5rem; font-size: 0.85rem; }
+  .masthead button svg { display: none; }
+}
+
+@media (prefers-reduced-motion: reduce) {
+  * { transition: none !important; }
 }

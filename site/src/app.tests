@@ -1,4 +1,4 @@
-import test_tabs { css, open_tab }
+import test_tabs { css, open_tab, wait }
 import ./reading { merchants, open_eighteen_cards, rows }
 
 with test_tabs
@@ -79,4 +79,23 @@ test "the help opens and closes" {
   expect tab.is_visible("Working a case")
   tab.click("Close")
   expect not tab.is_visible("Working a case")
+}
+
+test "nothing scrolls sideways, from a phone to a wide screen" {
+  tab = open_tab("/?case=3")
+  tab.click(css("#accept"))
+  for width in [360, 720, 1060, 1500] {
+    tab.resize(width, 800)
+    expect not tab.overflows_horizontally(css("html"))
+    expect tab.bounding_box(css(".leads table")).width
+      <= tab.bounding_box(css(".leads > header")).width + 20.0
+  }
+}
+
+test "on a phone, picking a suspect scrolls to its figures" {
+  tab = open_tab("/")
+  tab.resize(390, 800)
+  tab.click("Suds Car Wash")
+  wait(1s)
+  expect 0.0 < tab.bounding_box(css(".sum")).y < 500.0
 }

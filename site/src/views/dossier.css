@@ -1,5 +1,8 @@
 header { scroll-margin: 1.5rem; }
 
+/* A long name wraps, so that the button stays where it is. */
+hgroup { flex: 1 1 11rem; }
+
 .sum {
   display: flex;
   align-items: baseline;
@@ -12,6 +15,11 @@ header { scroll-margin: 1.5rem; }
 
 .sum p { margin: 0; }
 .sum strong { display: block; color: var(--group, inherit); font-size: clamp(1.25rem, 5vw, 1.7rem); line-height: 1.15; }
-.sum small { color: var(--muted-foreground); font-size: 0.8rem; }
+.sum small { display: block; color: var(--muted-foreground); font-size: 0.8rem; }
 .sign { color: var(--muted-foreground); font-size: 1.4rem; }
 .advice { font-size: 0.88rem; }
+
+/* Under the list, scrolling to the heading has to bring the figures into view too. */
+@media (max-width: 66rem) {
+  header { scroll-margin-bottom: 70vh; }
+}

@@ -17,7 +17,12 @@ pub view Dossier(lead: Lead, score: Score) {
         <h2>{suspect.shop.label}</h2>
         <p class="scope">"{words.whereabouts(suspect.shop)} · {words.scope(suspect)}"</p>
       </hgroup>
-      <button id="accept" class="primary" disabled={tally.gap() <= 0} on.click={desk.accept(score)}>
+      <button
+        id="accept"
+        class.primary={chance.strength(tally) != :chance}
+        disabled={tally.gap() <= 0}
+        on.click={desk.accept(score)}
+      >
         "Accept and set aside {tally.affected.visitors.with_noun("card", "cards")}"
       </button>
     </header>

@@ -6,7 +6,7 @@
 .timeline {
   position: relative;
   display: block;
-  min-width: 6rem;
+  min-width: 4rem;
   height: 1.25rem;
   background: linear-gradient(var(--border) 0 0) center / 100% 1px no-repeat;
 }
@@ -18,5 +18,5 @@
 .counted { z-index: 1; background: var(--affected); }
 .repeat { border: 1.5px solid var(--affected); }
 .elsewhere { scale: 0.6; background: var(--input); }
-.too_late { border: 1.5px dotted var(--input); }
+.too_late { border: 1.5px solid var(--muted-foreground); }
 .fraud { width: 3px; height: 13px; border-radius: 1px; background: var(--foreground); }

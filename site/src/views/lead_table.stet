@@ -3,13 +3,14 @@ import fields
 import extra/data_table
 import ../chance
 import ../desk
+import ../quarter
 import ../ranking { Filter, Lead }
 import ../tally { Share, Tally }
 import ../town { Shop }
 import ../words
 
 // What the table sorts and searches by. The cells are drawn from the lead that has this `rank`.
-data LeadRow { rank: Int, merchant: Text, weeks: Int, shares: F64, gap: F64 }
+data LeadRow { rank: Int, merchant: Text, weeks: Text, shares: F64, gap: F64 }
 LeadRow is fields.Fields
 
 fn row_for(rank: Int, lead: Lead) -> LeadRow {
@@ -17,7 +18,7 @@ fn row_for(rank: Int, lead: Lead) -> LeadRow {
   LeadRow {
     rank,
     merchant: suspect.shop.label,
-    weeks: suspect.window.first,
+    weeks: quarter.format("%F", suspect.window.start()),
     shares: tally.affected.percent(),
     gap: tally.points(),
   }
@@ -72,7 +73,7 @@ pub view LeadTable() {
       if desk.leads.all(lead => chance.strength(lead.best.tally) == :chance) {
         <p class="alert">"Nothing in this list stands out from luck."</p>
       }
-      <data_table.Table table={@table} label="Ranked suspects">
+      <data_table.Table table={@table} label="Ranked suspects" cards={false}>
         view cell(row, field) {
           if desk.leads.get(row.rank - 1) is some(lead) {
             <Cell rank={row.rank} lead={lead} field={field}/>

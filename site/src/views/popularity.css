@@ -36,7 +36,8 @@ path { fill: none; vector-effect: non-scaling-stroke; }
 }
 
 .dot.strong { background: var(--affected); }
-.dot:hover, .dot[aria-pressed="true"] { z-index: 1; box-shadow: 0 0 0 2px var(--foreground); }
+.dot:has(.name) { z-index: 1; }
+.dot:hover, .dot[aria-pressed="true"] { z-index: 2; box-shadow: 0 0 0 2px var(--foreground); }
 
 .name {
   position: absolute;

@@ -2,7 +2,6 @@
 .axis, .dates { color: var(--muted-foreground); font-size: 0.7rem; white-space: nowrap; }
 .dates { margin-top: 0.2rem; }
 .dates span + span { grid-column: span 4; }
-.dates span:last-child { grid-column: span 2; direction: rtl; }
 
 .weekly { height: 6.5rem; }
 .weekly .axis { margin-top: -0.55em; }

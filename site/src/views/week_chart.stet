@@ -48,7 +48,7 @@ view Bars(score: Score, top: Int, is_chosen: Bool) {
 view WeekLabels() {
   <div class="calendar dates" aria-hidden="true">
     <span></span>
-    for week in 0..quarter.week_count by 2 { <span>{week_label(week)}</span> }
+    for week in 0..quarter.week_count - 1 by 2 { <span>{week_label(week)}</span> }
   </div>
 }
 
