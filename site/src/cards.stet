@@ -59,6 +59,12 @@ pub fn Suspect.took(self, purchase: Purchase) -> Bool {
 
 // Whether the card counts for the suspect. It's a yes or a no, so a card can't count twice.
 pub fn Card.points_to(self, suspect: Suspect) -> Bool {
+  claim result == any purchase in @purchases {
+    purchase.is_at(suspect.shop, suspect.terminal)
+      and suspect.window.has(purchase.at)
+      and every other in @purchases { not other.is_fraud or purchase.at < other.at }
+  }
+
   @purchases.any(purchase => suspect.took(purchase) and @is_evidence(purchase))
 }
 

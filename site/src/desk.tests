@@ -1,4 +1,7 @@
 import test_tabs { css, open_tab, wait }
+import ./cases
+import ./model
+import ./quarter { DateWindow }
 import ./reading { accept, dossier, findings_shown, merchants, open_eighteen_cards, rows }
 
 with test_tabs
@@ -119,4 +122,37 @@ test "the first case runs out of strong leads after its two sources" {
   expect merchants(tab)[0] == "Boathouse Grill" and not tab.is_visible(quiet)
   accept(tab)
   expect tab.is_visible(quiet)
+}
+
+fn as_shown(row: model.Row) -> Text {
+  weeks = DateWindow { first: row.first, last: row.last }.label()
+  hit = 100.0 * F64(row.hit) / F64(row.affected)
+  spared = 100.0 * F64(row.spared) / F64(row.unaffected)
+  "{row.shop.label} | {weeks} | {hit.to_fixed(1)}% | {spared.to_fixed(1)}% | +{(hit - spared).to_fixed(1)}"
+}
+
+test "a full-size case reads as a plain model says, before and after an acceptance" {
+  set_time_limit(120s)
+  cards = cases.open(1).cards
+  tab = open_tab("/")
+  before = model.rows(cards, none, none)
+  expect rows(tab) == before[..10].map(as_shown)
+
+  accept(tab)
+  tab.click("Riverside")
+  tab.click("Counter")
+  expect rows(tab)
+    == model.rows(model.without(cards, before[0], none), :riverside, :counter).map(as_shown)
+}
+
+test "random clicking breaks nothing" {
+  set_time_limit(120s)
+  open_eighteen_cards().run_random_steps(50)
+}
+
+test "a finding still works when it can't be saved" {
+  tab = open_eighteen_cards()
+  tab.set_storage_full(true)
+  accept(tab)
+  expect findings_shown(tab) == gull_point
 }

@@ -94,6 +94,10 @@ pub fn rank(cards: [Card], filter: Filter) -> List<Lead> {
 
 // Scores every shop that the filter allows in one window, whether or not it would be listed.
 pub fn survey(cards: [Card], filter: Filter, window: DateWindow) -> List<Score> {
+  claim every score in result {
+    score.suspect.window == window and score.tally == tally(cards, score.suspect)
+  }
+
   Shop.all.filter(shop => filter.allows(shop)).map(shop => {
     suspect = Suspect { shop, window, terminal: filter.terminal }
     Score { suspect, tally: tally(cards, suspect) }

@@ -1,4 +1,6 @@
+import ./cards { Purchase }
 import ./helpers { bought, card, fraud, suspect }
+import ./model
 
 fn suspects(cards: [Card], filter: Filter = Filter {}) -> List<Suspect> {
   rank(cards, filter).map(lead => lead.best.suspect)
@@ -33,3 +35,37 @@ test "a region narrows the shops, and a terminal narrows the purchases" {
 }
 
 expect suspects([]).is_empty()
+
+// With just three terminals and two moments in a week, purchases often tie with each other and a
+// fraud.
+type Place = forecourt | till | bakery
+data Visit { place: Place, week: quarter.Week, is_late_on_sunday: Bool, is_fraud: Bool }
+
+fn purchase_for(visit: Visit) -> Purchase {
+  (shop, terminal): (Shop, Terminal) = match visit.place {
+    :forecourt => (:gull_fuel, :pump)
+    :till => (:gull_fuel, :counter)
+    :bakery => (:crumb, :counter)
+  }
+
+  at = visit.week * 10_080 + if visit.is_late_on_sunday { 10_079 } else { 0 }
+  Purchase { shop, terminal, at, cents: 1, is_fraud: visit.is_fraud }
+}
+
+test "the ranking agrees with a plain model" (histories: List<List<Visit>>, filter: Filter) {
+  cards = histories.map(visits => card(visits.map(purchase_for)))
+  ranked = rank(cards, filter).map(lead => {
+    (it, counted) = (lead.best.suspect, lead.best.tally)
+    model.Row {
+      shop: it.shop,
+      first: it.window.first,
+      last: it.window.last,
+      hit: counted.affected.visitors,
+      affected: counted.affected.cards,
+      spared: counted.unaffected.visitors,
+      unaffected: counted.unaffected.cards,
+    }
+  })
+
+  expect ranked == model.rows(cards, filter.region, filter.terminal)
+}

@@ -53,6 +53,24 @@ pub fn tally(cards: [Card], suspect: Suspect) -> Tally {
   }
 }
 
+// However many purchases a card has, it adds one to its own group, and at most one visitor.
+pub proof fn a_card_counts_once(cards: [Card], card: Card, more: [Card], suspect: Suspect) {
+  require more == cards + [card]
+
+  spec before = tally(cards, suspect)
+  spec after = tally(more, suspect)
+  spec visit = Int(card.points_to(suspect))
+  claim if card.is_affected() {
+    after.affected.cards == before.affected.cards + 1
+      and after.affected.visitors == before.affected.visitors + visit
+      and after.unaffected == before.unaffected
+  } else {
+    after.unaffected.cards == before.unaffected.cards + 1
+      and after.unaffected.visitors == before.unaffected.visitors + visit
+      and after.affected == before.affected
+  }
+}
+
 // Scores a shop in every window. It reads each card's purchases once, and not once for each window.
 pub fn scan(cards: [Card], shop: Shop, terminal: Terminal?) -> List<Score> {
   claim result.size == quarter.windows.size
