@@ -156,3 +156,22 @@ test "a finding still works when it can't be saved" {
   accept(tab)
   expect findings_shown(tab) == gull_point
 }
+
+test "a slow double click is still one acceptance" {
+  tab = open_eighteen_cards()
+  tab.click(css("#accept"))
+  wait(300ms)
+  tab.click(css("#accept"))
+  expect findings_shown(tab) == gull_point
+}
+
+test "cards that were set aside are gone from the dossier, its evidence and the plot" {
+  tab = open_eighteen_cards()
+  tab.click("Suds Car Wash")
+  accept(tab)
+  tab.click("Gull Point Fuel")
+  expect dossier(tab)[1..4] == ["Fuel · Harbor · Oct 26 – Nov 1", "33.3%", "1 of 3 affected"]
+  expect tab.texts(css(".audit strong")) == ["1 card"]
+  expect tab.texts(css(".evidence tbody td:first-child")) == ["•• 1004"]
+  expect tab.is_visible("Gull Point Fuel: 33.3% of affected, 8.3% of unaffected")
+}

@@ -49,3 +49,10 @@ test "the bars are drawn to the chart's scale" {
   expect tab.attribute(css("{week} .affected"), "style") == "height: 66.7%;"
   expect tab.attribute(css("{week} .unaffected"), "style") == "height: 16.7%;"
 }
+
+test "a window's choice is centered under its weeks' bars" {
+  tab = open_eighteen_cards()
+  later_bars = tab.bounding_box(css(".bars.chosen + .chosen"))
+  choice = tab.bounding_box(css(".windows .best"))
+  expect (choice.x + choice.width / 2.0).is_near(later_bars.x, 1.0)
+}
