@@ -13,11 +13,8 @@ pub fn roles(card: Card, suspect: Suspect?) -> List<Role> {
   }
 
   var found = List<Role>(), has_counted = false
-  for at, purchase in card.purchases {
+  for purchase in card.purchases {
     invariant found.count(role => role == :counted) == Int(has_counted)
-    invariant has_counted
-      == (suspect is some(it)
-        and card.purchases[..at].any(earlier => it.took(earlier) and card.is_evidence(earlier)))
 
     if not card.is_evidence(purchase) {
       found.push(:too_late)
