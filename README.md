@@ -1,6 +1,6 @@
 # Common Purchase Point Finder
 
-When many cards are misused at once, where did their details leak? This page holds a quarter of
+When many cards are misused at once, where did their details leak? This page holds 13 weeks of
 made-up purchases by 1,200 cards at 44 merchants. It ranks each merchant's most suspicious weeks by
 their **gap**: the share of affected cards that were used there, less the share of unaffected ones.
 

@@ -9,7 +9,7 @@ pub view Briefing() {
     <div class="story">
       <h2>"{desk.affected_count} cards were misused. " <em>{question()}</em></h2>
       <p>
-        "The bank has a quarter of made-up purchases for them, and for "
+        "The bank has 13 weeks of made-up purchases for them, and for "
         "{desk.unaffected_count.with_commas()} unaffected cards. {cases.brief(desk.number)}"
       </p>
     </div>

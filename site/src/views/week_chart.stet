@@ -12,7 +12,7 @@ pub view WeekChart(lead: Lead, chosen: DateWindow) {
 
   <div class="part">
     <h3>"Week by week"</h3>
-    <p>"The share of each group that shopped here. Affected cards drop out as they’re misused."</p>
+    <p>"The share of each group that shopped here. Nothing counts after a card’s first fraud."</p>
     <div class="weekly calendar">
       <span class="axis">"{top}%"</span>
       for week, score in weeks key week {
