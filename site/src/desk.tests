@@ -75,6 +75,28 @@ test "reopening an earlier finding hands its cards to a later one that explains 
   expect findings_shown(tab) == gull_point
 }
 
+test "Reopen and Undo keep the same merchant's findings for other weeks or another terminal" {
+  tab = open_eighteen_cards()
+  tab.click(css(`input[aria-label="Oct 19 – Oct 25"]`))
+  accept(tab)
+  tab.click("Gull Point Fuel")
+  tab.click("Fuel pump")
+  accept(tab)
+  expect findings_shown(tab) == [
+    "Gull Point Fuel", "Oct 19 – Oct 25", "2 set aside", "1 more at risk",
+    "Gull Point Fuel", "Oct 26 – Nov 1 · Fuel pump only", "2 set aside", "0 more at risk",
+  ]
+
+  tab.click("Undo")
+  expect findings_shown(tab)
+    == ["Gull Point Fuel", "Oct 19 – Oct 25", "2 set aside", "1 more at risk"]
+  accept(tab)
+  tab.click("Reopen Gull Point Fuel, Oct 19 – Oct 25")
+  tab.reload()
+  expect findings_shown(tab)
+    == ["Gull Point Fuel", "Oct 26 – Nov 1 · Fuel pump only", "3 set aside", "0 more at risk"]
+}
+
 test "findings belong to their case, and outlast a reload" {
   tab = open_eighteen_cards()
   accept(tab)
@@ -91,6 +113,11 @@ test "a random case with findings stays on the menu" {
   tab.type("Case", "Eighteen cards")
   tab.type("Case", "Random case 100")
   expect tab.count(css(".finding")) == 1
+
+  // It leaves the menu with its last finding.
+  tab.click(css(".finding button.small"))
+  tab.type("Case", "Eighteen cards")
+  expect tab.count(css(".masthead option")) == 5
 }
 
 test "two tabs that work on one case keep each other's findings" {

@@ -55,6 +55,34 @@ pub fn accept(edit accepted: List<Suspect>, suspect: Suspect, cards: [Card]) -> 
   true
 }
 
+// Takes back one finding, which is known by its shop, its weeks and its terminal together.
+pub fn reopen(edit accepted: List<Suspect>, suspect: Suspect) {
+  claim accepted == (old accepted).filter(other => other != suspect)
+
+  // She loses no other finding, even at the same shop.
+  claim every other in old accepted { accepted.has(other) == (other != suspect) }
+
+  accepted.retain(other => other != suspect)
+}
+
+// Undo brings back the findings as they were, and so the list too.
+pub proof fn reopening_undoes_accepting(cards: [Card], accepted: List<Suspect>, suspect: Suspect) {
+  claim after_undo(cards, accepted, suspect) == accepted
+
+  // A suspect that can be accepted isn't a finding already, so no earlier copy of it goes too.
+  if accepted.has(suspect) {
+    an_accepted_suspect_is_spent(cards, accepted, suspect)
+  } else {
+    filter_all(accepted, other => other != suspect)
+  }
+}
+
+spec fn after_undo(cards: [Card], before: List<Suspect>, suspect: Suspect) -> List<Suspect> {
+  var accepted = before
+  if accept(edit accepted, suspect, cards) { reopen(edit accepted, suspect) }
+  accepted
+}
+
 // `explained` are the numbers of the cards that an accepted suspect set aside. `exposed` are those
 // of the unaffected cards that it took, whose details may have leaked too.
 pub data Finding { suspect: Suspect, explained: List<Int>, exposed: List<Int> }

@@ -33,3 +33,10 @@ test "a suspect can't be accepted twice, or with equal shares" {
   expect not accept(edit accepted, bookshop, six_cards())
   expect accepted == [bookshop]
 }
+
+test "reopening takes back one finding, and keeps those that differ in shop, weeks or terminal" {
+  others = [suspect(:crumb, 2, 2), Suspect { ..bakery, terminal: :counter }, suspect(:quill, 2, 3)]
+  var accepted: List<Suspect> = [others[0], bakery, others[1], others[2]]
+  reopen(edit accepted, bakery)
+  expect accepted == others
+}

@@ -4,29 +4,56 @@ import storage
 import ./cards { Suspect }
 import ./cases { Case, CaseNumber }
 import ./findings
+import ./tally { tally }
 
 data Saved { accepted: Map<CaseNumber, List<Suspect>> = Map() }
 Saved is Json
+
+fn Saved.accepted_in(self, number: CaseNumber) -> List<Suspect> { @accepted.get(number) else [] }
+
+fn Saved.accept(edit self, case: Case, suspect: Suspect) -> Bool {
+  spec before = old @accepted_in(case.number)
+  claim result == (tally(findings.remaining(case.cards, before), suspect).gap() > 0)
+  claim if result {
+    @accepted_in(case.number) == before + [suspect]
+  } else {
+    identical(self, old self)
+  }
+
+  claim every other: CaseNumber {
+    if other != case.number { @accepted_in(other) == old @accepted_in(other) }
+  }
+
+  var accepted = @accepted_in(case.number)
+  if not findings.accept(edit accepted, suspect, case.cards) { return false }
+  @accepted[case.number] = accepted
+  true
+}
+
+fn Saved.reopen(edit self, number: CaseNumber, suspect: Suspect) {
+  claim @accepted_in(number) == (old @accepted_in(number)).filter(other => other != suspect)
+  claim every other: CaseNumber {
+    if other != number { @accepted_in(other) == old @accepted_in(other) }
+  }
+
+  // A case with no findings leaves the menu.
+  claim every _, accepted in @accepted { not accepted.is_empty() }
+
+  findings.reopen(edit @accepted.get_or_insert(number, []), suspect)
+  @accepted.retain((_, accepted) => not accepted.is_empty())
+}
 
 live slot = storage.slot("findings", Saved {})
 
 pub live started_cases = @slot.value.accepted.keys()
 
-pub fn accepted_in(number: CaseNumber) -> List<Suspect> { @slot.value.accepted.get(number) else [] }
+pub fn accepted_in(number: CaseNumber) -> List<Suspect> { @slot.value.accepted_in(number) }
 
 // The suspect is judged against the newest saved list, to which another tab may have added.
 pub fn accept(case: Case, suspect: Suspect) -> Bool {
-  @slot.change(saved => {
-    var accepted: List<Suspect> = copy saved.accepted.get(case.number) else []
-    if not findings.accept(edit accepted, suspect, case.cards) { return false }
-    saved.accepted[case.number] = accepted
-    true
-  })
+  @slot.change(saved => saved.accept(case, suspect))
 }
 
 pub fn reopen(number: CaseNumber, suspect: Suspect) {
-  @slot.change(saved => {
-    saved.accepted.get_or_insert(number, []).retain(other => other != suspect)
-    saved.accepted.retain((_, accepted) => not accepted.is_empty())
-  })
+  @slot.change(saved => saved.reopen(number, suspect))
 }
