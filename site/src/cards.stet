@@ -1,5 +1,5 @@
 // Cards and their purchases, and which of those purchases are evidence against a shop.
-import ./quarter { DateWindow, Minute }
+import ./quarter { DateWindow, Minute, minutes_a_week }
 import ./town { Shop, Terminal }
 
 pub data Purchase { shop: Shop, terminal: Terminal, at: Minute, cents: Int, is_fraud: Bool = false }
@@ -54,6 +54,11 @@ pub fn Purchase.is_at(self, shop: Shop, terminal: Terminal?) -> Bool {
 }
 
 pub fn Suspect.took(self, purchase: Purchase) -> Bool {
+  claim result
+    == (purchase.shop == @shop
+      and (@terminal is none or @terminal == some(purchase.terminal))
+      and @window.first * minutes_a_week <= purchase.at < (@window.last + 1) * minutes_a_week)
+
   purchase.is_at(@shop, @terminal) and @window.has(purchase.at)
 }
 

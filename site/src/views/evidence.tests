@@ -15,6 +15,17 @@ test "the evidence accounts for every purchase" {
     == [4, 2, 1]
 }
 
+test "under a terminal filter, the evidence leaves out the other terminal's purchases" {
+  tab = open_eighteen_cards()
+  tab.click("Gull Point Fuel")
+  tab.click("Counter")
+  tab.click(css(`input[aria-label="Oct 19 – Nov 1"]`))
+  expect tab.texts(css(".audit")) == [
+    "Affected cards made 0 purchases here in these weeks. Less 0 from the first fraud on, and 0 repeats, that leaves 0 cards.",
+  ]
+  expect tab.count(css(".evidence")) == 0
+}
+
 test "a card that came only after its fraud is shown, and isn't counted" {
   tab = open_eighteen_cards()
   tab.click(css(`input[aria-label="Dec 21 – Dec 27"]`))
