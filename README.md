@@ -55,7 +55,9 @@ These are proved for any cards and purchases, in any order.
 - A region narrows the merchants, and a terminal type narrows the purchases. A suspect that's
   accepted under a terminal filter explains only the cards that were used on that type.
 - Unaffected cards are never set aside. Those that an accepted suspect took are called at risk.
-- A card that two findings explain is credited to the earlier.
+  A card that two findings took is at risk under both, and has a row for each in the download. So
+  the findings' at-risk counts can add up to more than the number of cards at risk.
+- A misused card that two findings explain is credited to the earlier.
 - Luck makes wider gaps at a busy shop than at a quiet one, so a busy one can still drift up the
   list. The labels allow for that, and never change the order. They come from Fisher's exact test,
   multiplied by the 2,024 pairs of merchant and window. Strong is under 0.005, and Possible under 0.2.

@@ -87,12 +87,87 @@ spec fn after_undo(cards: [Card], before: List<Suspect>, suspect: Suspect) -> Li
 // of the unaffected cards that it took, whose details may have leaked too.
 pub data Finding { suspect: Suspect, explained: List<Int>, exposed: List<Int> }
 
+// A misused card is credited to the earliest finding that explains it.
+spec fn is_credited(card: Card, accepted: [Suspect], at: Int) -> Bool {
+  0 <= at < accepted.size and explains(accepted[at], card) and is_left(card, accepted, at)
+}
+
+// Whether a card is still misused and unexplained once the first `count` suspects are accepted.
+spec fn is_left(card: Card, accepted: [Suspect], count: Int) -> Bool {
+  card.is_affected()
+    and every at, suspect in accepted { at >= count or not explains(suspect, card) }
+}
+
 pub fn findings(cards: [Card], accepted: [Suspect]) -> List<Finding> {
+  claim result.map(finding => finding.suspect) == accepted
+
+  claim every at, finding in result {
+    finding.explained
+      == cards.filter(card => is_credited(card, accepted, at)).map(card => card.number)
+  }
+
+  // An unaffected card is at risk under every finding that took it, whatever the others took.
+  claim every at, finding in result {
+    finding.exposed
+      == cards
+        .filter(card => not card.is_affected() and card.points_to(accepted[at]))
+        .map(card => card.number)
+  }
+
   List.filled_by(accepted.size, at => Finding {
     suspect: accepted[at],
     explained: numbers(cards, card => explained_by(accepted, card) == some(at)),
     exposed: numbers(cards, card => not card.is_affected() and card.points_to(accepted[at])),
   })
+}
+
+// Every misused card is still unexplained or under one finding. None is lost, or counted twice.
+pub proof fn every_misused_card_is_accounted_for(cards: [Card], accepted: [Suspect]) {
+  claim findings(cards, accepted).sum(finding => finding.explained.size)
+      + remaining(cards, accepted).count(card => card.is_affected())
+    == cards.count(card => card.is_affected())
+
+  accounted_for_so_far(cards, accepted, accepted.size)
+  prove remaining(cards, accepted).count(card => card.is_affected())
+    == cards.count(card => is_left(card, accepted, accepted.size))
+}
+
+proof fn accounted_for_so_far(cards: [Card], accepted: [Suspect], count: Int) {
+  require 0 <= count <= accepted.size
+
+  claim findings(cards, accepted)[..count].sum(finding => finding.explained.size)
+      + cards.count(card => is_left(card, accepted, count))
+    == cards.count(card => card.is_affected())
+
+  if count > 0 {
+    accounted_for_so_far(cards, accepted, count - 1)
+    prove findings(cards, accepted)[count - 1].explained.size
+      == cards.count(card => is_credited(card, accepted, count - 1))
+    prove cards.count(card => is_left(card, accepted, count - 1))
+      == cards.count(card => is_left(card, accepted, count))
+        + cards.count(card => is_credited(card, accepted, count - 1))
+  }
+}
+
+// A finding sets aside as many cards as its Accept button said that it would.
+pub proof fn a_finding_has_the_cards_that_were_offered(
+  cards: [Card],
+  accepted: [Suspect],
+  at: Int,
+) {
+  require 0 <= at < accepted.size
+
+  claim findings(cards, accepted)[at].explained.size
+    == tally(remaining(cards, accepted[..at]), accepted[at]).affected.visitors
+
+  prove findings(cards, accepted)[at].explained.size
+    == cards.count(card => is_credited(card, accepted, at))
+  prove every card in cards {
+    is_credited(card, accepted, at)
+      == (not accepted[..at].any(suspect => explains(suspect, card))
+        and card.is_affected()
+        and card.points_to(accepted[at]))
+  }
 }
 
 fn numbers(cards: [Card], is_wanted: fn(Card) -> Bool) -> List<Int> {

@@ -40,3 +40,8 @@ test "reopening takes back one finding, and keeps those that differ in shop, wee
   reopen(edit accepted, bakery)
   expect accepted == others
 }
+
+test "an unaffected card that two findings took is at risk under both" {
+  cards = six_cards() + [Card(7, [bought(:crumb, 3), bought(:quill, 5)])]
+  expect findings(cards, [bakery, bookshop]).map(finding => finding.exposed) == [[5, 7], [7]]
+}

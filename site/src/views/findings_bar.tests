@@ -1,5 +1,5 @@
-import test_tabs
-import ../reading { accept, open_eighteen_cards }
+import test_tabs { css }
+import ../reading { accept, findings_shown, open_eighteen_cards }
 
 with test_tabs
 
@@ -24,5 +24,28 @@ test "the download lists each finding's misused cards, and then those at risk" {
     "1003,Misused,Gull Point Fuel,2026-10-19,2026-11-01,Fuel pump",
     "1004,Misused,Gull Point Fuel,2026-10-19,2026-11-01,Fuel pump",
     "2001,At risk,Gull Point Fuel,2026-10-19,2026-11-01,Fuel pump",
+  ]
+}
+
+test "a card that two findings took is at risk under each, but misused under only the first" {
+  tab = open_eighteen_cards()
+  tab.click("Suds Car Wash")
+  accept(tab)
+  tab.click("Gull Point Fuel")
+  tab.click(css(`input[aria-label="Oct 19 – Nov 1"]`))
+  accept(tab)
+  expect findings_shown(tab) == [
+    "Suds Car Wash", "Oct 19 – Oct 25", "3 set aside", "1 more at risk",
+    "Gull Point Fuel", "Oct 19 – Nov 1", "1 set aside", "2 more at risk",
+  ]
+  tab.click("Download cards")
+  expect tab.downloads()[0].body.utf8_lossy().lines()[1..] == [
+    "1001,Misused,Suds Car Wash,2026-10-19,2026-10-25,Any",
+    "1002,Misused,Suds Car Wash,2026-10-19,2026-10-25,Any",
+    "1003,Misused,Suds Car Wash,2026-10-19,2026-10-25,Any",
+    "2001,At risk,Suds Car Wash,2026-10-19,2026-10-25,Any",
+    "1004,Misused,Gull Point Fuel,2026-10-19,2026-11-01,Any",
+    "2001,At risk,Gull Point Fuel,2026-10-19,2026-11-01,Any",
+    "2002,At risk,Gull Point Fuel,2026-10-19,2026-11-01,Any",
   ]
 }
