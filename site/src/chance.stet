@@ -14,6 +14,10 @@ pub table Strength | label: Str | meaning: Str {
 const comparisons = Shop.all.size * quarter.windows.size
 
 pub fn strength(tally: Tally) -> Strength {
+  // These are the figures that README.md gives.
+  claim (result == :strong) == (probability(tally) * 2024.0 < 0.005)
+  claim (result != :chance) == (probability(tally) * 2024.0 < 0.2)
+
   expected_by_luck = probability(tally) * F64(comparisons)
   if expected_by_luck < 0.005 {
     :strong

@@ -18,6 +18,49 @@ test "the same gap is stronger with more cards behind it" {
 
 expect strength(counts(0, 0, 0, 0)) == :chance
 
+// Each comment has Fisher's probability times 2,024, worked out separately in exact fractions.
+test "at full size, the labels change at 0.005 and at 0.2" {
+  expect strength(counts(59, 150, 223, 1050)) == :strong   // 0.0049962
+  expect strength(counts(31, 150, 79, 1050)) == :possible  // 0.0050015
+  expect strength(counts(31, 75, 236, 1125)) == :possible  // 0.19973
+  expect strength(counts(65, 150, 291, 1050)) == :chance   // 0.20085
+}
+
+// Pascal's triangle, in which `ways[n][k]` counts the ways to choose k cards from n.
+fn triangle(rows: Int) -> List<List<Int>> {
+  var ways = List<List<Int>>()
+  for n in 0..rows {
+    row = List.filled_by(n + 1, k => if 0 < k < n {
+      ways[n - 1][k - 1] + ways[n - 1][k]
+    } else {
+      1
+    })
+
+    ways.push(row)
+  }
+
+  ways
+}
+
+test "with few cards, every label is as exact counting says, and no gap means Chance" {
+  (affected, unaffected) = (each(0, 1, 6, 15), each(0, 1, 12, 30))
+  ways = triangle(affected + unaffected + 1)
+  for hit in 0..=affected {
+    for spared in 0..=unaffected {
+      var as_bad = 0
+      for moved in 0..=min(affected - hit, spared) {
+        as_bad += ways[affected][hit + moved] * ways[unaffected][spared - moved]
+      }
+
+      all_ways = ways[affected + unaffected][hit + spared]
+      label = strength(counts(hit, affected, spared, unaffected))
+      expect (label == :strong) == (as_bad * 2024 * 200 < all_ways)
+      expect (label != :chance) == (as_bad * 2024 * 5 < all_ways)
+      if hit * unaffected <= spared * affected { expect label == :chance }
+    }
+  }
+}
+
 // Works a case as the page advises, by accepting the top suspect for as long as it's strong.
 fn solve(case: cases.Case) -> List<Shop> {
   var accepted = List<cards.Suspect>()
