@@ -30,6 +30,19 @@ fn list_windows() -> List<DateWindow> {
   found
 }
 
+// Whether `a` is the one to show when both windows have the same gap.
+pub spec fn is_preferred(a: DateWindow, b: DateWindow) -> Bool {
+  a.last - a.first < b.last - b.first
+    or (a.last - a.first == b.last - b.first and a.first <= b.first)
+}
+
+pub proof fn every_window_is_listed_in_order() {
+  claim every window: DateWindow { windows.has(window) }
+  claim every j in 0..windows.size {
+    every i in 0..=j { is_preferred(windows[i], windows[j]) }
+  }
+}
+
 pub fn DateWindow.length(self) -> Int { @last - @first + 1 }
 
 pub fn DateWindow.has_week(self, week: Week) -> Bool { @first <= week <= @last }

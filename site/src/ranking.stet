@@ -33,10 +33,17 @@ pub fn lead_for(cards: [Card], shop: Shop, terminal: Terminal?) -> Lead {
   claim result.scores == scan(cards, shop, terminal)
   claim result.best.suspect.shop == shop and result.best.suspect.terminal == terminal
   claim result.best.tally == tally(cards, result.best.suspect)
-  claim every window in quarter.windows {
+  claim every window: DateWindow {
     tally(cards, Suspect { shop, window, terminal }).gap() <= result.best.tally.gap()
   }
 
+  claim every window: DateWindow {
+    if tally(cards, Suspect { shop, window, terminal }).gap() == result.best.tally.gap() {
+      quarter.is_preferred(result.best.suspect.window, window)
+    }
+  }
+
+  proof quarter.every_window_is_listed_in_order()
   scores = scan(cards, shop, terminal)
   best = scores.max_by(score => score.tally.gap()) else panic("there's always a window")
   Lead { best, scores }
@@ -51,9 +58,22 @@ pub fn rank(cards: [Card], filter: Filter) -> List<Lead> {
   }
 
   claim every lead in result {
-    every window in quarter.windows {
+    every window: DateWindow {
       tally(cards, Suspect { ..lead.best.suspect, window }).gap() <= lead.best.tally.gap()
     }
+  }
+
+  // Of a shop's windows that tie, the shortest is shown, and then the earliest.
+  claim every lead in result {
+    every window: DateWindow {
+      if tally(cards, Suspect { ..lead.best.suspect, window }).gap() == lead.best.tally.gap() {
+        quarter.is_preferred(lead.best.suspect.window, window)
+      }
+    }
+  }
+
+  claim every lead in result {
+    lead.scores == scan(cards, lead.best.suspect.shop, filter.terminal)
   }
 
   // However large a shop is, it's listed only if a greater share of affected cards went there.
@@ -64,7 +84,7 @@ pub fn rank(cards: [Card], filter: Filter) -> List<Lead> {
 
   // No such shop is left out.
   claim every shop in Shop.all {
-    every window in quarter.windows {
+    every window: DateWindow {
       suspect = Suspect { shop, window, terminal: filter.terminal }
       if filter.allows(shop) and tally(cards, suspect).gap() > 0 {
         result.any(lead => lead.best.suspect.shop == shop)
@@ -79,9 +99,20 @@ pub fn rank(cards: [Card], filter: Filter) -> List<Lead> {
 
   claim every i in 1..result.size { result[i - 1].best.tally.gap() >= result[i].best.tally.gap() }
 
+  // Shops that tie keep the order of town.stet.
+  claim every i in 1..result.size {
+    (above, below) = (result[i - 1].best, result[i].best)
+    if above.tally.gap() == below.tally.gap() { Int(above.suspect.shop) < Int(below.suspect.shop) }
+  }
+
   var leads = List<Lead>()
   for at, shop in Shop.all {
     invariant every lead in leads { Int(lead.best.suspect.shop) < at }
+    invariant every j in 0..leads.size {
+      every i in 0..j {
+        Int(leads[i].best.suspect.shop) < Int(leads[j].best.suspect.shop)
+      }
+    }
 
     if not filter.allows(shop) { continue }
     lead = lead_for(cards, shop, filter.terminal)
@@ -92,10 +123,22 @@ pub fn rank(cards: [Card], filter: Filter) -> List<Lead> {
   leads
 }
 
+// The dossier's figures, and so what Accept would take, are those of the window that she chose.
+pub proof fn a_chosen_window_has_its_own_score(cards: [Card], suspect: Suspect) {
+  spec lead = lead_for(cards, suspect.shop, suspect.terminal)
+  claim lead.score_in(suspect.window) == Score { suspect, tally: tally(cards, suspect) }
+  claim lead.score_in(none) == lead.best
+
+  quarter.every_window_is_listed_in_order()
+}
+
 // Scores every shop that the filter allows in one window, whether or not it would be listed.
 pub fn survey(cards: [Card], filter: Filter, window: DateWindow) -> List<Score> {
+  claim result.map(score => score.suspect.shop) == Shop.all.filter(shop => filter.allows(shop))
   claim every score in result {
-    score.suspect.window == window and score.tally == tally(cards, score.suspect)
+    score.suspect.window == window
+      and score.suspect.terminal == filter.terminal
+      and score.tally == tally(cards, score.suspect)
   }
 
   Shop.all.filter(shop => filter.allows(shop)).map(shop => {

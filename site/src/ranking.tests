@@ -26,6 +26,11 @@ test "of windows that tie, the shortest wins, and then the earliest" {
   expect suspects(cards) == [suspect(:quill, 4, 4)]
 }
 
+test "shops that tie keep the town's order, whichever was visited first" {
+  cards = [card([bought(:quill, 2), bought(:crumb, 3), bought(:suds, 4), fraud(9)]), card([])]
+  expect suspects(cards) == [suspect(:suds, 4, 4), suspect(:quill, 2, 2), suspect(:crumb, 3, 3)]
+}
+
 test "a region narrows the shops, and a terminal narrows the purchases" {
   cards = [card([bought(:gull_fuel, 4), bought(:crumb, 5), fraud(9)]), card([])]
   expect suspects(cards, filter: Filter { region: :old_town }) == [suspect(:crumb, 5, 5)]

@@ -41,6 +41,12 @@ pub proof fn size_gains_nothing(small: Tally, large: Tally) {
 
 // This counts cards and not purchases, so each card counts once at most.
 pub fn tally(cards: [Card], suspect: Suspect) -> Tally {
+  spec affected = cards.filter(card => card.is_affected())
+  spec unaffected = cards.filter(card => not card.is_affected())
+  claim result.affected.cards == affected.size and result.unaffected.cards == unaffected.size
+  claim result.affected.visitors == affected.count(card => card.points_to(suspect))
+  claim result.unaffected.visitors == unaffected.count(card => card.points_to(suspect))
+
   Tally {
     affected: Share {
       visitors: cards.count(card => card.is_affected() and card.points_to(suspect)),

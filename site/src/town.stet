@@ -81,5 +81,7 @@ pub table Shop  | label: Str            | trade: Trade | region: Region | street
 }
 
 pub fn Shop.has(self, terminal: Terminal) -> Bool {
+  claim result == [@trade.usual, @trade.other].has(terminal)
+
   terminal == @trade.usual or terminal == @trade.other
 }
