@@ -1,5 +1,5 @@
 // Marks the accepted suspects against where the details really leaked.
-import ./cards { Suspect }
+import ./cards { Purchase, Suspect }
 
 pub type Outcome = found | other_weeks | missed | innocent
 
@@ -8,6 +8,25 @@ pub data Mark { suspect: Suspect, outcome: Outcome }
 
 // Returns a mark for each source, and then one for each accepted suspect that matches none.
 pub fn mark(sources: [Suspect], accepted: [Suspect]) -> List<Mark> {
+  claim result.size >= sources.size
+  claim every i, source in sources {
+    result[i].suspect == source and match result[i].outcome {
+      :missed => not accepted.any(suspect => overlaps(suspect, source))
+      :found => accepted.any(suspect => overlaps(suspect, source))
+        and accepted.all(
+          suspect => not overlaps(suspect, source) or suspect.window == source.window
+        )
+      :other_weeks =>
+        accepted.any(suspect => overlaps(suspect, source) and suspect.window != source.window)
+      :innocent => false
+    }
+  }
+
+  claim result[sources.size..]
+    == accepted
+      .filter(suspect => not sources.any(source => overlaps(suspect, source)))
+      .map(suspect => Mark { suspect, outcome: :innocent })
+
   innocent = accepted.filter(suspect => not sources.any(source => overlaps(suspect, source)))
   sources.map(source => Mark { suspect: source, outcome: outcome_for(source, accepted) })
     + innocent.map(suspect => Mark { suspect, outcome: :innocent })
@@ -21,6 +40,20 @@ fn outcome_for(source: Suspect, accepted: [Suspect]) -> Outcome {
 
 // Whether one purchase could have been taken by both.
 fn overlaps(a: Suspect, b: Suspect) -> Bool {
+  claim result == any purchase: Purchase { a.took(purchase) and b.took(purchase) }
+
+  // If there's such a purchase, this is one.
+  spec both = Purchase {
+    shop: a.shop,
+    terminal: a.terminal else (b.terminal else :counter),
+    at: max(a.window.start(), b.window.start()),
+    cents: 0,
+  }
+
+  prove every purchase: Purchase {
+    if a.took(purchase) and b.took(purchase) { a.took(both) and b.took(both) }
+  }
+
   a.shop == b.shop
     and a.window.first <= b.window.last
     and b.window.first <= a.window.last
@@ -37,4 +70,12 @@ pub fn headline(marks: [Mark]) -> Str {
   } else {
     "You found every leak."
   }
+}
+
+// She's told that she found every leak just when she did, and blamed nobody else.
+pub proof fn full_marks_are_earned(sources: [Suspect], accepted: [Suspect]) {
+  claim (headline(mark(sources, accepted)) == "You found every leak.")
+    == (not sources.is_empty()
+      and sources.all(source => accepted.any(suspect => overlaps(suspect, source)))
+      and accepted.all(suspect => sources.any(source => overlaps(suspect, source))))
 }
