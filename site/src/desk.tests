@@ -1,8 +1,7 @@
 import test_tabs { css, open_tab, wait }
 import ./cases
 import ./model
-import ./quarter { DateWindow }
-import ./reading { accept, dossier, findings_shown, merchants, open_eighteen_cards, rows }
+import ./reading { accept, as_shown, dossier, findings_shown, merchants, open_eighteen_cards, rows }
 
 with test_tabs
 
@@ -149,13 +148,6 @@ test "the first case runs out of strong leads after its two sources" {
   expect merchants(tab)[0] == "Boathouse Grill" and not tab.is_visible(quiet)
   accept(tab)
   expect tab.is_visible(quiet)
-}
-
-fn as_shown(row: model.Row) -> Text {
-  weeks = DateWindow { first: row.first, last: row.last }.label()
-  hit = 100.0 * F64(row.hit) / F64(row.affected)
-  spared = 100.0 * F64(row.spared) / F64(row.unaffected)
-  "{row.shop.label} | {weeks} | {hit.to_fixed(1)}% | {spared.to_fixed(1)}% | +{(hit - spared).to_fixed(1)}"
 }
 
 test "a full-size case reads as a plain model says, before and after an acceptance" {

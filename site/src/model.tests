@@ -14,7 +14,7 @@ pub data Row {
 
 pub fn Row.gap(self) -> Int { @hit * @unaffected - @spared * @affected }
 
-fn was_misused(card: Card) -> Bool { card.purchases.any(purchase => purchase.is_fraud) }
+pub fn was_misused(card: Card) -> Bool { card.purchases.any(purchase => purchase.is_fraud) }
 
 fn visited(card: Card, shop: Shop, first: Int, last: Int, terminal: Terminal?) -> Bool {
   for purchase in card.purchases {
@@ -32,32 +32,38 @@ pub fn without(cards: [Card], row: Row, terminal: Terminal?) -> List<Card> {
   )
 }
 
-pub fn rows(cards: [Card], region: Region?, terminal: Terminal?) -> List<Row> {
-  affected = cards.filter(card => was_misused(card))
-  unaffected = cards.filter(card => not was_misused(card))
-  var found = List<Row>()
-  for shop in Shop.all {
-    if region is some(wanted) and shop.region != wanted { continue }
-    var best: Row? = none
-    for length in 1..=4 {
-      for first in 0..=13 - length {
-        last = first + length - 1
-        row = Row {
-          shop,
-          first,
-          last,
-          hit: affected.count(card => visited(card, shop, first, last, terminal)),
-          affected: affected.size,
-          spared: unaffected.count(card => visited(card, shop, first, last, terminal)),
-          unaffected: unaffected.size,
-        }
-
-        if row.gap() > (best.map(it => it.gap()) else 0) { best = row }
-      }
+pub fn row_at(cards: [Card], shop: Shop, first: Int, last: Int, terminal: Terminal?) -> Row {
+  var row = Row { shop, first, last, hit: 0, affected: 0, spared: 0, unaffected: 0 }
+  for card in cards {
+    visit = Int(visited(card, shop, first, last, terminal))
+    if was_misused(card) {
+      row.hit += visit
+      row.affected += 1
+    } else {
+      row.spared += visit
+      row.unaffected += 1
     }
-
-    if best is some(row) { found.push(row) }
   }
 
-  found.sorted_by(row => -row.gap())
+  row
+}
+
+pub fn best_row(cards: [Card], shop: Shop, terminal: Terminal?) -> Row {
+  var best = row_at(cards, shop, 0, 0, terminal)
+  for length in 1..=4 {
+    for first in 0..=13 - length {
+      row = row_at(cards, shop, first, first + length - 1, terminal)
+      if row.gap() > best.gap() { best = row }
+    }
+  }
+
+  best
+}
+
+pub fn rows(cards: [Card], region: Region?, terminal: Terminal?) -> List<Row> {
+  Shop.all
+    .filter(shop => region is none or region == shop.region)
+    .map(shop => best_row(cards, shop, terminal))
+    .filter(row => row.gap() > 0)
+    .sorted_by(row => -row.gap())
 }

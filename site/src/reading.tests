@@ -1,5 +1,7 @@
 // Ways for the page tests to read the page back.
 import test_tabs { BrowserTab, css, open_tab, wait }
+import ./model
+import ./quarter { DateWindow }
 
 // The cards of this case are written out in practice.stet.
 pub fn open_eighteen_cards() -> BrowserTab { open_tab("/?case=5") }
@@ -18,6 +20,14 @@ pub fn rows(tab: BrowserTab) -> List<Text> {
   }
 
   lines
+}
+
+// Returns the line that `rows` should give for a row of the model.
+pub fn as_shown(row: model.Row) -> Text {
+  weeks = DateWindow { first: row.first, last: row.last }.label()
+  hit = 100.0 * F64(row.hit) / F64(row.affected)
+  spared = 100.0 * F64(row.spared) / F64(row.unaffected)
+  "{row.shop.label} | {weeks} | {hit.to_fixed(1)}% | {spared.to_fixed(1)}% | +{(hit - spared).to_fixed(1)}"
 }
 
 // Returns the open suspect's name and weeks, and then its sum.

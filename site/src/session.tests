@@ -1,0 +1,156 @@
+// Works the eighteen-card case at random, on the page and on paper, and compares them at each step.
+import random { Rng }
+import test_tabs { BrowserTab, css, wait }
+import ./cards { Card }
+import ./model { Row }
+import ./practice
+import ./quarter { DateWindow }
+import ./reading { accept, as_shown, findings_shown, open_eighteen_cards, rows }
+import ./town { Region, Shop, Terminal }
+
+with test_tabs
+
+// Each choice is among the few that matter in this case, so that steps often meet.
+const regions: List<Region?> = [none, none, :harbor, :riverside]
+const terminals: List<Terminal?> = [none, none, :pump, :counter]
+const windows = [weeks(2, 2), weeks(3, 3), weeks(2, 3), weeks(6, 6), weeks(7, 7), weeks(1, 4)]
+
+fn weeks(first: Int, last: Int) -> DateWindow { DateWindow { first, last } }
+
+type Step = region | terminal | pick | window | reopen | accept | undo | reload
+
+data Noted { row: Row, terminal: Terminal? }
+
+type Paper {
+  region: Region? = none,
+  terminal: Terminal? = none,
+  shop: Shop? = none,
+  window: DateWindow? = none,
+  noted: List<Noted> = [],
+}
+
+// The cards that are left after the first `count` findings.
+fn Paper.cards(self, count: Int) -> List<Card> {
+  var left = practice.make_cards()
+  for it in @noted[..count] { left = model.without(left, it.row, it.terminal) }
+  left
+}
+
+fn Paper.rows(self) -> List<Row> { model.rows(@cards(@noted.size), @region, @terminal) }
+
+fn Paper.open_row(self) -> Row? {
+  shop = @shop else return @rows().first()
+  is_elsewhere = @region is some(region) and region != shop.region
+  lacks_terminal = @terminal is some(terminal) and not shop.has(terminal)
+  if is_elsewhere or lacks_terminal { return @rows().first() }
+  window = @window else return model.best_row(@cards(@noted.size), shop, @terminal)
+  model.row_at(@cards(@noted.size), shop, window.first, window.last, @terminal)
+}
+
+fn scope(row: Row, terminal: Terminal?) -> Text {
+  dates = weeks(row.first, row.last).label()
+  if terminal is some(it) { "{dates} · {it.label} only" } else { dates }
+}
+
+// Takes a step in both, unless the page doesn't offer it just now.
+fn Paper.follow(edit self, step: Step, tab: BrowserTab, edit rng: Rng) {
+  match step {
+    :region => {
+      @region = regions[rng.below(regions.size)]
+      tab.click(@region?.label else "All regions")
+    }
+    :terminal => {
+      @terminal = terminals[rng.below(terminals.size)]
+      tab.click(@terminal?.label else "All types")
+    }
+    :pick => {
+      listed = @rows()
+      if listed.is_empty() { return }
+      shop = listed[rng.below(listed.size)].shop
+      tab.click(css(".merchant", text: shop.label))
+      @shop = shop
+      @window = none
+    }
+    :window => {
+      row = @open_row() else return
+      window = windows[rng.below(windows.size)]
+      if window == weeks(row.first, row.last) { return }
+      tab.click(css(`input[aria-label="` + window.label() + `"]`))
+      @shop = row.shop
+      @window = window
+    }
+    :accept => {
+      row = @open_row() else return
+      if row.gap() <= 0 { return }
+      accept(tab)
+      @noted.push(Noted { row, terminal: @terminal })
+      @shop = none
+    }
+    :undo => if tab.is_visible("Undo") {
+      tab.click("Undo")
+      @noted.truncate(@noted.size - 1)
+    }
+    :reopen => if not @noted.is_empty() {
+      it = @noted.remove(rng.below(@noted.size))
+      tab.click("Reopen {it.row.shop.label}, {scope(it.row, it.terminal)}")
+      wait(1s)
+    }
+    :reload => {
+      tab.reload()
+      self = Paper { noted: @noted }
+    }
+  }
+}
+
+fn Paper.compare(self, tab: BrowserTab) {
+  expect rows(tab) == @rows().map(as_shown)
+
+  var findings = List<Text>()
+  for at, it in @noted {
+    now = model.row_at(@cards(at), it.row.shop, it.row.first, it.row.last, it.terminal)
+    findings.push(now.shop.label)
+    findings.push(scope(now, it.terminal))
+    findings.push("{now.hit} set aside")
+    findings.push("{now.spared} more at risk")
+  }
+
+  expect findings_shown(tab) == findings
+  unexplained = @cards(@noted.size).count(card => model.was_misused(card))
+  expect tab.count(css(".tile.affected, .tile.unexplained")) == unexplained
+
+  row = @open_row() else {
+    expect tab.count(css(".dossier")) == 0
+    return
+  }
+
+  expect tab.texts(css(".dossier h2, .sum .affected small, .sum .unaffected small")) == [
+    "{row.shop.label}",
+    "{row.hit} of {row.affected} affected",
+    "{row.spared} of {row.unaffected} unaffected",
+  ]
+  expect tab.texts(css(".dossier .scope"))[0].ends_with(scope(row, @terminal))
+  expect tab.texts(css(".audit strong")) == [row.hit.with_noun("card", "cards")]
+  expect tab.count(css(".timeline .counted")) == row.hit
+  expect tab.count(css(".tile.affected")) == row.hit
+  expect tab.is_disabled(css("#accept")) == (row.gap() <= 0)
+}
+
+// Acceptances outnumber the steps that take one back, so that findings pile up.
+const mix: List<Step> = [
+  :region, :terminal, :terminal, :pick, :pick, :window, :window, :window, :accept, :accept, :accept,
+  :accept, :reopen, :reopen, :undo, :reload,
+]
+
+test "the page agrees with the paper, whatever she does" {
+  set_time_limit(120s)
+  var rng = random.new(each(0..10)), paper = Paper {}, most_findings = 0
+  tab = open_eighteen_cards()
+  for _ in 0..40 {
+    paper.follow(mix[rng.below(mix.size)], tab, edit rng)
+    paper.compare(tab)
+    most_findings = max(most_findings, paper.noted.size)
+  }
+
+  // A session that accepted next to nothing would show little.
+  expect most_findings >= 2
+}
