@@ -43,6 +43,13 @@ test "another case opens with no filter, and Back returns" {
   expect merchants(tab).size == 3
 }
 
+test "another case opens on its top suspect, and not on the one that was picked" {
+  tab = open_eighteen_cards()
+  tab.click("Suds Car Wash")
+  tab.type("Case", "In plain sight")
+  expect tab.texts(css(".dossier h2")) == ["Colossal Superstore"]
+}
+
 test "a random case is still there after a reload" {
   tab = open_eighteen_cards()
   tab.click("Random case")

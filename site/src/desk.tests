@@ -1,4 +1,4 @@
-import test_tabs { css, open_tab, wait }
+import test_tabs { BrowserTab, css, open_tab, wait }
 import ./cases
 import ./model
 import ./reading { accept, as_shown, dossier, findings_shown, merchants, open_eighteen_cards, rows }
@@ -7,6 +7,10 @@ with test_tabs
 
 const gull_point: List<Text> = [
   "Gull Point Fuel", "Oct 19 – Nov 1", "4 set aside", "2 more at risk",
+]
+
+const boathouse: List<Text> = [
+  "Boathouse Grill", "Nov 16 – Nov 29", "2 set aside", "1 more at risk",
 ]
 
 test "accepting a suspect drops its neighbor, and reveals the second source" {
@@ -129,6 +133,53 @@ test "two tabs that work on one case keep each other's findings" {
   expect first.is_visible("All are explained.")
 }
 
+test "Undo takes back her own finding, and not one that another tab has added since" {
+  (first, second) = (open_eighteen_cards(), open_eighteen_cards())
+  accept(first)
+  accept(second)
+  first.click("Undo")
+  wait(1s)
+  expect findings_shown(first) == boathouse and findings_shown(second) == boathouse
+}
+
+const saved_gull_point = `{"shop":"gull_fuel","window":{"first":2,"last":3}}`
+const saved_pumps = `{"shop":"gull_fuel","window":{"first":2,"last":3},"terminal":"pump"}`
+const saved_boathouse = `{"shop":"boathouse","window":{"first":6,"last":7}}`
+
+// Saves findings for the eighteen cards as another tab would, a moment before this one hears of it.
+fn save_unheard(tab: BrowserTab, suspects: [Str]) {
+  tab.store(:local, "findings", `{"accepted":[[5,[` + suspects.join(",") + "]]]}", is_heard: false)
+}
+
+test "accepting and reopening keep a finding that this tab hasn't yet heard of" {
+  tab = open_eighteen_cards()
+  save_unheard(tab, [saved_boathouse])
+  accept(tab)
+  expect findings_shown(tab) == boathouse + gull_point
+
+  save_unheard(tab, [saved_boathouse, saved_pumps, saved_gull_point])
+  tab.click("Reopen Boathouse Grill, Nov 16 – Nov 29")
+  expect tab.texts(css(".finding div:first-child small"))
+    == ["Oct 19 – Nov 1 · Fuel pump only", "Oct 19 – Nov 1"]
+}
+
+test "a suspect that another tab has just accepted isn't added twice, or offered for Undo" {
+  tab = open_eighteen_cards()
+  save_unheard(tab, [saved_gull_point])
+  accept(tab)
+  expect not tab.is_visible("Undo")
+  tab.reload()
+  expect findings_shown(tab) == gull_point
+}
+
+test "Reopen keeps a finding that differs only in its terminal" {
+  tab = open_eighteen_cards()
+  save_unheard(tab, [saved_pumps, saved_gull_point])
+  tab.reload()
+  tab.click("Reopen Gull Point Fuel, Oct 19 – Nov 1 · Fuel pump only")
+  expect findings_shown(tab) == gull_point
+}
+
 test "saved text that can't be read is ignored" {
   tab = open_eighteen_cards()
   tab.store(
@@ -138,6 +189,23 @@ test "saved text that can't be read is ignored" {
   )
   tab.reload()
   expect merchants(tab).size == 3
+}
+
+test "saved findings are read, unless one has weeks or a shop that can't be" {
+  tab = open_eighteen_cards()
+  save_unheard(tab, [saved_gull_point])
+  tab.reload()
+  expect findings_shown(tab) == gull_point
+
+  impossible = each(
+    `{"shop":"crumb","window":{"first":9,"last":2}}`,
+    `{"shop":"crumb","window":{"first":2,"last":6}}`,
+    `{"shop":"crumb","window":{"first":12,"last":13}}`,
+    `{"shop":"nowhere","window":{"first":2,"last":3}}`,
+  )
+  save_unheard(tab, [saved_gull_point, impossible])
+  tab.reload()
+  expect findings_shown(tab).is_empty() and merchants(tab).size == 3
 }
 
 test "the first case runs out of strong leads after its two sources" {
