@@ -16,14 +16,20 @@ pub fn Row.gap(self) -> Int { @hit * @unaffected - @spared * @affected }
 
 pub fn was_misused(card: Card) -> Bool { card.purchases.any(purchase => purchase.is_fraud) }
 
-fn visited(card: Card, shop: Shop, first: Int, last: Int, terminal: Terminal?) -> Bool {
+// Counts the purchases there that came before any fraud.
+pub fn visits(card: Card, shop: Shop, first: Int, last: Int, terminal: Terminal?) -> Int {
+  var count = 0
   for purchase in card.purchases {
     if purchase.shop != shop or not first <= purchase.at / 10_080 <= last { continue }
     if terminal is some(wanted) and purchase.terminal != wanted { continue }
-    if not card.purchases.any(other => other.is_fraud and other.at <= purchase.at) { return true }
+    if not card.purchases.any(other => other.is_fraud and other.at <= purchase.at) { count += 1 }
   }
 
-  false
+  count
+}
+
+pub fn visited(card: Card, shop: Shop, first: Int, last: Int, terminal: Terminal?) -> Bool {
+  visits(card, shop, first, last, terminal) > 0
 }
 
 pub fn without(cards: [Card], row: Row, terminal: Terminal?) -> List<Card> {

@@ -1,4 +1,7 @@
-import test_tabs { css }
+import test_tabs { css, open_tab }
+import ../cards { Card }
+import ../cases
+import ../model
 import ../reading { open_eighteen_cards }
 
 with test_tabs
@@ -38,4 +41,52 @@ test "a card that came only after its fraud is shown, and isn't counted" {
   expect tab.attribute(css(".timeline .too_late"), "style") == "left: 85.2%;"
   expect tab.attribute(css(".timeline .fraud"), "style") == "left: 74.2%;"
   expect tab.attribute(css(".band"), "style") == "left: 84.6%; width: 7.7%;"
+}
+
+// The second case's leak is in the superstore's kiosks, and many of its cards used the counter too.
+fn kiosk_visits(card: Card) -> Int { model.visits(card, :colossal, 4, 5, :kiosk) }
+
+fn used_the_counter(card: Card) -> Bool { model.visited(card, :colossal, 4, 5, :counter) }
+
+fn kiosk_victims() -> List<Card> {
+  cases.open(2).cards
+    .filter(card => model.was_misused(card) and kiosk_visits(card) > 0)
+    .sorted_by(card => card.number)
+}
+
+test "at full size, the sentence and every page of cards follow the terminal filter" {
+  set_time_limit(120s)
+  victims = kiosk_victims()
+  purchases = victims.sum(kiosk_visits)
+  expect victims.any(used_the_counter)
+
+  tab = open_tab("/?case=2")
+  tab.click("Kiosk")
+  expect tab.texts(css(".audit")) == [
+    "Affected cards made {purchases} purchases here in these weeks. Less 0 from the first fraud on, and {purchases - victims.size} repeats, that leaves {victims.size} cards.",
+  ]
+  for i, page in victims.chunks(10) {
+    if i > 0 {
+      tab.click(css(`[aria-label="Pages of cards"] [aria-label="Next page"]`))
+    }
+
+    expect tab.texts(css(".evidence tbody td:first-child")) == page.map(card => "•• {card.number}")
+    expect tab.count(css(".timeline .counted")) == page.size
+    expect tab.count(css(".timeline .repeat")) == page.sum(kiosk_visits) - page.size
+  }
+
+  // Another suspect's cards start from their first page.
+  tab.click("All types")
+  expect tab.texts(css(`[aria-label="Pages of cards"] [aria-current]`)) == ["1"]
+}
+
+test "under a terminal filter, a statement marks only the visits to that terminal" {
+  victim = kiosk_victims().first_where(used_the_counter) else panic("some victim used both")
+  tab = open_tab("/?case=2")
+  tab.click("Kiosk")
+  tab.click(css(`.tile[aria-label="Card ` + "{victim.number}" + `"]`))
+  marked = tab.texts(css(".purchases tbody td"))
+    .chunks(5)
+    .filter(cells => cells[4] == "Counts" or cells[4] == "Repeat")
+  expect marked.size == kiosk_visits(victim) and marked.all(cells => cells[2] == "Kiosk")
 }

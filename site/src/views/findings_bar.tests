@@ -1,5 +1,8 @@
-import test_tabs { css }
+import test_tabs { css, open_tab }
+import ../cases
+import ../model
 import ../reading { accept, findings_shown, open_eighteen_cards }
+import ../town { Shop }
 
 with test_tabs
 
@@ -48,4 +51,28 @@ test "a card that two findings took is at risk under each, but misused under onl
     "2001,At risk,Gull Point Fuel,2026-10-19,2026-11-01,Any",
     "2002,At risk,Gull Point Fuel,2026-10-19,2026-11-01,Any",
   ]
+}
+
+test "a full-size download has every card that a plain model lists, in order of number" {
+  set_time_limit(120s)
+  tab = open_tab("/")
+  accept(tab)
+  accept(tab)
+  tab.click("Download cards")
+
+  var expected = List<Text>(), left = cases.open(1).cards.sorted_by(card => card.number)
+  for (shop, first, last, place) in [
+    (Shop.gull_fuel, 2, 4, "Gull Point Fuel,2026-10-19,2026-11-08,Any"),
+    (Shop.boathouse, 6, 7, "Boathouse Grill,2026-11-16,2026-11-29,Any"),
+  ] {
+    taken = left.filter(card => model.visited(card, shop, first, last, none))
+    misused = taken.filter(card => model.was_misused(card)).map(card => card.number)
+    at_risk = taken.filter(card => not model.was_misused(card)).map(card => card.number)
+    expected.append(misused.map(number => "{number},Misused,{place}"))
+    expected.append(at_risk.map(number => "{number},At risk,{place}"))
+    left.retain(card => not misused.has(card.number))
+  }
+
+  expect expected.size > 200
+  expect tab.downloads()[0].body.utf8_lossy().lines()[1..].join("\n") == expected.join("\n")
 }

@@ -27,6 +27,15 @@ test "a card that's been set aside is read against its finding" {
   expect tab.texts(css(".note")) == ["Counts", "Fraud", "Too late to count"]
 }
 
+test "a card is read against its own finding, when that isn't the first" {
+  tab = open_eighteen_cards()
+  accept(tab)
+  accept(tab)
+  tab.click(css(`.tile[aria-label="Card 1005"]`))
+  expect tab.has_text(css(".standing"), "Explained by Boathouse Grill, Nov 16 – Nov 29.")
+  expect tab.texts(css(".note")) == ["Counts", "Fraud", "Too late to count"]
+}
+
 test "going back to another case closes the statement for good" {
   tab = open_eighteen_cards()
   tab.type("Case", "The rumor")
