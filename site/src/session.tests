@@ -105,6 +105,20 @@ fn Paper.follow(edit self, step: Step, tab: BrowserTab, edit rng: Rng) {
 fn Paper.compare(self, tab: BrowserTab) {
   expect rows(tab) == @rows().map(as_shown)
 
+  // Each row says how far the latest finding moved it, under the filter that's on now.
+  earlier = model.rows(@cards(max(@noted.size - 1, 0)), @region, @terminal).map(row => row.shop)
+  var moves = List<Text>()
+  for now, row in @rows() {
+    match earlier.find(row.shop) {
+      none => moves.push("new")
+      some(was) if was > now => moves.push("▲{was - now}")
+      some(was) if was < now => moves.push("▼{now - was}")
+      else => {}
+    }
+  }
+
+  expect tab.texts(css(".move")) == moves
+
   var findings = List<Text>()
   for at, it in @noted {
     now = model.row_at(@cards(at), it.row.shop, it.row.first, it.row.last, it.terminal)

@@ -28,3 +28,8 @@ test "with an empty group there's nothing to compare" {
   lonely = tally([card([bought(:crumb, 2), fraud(9)])], suspect(:crumb, 2, 2))
   expect lonely.points() == 0.0 and lonely.unaffected.percent() == 0.0
 }
+
+test "the points that are shown are the difference of the percentages that are shown" (it: Tally) {
+  if it.affected.cards == 0 or it.unaffected.cards == 0 { return }
+  expect it.points().is_near(it.affected.percent() - it.unaffected.percent(), 1e-9)
+}

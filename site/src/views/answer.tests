@@ -20,6 +20,14 @@ test "the answer marks what was found, missed and wrongly blamed" {
   expect tab.count(css(".answer")) == 0
 }
 
+test "a leak that she caught in only some of its weeks is found, and says so" {
+  tab = open_eighteen_cards()
+  tab.click(css(`input[aria-label="Oct 19 – Oct 25"]`))
+  accept(tab)
+  tab.click("Reveal the answer")
+  expect tab.texts(css(".answer .badge")) == ["Found, but your weeks differ", "Missed"]
+}
+
 test "the answer doesn't stay open to give the next case away" {
   tab = open_eighteen_cards()
   tab.click("Reveal the answer")

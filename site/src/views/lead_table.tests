@@ -3,6 +3,8 @@ import ../reading { accept, merchants, open_eighteen_cards }
 
 with test_tabs
 
+const mondays = List.filled_by(quarter.week_count, week => quarter.week_label(week))
+
 test "a row's bars and week strip are drawn from its own figures" {
   tab = open_eighteen_cards()
   suds = ".leads tbody tr:nth-child(2)"
@@ -33,6 +35,7 @@ test "the list and the dossier say how strong a lead is" {
   expect tab.texts(css(".leads .strength"))[3..7] == ["Strong", "Chance", "Chance", "Possible"]
   tab.click("Dockside Market")
   expect tab.texts(css(".advice .strength")) == ["Chance"]
+  expect tab.has_text(css(".advice"), "luck alone could make a gap like this")
 }
 
 test "the rumor's giant is only chance, and a kiosk's leak sharpens under its filter" {
@@ -45,4 +48,35 @@ test "the rumor's giant is only chance, and a kiosk's leak sharpens under its fi
   tab.click("Kiosk")
   sharp = tab.texts(css(".leads .gap"))[0].to_float() else panic("a gap is a number")
   expect merchants(tab)[0] == "Colossal Superstore" and sharp > blurred + 10.0
+}
+
+test "one Possible lead, even below a Chance one, keeps the list from being called luck" {
+  quiet = "Nothing in this list stands out from luck."
+  tab = open_tab("/?case=101")
+  tab.click("Counter")
+  accept(tab)
+  tab.click("All types")
+  expect tab.texts(css(".leads .strength"))[..3] == ["Chance", "Possible", "Chance"]
+  expect not tab.is_visible(quiet)
+  tab.click("Online")
+  expect tab.is_visible(quiet)
+}
+
+test "the list sorts by date, by the affected share and by gap" {
+  tab = open_tab("/")
+  tab.click("Riverside")
+  tab.click("Weeks")
+  starts = tab.texts(css(".leads .weeks")).map(weeks => {
+    mondays.find_where(monday => weeks.starts_with("{monday} –"))
+      else panic("it starts on a Monday")
+  })
+
+  expect starts.size == 9 and starts == starts.sorted()
+
+  for (column, figure) in [("Cards used there", ".affected .figure"), ("Gap", ".gap")] {
+    tab.click(column)
+    figures = tab.texts(css(".leads " + figure))
+      .map(text => { text.replace("%", "").to_float() else panic("it's a number") })
+    expect figures.size == 9 and figures.is_sorted_by(it => it)
+  }
 }

@@ -1,4 +1,4 @@
-import test_tabs { css }
+import test_tabs { css, open_tab }
 import ../reading { dossier, merchants, open_eighteen_cards }
 
 with test_tabs
@@ -28,4 +28,15 @@ test "the dots follow the filters" {
   tab.click("Fuel pump")
   expect tab.count(css(".dot")) == 4
   expect tab.is_visible("Gull Point Fuel: 66.7% of affected, 8.3% of unaffected")
+}
+
+test "only a Strong dot stands out, and the shop that's busiest with unaffected cards is named" {
+  tab = open_tab("/")
+  tab.click("Harbor")
+  expect tab.count(css(".dot.strong")) == 3
+  expect tab.texts(css(".dot .name")) == ["Gull Point Fuel", "Dockside Market"]
+
+  tab.click("Riverside")
+  tab.click("Towpath Cycles")
+  expect tab.texts(css(".advice .strength")) == ["Possible"] and tab.count(css(".dot.strong")) == 0
 }

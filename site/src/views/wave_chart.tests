@@ -16,6 +16,10 @@ test "the tiles show what's been set aside, and what the open suspect would expl
   expect colors(tab) == [3, 0, 2, 1]
   accept(tab)
   expect colors(tab) == [3, 2, 1, 0]
+
+  // Each finding has its tiles' color.
+  expect tab.has_text(css(".finding.source-0"), "Suds Car Wash")
+  expect tab.has_text(css(".finding.source-1"), "Boathouse Grill")
 }
 
 test "a card is on the day of its first fraud" {
