@@ -128,8 +128,6 @@ pub proof fn every_misused_card_is_accounted_for(cards: [Card], accepted: [Suspe
     == cards.count(card => card.is_affected())
 
   accounted_for_so_far(cards, accepted, accepted.size)
-  prove remaining(cards, accepted).count(card => card.is_affected())
-    == cards.count(card => is_left(card, accepted, accepted.size))
 }
 
 proof fn accounted_for_so_far(cards: [Card], accepted: [Suspect], count: Int) {

@@ -9,7 +9,11 @@ import ./tally { tally }
 data Saved { accepted: Map<CaseNumber, List<Suspect>> = Map() }
 Saved is Json
 
-fn Saved.accepted_in(self, number: CaseNumber) -> List<Suspect> { @accepted.get(number) else [] }
+fn Saved.accepted_in(self, number: CaseNumber) -> List<Suspect> {
+  claim if @accepted.has(number) { @accepted.get(number) == result } else { result.is_empty() }
+
+  @accepted.get(number) else []
+}
 
 fn Saved.accept(edit self, case: Case, suspect: Suspect) -> Bool {
   spec before = old @accepted_in(case.number)

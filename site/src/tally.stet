@@ -87,6 +87,13 @@ pub fn scan(cards: [Card], shop: Shop, terminal: Terminal?) -> List<Score> {
 
   affected = trails(cards, shop, terminal, is_affected: true)
   unaffected = trails(cards, shop, terminal, is_affected: false)
+
+  // The two groups' trails give the same counts as the plain tally.
+  prove every window: DateWindow {
+    counted = tally(cards, Suspect { shop, window, terminal })
+    affected.share(window) == counted.affected and unaffected.share(window) == counted.unaffected
+  }
+
   quarter.windows.map(window => Score {
     suspect: Suspect { shop, window, terminal },
     tally: Tally { affected: affected.share(window), unaffected: unaffected.share(window) },
