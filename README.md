@@ -29,18 +29,34 @@ These are proved for any cards and purchases, in any order.
 | **A card counts once** for a merchant and window, however often it shopped there. | cards.stet, tally.stet |
 | **A purchase after a card's first fraud never counts.** One counts only if it's earlier than every fraud on the card, and adding a later one changes nothing that the card points to. | cards.stet |
 | **Size gains nothing.** A merchant is listed only if a greater share of affected cards went there. Adding the same share of each group to its visitors leaves its gap as it was. | ranking.stet, tally.stet |
-| Every merchant that fits the filter and has a gap above zero is listed once, with the right counts, in a window with its widest gap. The widest comes first. | ranking.stet |
+| Every merchant that fits the filter and has a gap above zero in any window of one to four weeks is listed once, with the right counts, in a window with its widest gap. The widest comes first, and ties are broken as described below. | ranking.stet, quarter.stet |
+| A window that she chooses has its own counts. The plot has every merchant that fits the filter, with its counts on that terminal. | ranking.stet |
 | Accepting a suspect sets aside just the affected cards that count for it, and no unaffected card. | findings.stet |
 | A suspect can be accepted just when its gap among the remaining cards is above zero, and it then has no affected cards left. | findings.stet |
+| Reopening takes back that one finding, and keeps the others in order, even at the same merchant. Reopening what was just accepted leaves the findings as they were. Neither step changes another case's. | findings.stet, notebook.stet |
+| Every misused card is either still unexplained, or listed under just the earliest finding that explains it. A finding's at-risk cards are all the unaffected cards that it took. | findings.stet |
+| The purchases behind a count are split exactly into too late, repeats and counted, and leave out other terminals. Each purchase on a card has the role that fits it. | audit.stet |
+| Each misused card has one tile, on the day of its first fraud, marked as set aside, suspected or left over. | wave.stet |
+| The answer marks each leak as found, found in other weeks or missed, and each finding that overlaps no leak as wrongly blamed. It says "You found every leak." just when there was one, none was missed and nobody was wrongly blamed. | verdict.stet |
+| The labels change at the limits given below. Working out the probability is only tested. | chance.stet |
+
+The proofs stop at the values that these functions return. They don't cover which cards, filter or
+suspect the page passes in, what it draws from the result, or the browser's storage. Nor do they rule
+out a panic: an index or a sum that the compiler can't prove safe is checked at run time.
 
 ## What's only tested
 
-- That the list of windows is complete, and how ties are broken. The whole ranking is compared with
-  a slow, plain model, on generated cards and on a full-size case.
-- All that the page shows and saves, including percentages, charts, each finding's cards, the
-  download and the answer. Page tests read them back, mostly against the eighteen-card case, whose
-  figures were worked out by hand.
-- The Strong, Possible and Chance labels.
+- All that the page shows, including percentages, charts and the download. Page tests read them back
+  against the eighteen-card case, whose figures were worked out by hand. The list, the download and
+  the cards behind a count are also compared with a slow, plain model on full-size cases.
+- That the controls do what they say. Ten random sessions of forty steps filter, pick, accept, undo,
+  reopen and reload, and the page is compared with that model after each step.
+- Saving: that findings outlast a reload, that two tabs keep each other's, and that saved text which
+  can't be right is ignored. A browser has no lock on its storage, so if two tabs save within a few
+  milliseconds, one change can still be lost.
+- Fisher's probability, against exact counting for up to 45 cards, and just either side of each
+  limit for 1,200.
+- The answer's other headlines, and the order of tiles within a day.
 - The made-up cases. Following the Strong leads finds just the planted merchants in the four large
   written cases and in twenty random ones. In one trial of 300 random cases it blamed no innocent
   merchant, and missed a faint leak in five.
@@ -58,13 +74,16 @@ These are proved for any cards and purchases, in any order.
   A card that two findings took is at risk under both, and has a row for each in the download. So
   the findings' at-risk counts can add up to more than the number of cards at risk.
 - A misused card that two findings explain is credited to the earlier.
+- The answer counts a leak as found if a finding at that merchant shares a week with it, and isn't
+  confined to another terminal. It says so if the weeks differ.
 - Luck makes wider gaps at a busy shop than at a quiet one, so a busy one can still drift up the
   list. The labels allow for that, and never change the order. They come from Fisher's exact test,
   multiplied by the 2,024 pairs of merchant and window. Strong is under 0.005, and Possible under 0.2.
 
 ## The code
 
-Everything is in site/src, with each file's tests beside it.
+Everything is in site/src, with each file's tests beside it. The plain model is in model.tests, and
+the random sessions are in session.tests.
 
 - **The rules** have no vars or views: cards, tally, ranking, findings, audit, chance, wave, verdict
   and report.
