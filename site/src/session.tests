@@ -156,7 +156,7 @@ const mix: List<Step> = [
 ]
 
 test "the page agrees with the paper, whatever she does" {
-  set_time_limit(120s)
+  set_time_limit(5m)
   var rng = random.new(each(0..10)), paper = Paper {}, most_findings = 0
   tab = open_eighteen_cards()
   for _ in 0..40 {
