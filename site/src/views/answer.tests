@@ -1,5 +1,5 @@
-import test_tabs { css }
-import ../reading { accept, open_eighteen_cards }
+import test_tabs { css, open_tab }
+import ../reading { accept, merchants, open_eighteen_cards }
 
 with test_tabs
 
@@ -26,6 +26,21 @@ test "a leak that she caught in only some of its weeks is found, and says so" {
   accept(tab)
   tab.click("Reveal the answer")
   expect tab.texts(css(".answer .badge")) == ["Found, but your weeks differ", "Missed"]
+}
+
+test "a leak that she caught at only one of its terminals is found, and says so" {
+  tab = open_tab("/?case=3")
+  accept(tab)
+  accept(tab)
+  tab.click("Counter")
+  tab.click(css(".merchant", text: "Starlite Cinema"))
+  accept(tab)
+
+  // Its kiosks leaked too, so it's still the top suspect.
+  tab.click("All types")
+  expect merchants(tab)[0] == "Starlite Cinema"
+  tab.click("Reveal the answer")
+  expect tab.texts(css(".answer .badge")) == ["Found", "Found", "Found, but at only one terminal"]
 }
 
 test "the answer doesn't stay open to give the next case away" {
