@@ -32,6 +32,18 @@ pub fn mark(sources: [Suspect], accepted: [Suspect]) -> List<Mark> {
     + innocent.map(suspect => Mark { suspect, outcome: :innocent })
 }
 
+// A plain "Found" means that her findings take every purchase that leaked, so that no card which
+// was exposed there is left off the download.
+pub proof fn found_leaves_nothing_out(sources: [Suspect], accepted: [Suspect], leaked: Purchase) {
+  require leaked.shop.has(leaked.terminal)
+
+  claim every it in mark(sources, accepted) {
+    if it.outcome == :found and it.suspect.took(leaked) {
+      accepted.any(suspect => suspect.took(leaked))
+    }
+  }
+}
+
 fn outcome_for(source: Suspect, accepted: [Suspect]) -> Outcome {
   matches = accepted.filter(suspect => overlaps(suspect, source))
   if matches.is_empty() { return :missed }
