@@ -37,7 +37,7 @@ These are proved for any cards and purchases, in any order.
 | Every misused card is either still unexplained, or listed under just the earliest finding that explains it. A finding's at-risk cards are all the unaffected cards that it took. | findings.stet |
 | The purchases behind a count are split exactly into too late, repeats and counted, and leave out other terminals. Each purchase on a card has the role that fits it. | audit.stet |
 | Each misused card has one tile, on the day of its first fraud, marked as set aside, suspected or left over. | wave.stet |
-| The answer marks each leak as found, found in other weeks or missed, and each finding that overlaps no leak as wrongly blamed. It says "You found every leak." just when there was one, none was missed and nobody was wrongly blamed. | verdict.stet |
+| The answer marks each leak as found, found at only one terminal, found in other weeks or missed, and each finding that overlaps no leak as wrongly blamed. A plain "Found" means that the findings take every purchase that leaked there. It says "You found every leak." just when there was one, none was missed and nobody was wrongly blamed. | verdict.stet |
 | The labels change at the limits given below. Working out the probability is only tested. | chance.stet |
 
 The proofs stop at the values that these functions return. They don't cover which cards, filter or
@@ -75,7 +75,8 @@ out a panic: an index or a sum that the compiler can't prove safe is checked at 
   the findings' at-risk counts can add up to more than the number of cards at risk.
 - A misused card that two findings explain is credited to the earlier.
 - The answer counts a leak as found if a finding at that merchant shares a week with it, and isn't
-  confined to another terminal. It says so if the weeks differ.
+  confined to another terminal. It says so if the weeks differ, or else if one of the leak's
+  terminals was left out.
 - Luck makes wider gaps at a busy shop than at a quiet one, so a busy one can still drift up the
   list. The labels allow for that, and never change the order. They come from Fisher's exact test,
   multiplied by the 2,024 pairs of merchant and window. Strong is under 0.005, and Possible under 0.2.

@@ -53,6 +53,12 @@ pub fn Purchase.is_at(self, shop: Shop, terminal: Terminal?) -> Bool {
   @shop == shop and (terminal else @terminal) == @terminal
 }
 
+pub fn Suspect.covers(self, terminal: Terminal) -> Bool {
+  claim result == (@terminal is none or @terminal == some(terminal))
+
+  (@terminal else terminal) == terminal
+}
+
 pub fn Suspect.took(self, purchase: Purchase) -> Bool {
   claim result
     == (purchase.shop == @shop

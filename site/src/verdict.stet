@@ -1,7 +1,8 @@
 // Marks the accepted suspects against where the details really leaked.
 import ./cards { Purchase, Suspect }
+import ./town { Terminal }
 
-pub type Outcome = found | other_weeks | missed | innocent
+pub type Outcome = found | one_terminal | other_weeks | missed | innocent
 
 // `suspect` is a true source, unless the outcome is `innocent`.
 pub data Mark { suspect: Suspect, outcome: Outcome }
@@ -12,10 +13,15 @@ pub fn mark(sources: [Suspect], accepted: [Suspect]) -> List<Mark> {
   claim every i, source in sources {
     result[i].suspect == source and match result[i].outcome {
       :missed => not accepted.any(suspect => overlaps(suspect, source))
-      :found => accepted.any(suspect => overlaps(suspect, source))
+      :found | :one_terminal => accepted.any(suspect => overlaps(suspect, source))
         and accepted.all(
           suspect => not overlaps(suspect, source) or suspect.window == source.window
         )
+        and (result[i].outcome == :found) == every terminal: Terminal {
+          if source.shop.has(terminal) and source.covers(terminal) {
+            accepted.any(suspect => overlaps(suspect, source) and suspect.covers(terminal))
+          }
+        }
       :other_weeks =>
         accepted.any(suspect => overlaps(suspect, source) and suspect.window != source.window)
       :innocent => false
@@ -47,7 +53,10 @@ pub proof fn found_leaves_nothing_out(sources: [Suspect], accepted: [Suspect], l
 fn outcome_for(source: Suspect, accepted: [Suspect]) -> Outcome {
   matches = accepted.filter(suspect => overlaps(suspect, source))
   if matches.is_empty() { return :missed }
-  if matches.all(suspect => suspect.window == source.window) { :found } else { :other_weeks }
+  if matches.any(suspect => suspect.window != source.window) { return :other_weeks }
+  leaking = Terminal.all.filter(terminal => source.shop.has(terminal) and source.covers(terminal))
+  is_whole = leaking.all(terminal => matches.any(suspect => suspect.covers(terminal)))
+  if is_whole { :found } else { :one_terminal }
 }
 
 // Whether one purchase could have been taken by both.

@@ -11,6 +11,17 @@ test "a source is found by its shop and weeks, with or without its terminal" {
   expect outcomes([suspect(:gull_fuel, 0, 2)]) == [:other_weeks]
 }
 
+test "a leak in a whole shop takes each type of terminal that the shop has" {
+  cinema = suspect(:starlite, 7, 8)
+  (kiosks, counter) =
+    (Suspect { ..cinema, terminal: :kiosk }, Suspect { ..cinema, terminal: :counter })
+  expect mark([cinema], [kiosks])[0].outcome == :one_terminal
+  expect mark([cinema], [kiosks, counter])[0].outcome == :found
+
+  machine = suspect(:clock_atm, 1, 3)
+  expect mark([machine], [Suspect { ..machine, terminal: :atm }])[0].outcome == :found
+}
+
 test "the wrong shop, weeks or terminal is innocent" {
   wrong =
     each(suspect(:suds, 2, 4), suspect(:gull_fuel, 5, 6), Suspect { ..pumps, terminal: :counter })

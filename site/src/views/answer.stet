@@ -34,6 +34,7 @@ pub view Answer(on.close) {
 view OutcomeBadge(outcome: Outcome) {
   match outcome {
     :found => <span class="badge success">"Found"</span>
+    :one_terminal => <span class="badge warning">"Found, but at only one terminal"</span>
     :other_weeks => <span class="badge warning">"Found, but your weeks differ"</span>
     :missed => <span class="badge danger">"Missed"</span>
     :innocent => <span class="badge">"Wrongly blamed"</span>
