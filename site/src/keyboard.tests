@@ -1,5 +1,5 @@
 // Whatever a mouse can do or find out, the keyboard can too.
-import test_tabs { css }
+import test_tabs { BrowserTab, css, open_tab, wait }
 import ./reading { accept, open_eighteen_cards }
 
 with test_tabs
@@ -16,4 +16,29 @@ test "a card that's been set aside can be opened by keyboard" {
   expect tab.has_text(css(".standing"), "Explained by Gull Point Fuel")
   tab.press("escape")
   expect tab.name_of(css(":focus")) == "Card 1003"
+}
+
+// Goes once through the page with Tab, and with the right arrow wherever that leaves a button.
+fn count_buttons_reached(tab: BrowserTab) -> Int {
+  var count = 0
+  tab.focus("Case")
+  loop {
+    tab.press("tab")
+    if tab.count(css(":focus")) == 0 or tab.is_focused("Case") { return count }
+    while tab.count(css("button:focus")) == 1 {
+      count += 1
+      name = tab.name_of(css(":focus"))
+      tab.press("right")
+      if tab.name_of(css(":focus")) == name { break }
+    }
+  }
+}
+
+test "the keyboard reaches every button, at each stage of a case" {
+  set_time_limit(120s)
+  (number, finding_count) = each((5, 0), (5, 1), (5, 2), (1, 1))
+  tab = open_tab("/?case={number}")
+  for _ in 0..finding_count { accept(tab) }
+  wait(20s)
+  expect count_buttons_reached(tab) == tab.count(css("button:enabled"))
 }
