@@ -16,6 +16,12 @@ test "a card that's been set aside can be opened by keyboard" {
   expect tab.has_text(css(".standing"), "Explained by Gull Point Fuel")
   tab.press("escape")
   expect tab.name_of(css(":focus")) == "Card 1003"
+
+  // The tiles are one stop, and Tab comes back to the same card.
+  tab.press("tab")
+  expect tab.is_focused("Reopen Gull Point Fuel, Oct 19 – Nov 1")
+  tab.press("shift+tab")
+  expect tab.name_of(css(":focus")) == "Card 1003"
 }
 
 // Goes once through the page with Tab, and with the right arrow wherever that leaves a button.

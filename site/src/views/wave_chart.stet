@@ -1,4 +1,5 @@
 // Every misused card, colored by whether it has been explained.
+import widgets/list_keys
 import ../desk
 import ../quarter { day_label }
 import ../wave { Tile }
@@ -7,6 +8,20 @@ import ./statement
 pub view WaveChart() {
   live days = wave.by_day(desk.case.cards, desk.accepted, desk.open_score?.suspect)
   live tallest = @days.map(day => day.tiles.size).max() else 0
+  live numbers = @days.flat_map(day => day.tiles.map(tile => tile.number))
+
+  // There are too many tiles to tab through, so Tab stops at one, and the arrow keys go on from it.
+  var last_focused: Int? = none
+  live current = @numbers.find_where(number => @last_focused == number) else 0
+
+  fn move_focus(event: KeyEvent) {
+    // With one of these, an arrow is the browser's Back or Forward.
+    if event.alt or event.meta { return }
+    move = list_keys.move_for(event.key, :row) else return
+    next = list_keys.item_after(move, @current, @numbers.size, :stop, _ => true) else return
+    event.prevent_default()
+    Window.focus("tile-{@numbers[next]}")
+  }
 
   <figure class="wave" style.--tallest="{max(@tallest, 1)}">
     <figcaption class="legend">
@@ -16,10 +31,16 @@ pub view WaveChart() {
       }
       <span class="key unexplained">"Left over"</span>
     </figcaption>
-    <div class="days">
+    <div class="days" role="toolbar" aria-label="Misused cards" on.keydown={move_focus(event)}>
       for i, day in @days key i {
         <div class="day">
-          for tile in day.tiles key tile.number { <CardTile tile={tile}/> }
+          for tile in day.tiles key tile.number {
+            <CardTile
+              tile={tile}
+              is_tab_stop={tile.number == @numbers[@current]}
+              on.focus={@last_focused = tile.number}
+            />
+          }
           if i % 7 == 0 { <small>{day_label(day.start)}</small> }
         </div>
       }
@@ -27,10 +48,10 @@ pub view WaveChart() {
   </figure>
 }
 
-// There are too many tiles to tab through. The dossier's table opens the same cards by keyboard.
-view CardTile(tile: Tile) {
+view CardTile(tile: Tile, is_tab_stop: Bool, on.focus) {
   <button
-    tabindex="-1"
+    id="tile-{tile.number}"
+    tabindex={if is_tab_stop { 0 } else { -1 }}
     class={match tile.standing {
       :set_aside(at) => "plain tile source-{at % 5}"
       :suspected => "plain tile affected"
@@ -38,6 +59,7 @@ view CardTile(tile: Tile) {
     }}
     data-tip="Card {tile.number}"
     aria-label="Card {tile.number}"
+    on.focus={on.focus()}
     on.click={statement.open(tile.number)}
   ></button>
 }
