@@ -48,3 +48,10 @@ test "the keyboard reaches every button, at each stage of a case" {
   wait(20s)
   expect count_buttons_reached(tab) == tab.count(css("button:enabled"))
 }
+
+test "the help says what the list's arrows and a finding's cards at risk are" {
+  tab = open_eighteen_cards()
+  tab.press_in("How it works", "enter")
+  expect tab.has_text(css(".help"), "how far the latest finding moved")
+  expect tab.has_text(css(".help"), "Unaffected cards that were used there in the same weeks")
+}
