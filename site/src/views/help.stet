@@ -28,6 +28,12 @@ pub view Help(on.close) {
       "any second source rises. Reopen a finding to bring its cards back."
     </p>
     <p>
+      "A finding names a merchant and its weeks. Unaffected cards that were used there in the same "
+      "weeks are " <strong>"at risk"</strong> ", since their details may have leaked too. In the "
+      "list, an arrow shows how far the latest finding moved a merchant, and “new” means that it "
+      "wasn’t listed before."
+    </p>
+    <p>
       "Some merchant always comes first, even if nothing leaked. Stop when those that are left are "
       "marked Chance. A strong gap is a reason to investigate, and isn’t proof."
     </p>

@@ -133,13 +133,9 @@ view Cell(rank: Int, lead: Lead, field: Str) {
 
 view Movement(rank: Int, earlier: Int?) {
   match earlier {
-    none => <small class="move up" data-tip="Not listed before the latest finding">"new"</small>
+    none => <small class="move up">"new"</small>
     some(was) if was == rank => {}
-    some(was) => <small
-      class="move"
-      class.up={was > rank}
-      data-tip="Number {was} before the latest finding"
-    >
+    some(was) => <small class="move" class.up={was > rank}>
       if was > rank { "▲{was - rank}" } else { "▼{rank - was}" }
     </small>
   }
