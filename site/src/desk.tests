@@ -142,6 +142,16 @@ test "Undo takes back her own finding, and not one that another tab has added si
   expect findings_shown(first) == boathouse and findings_shown(second) == boathouse
 }
 
+test "the dossier closes when another tab explains the last card" {
+  (first, second) = (open_eighteen_cards(), open_eighteen_cards())
+  first.click("Suds Car Wash")
+  first.click(css(`input[aria-label="Oct 19 – Nov 1"]`))
+  accept(second)
+  accept(second)
+  expect first.is_visible("Every misused card has been explained.")
+  expect dossier(first).is_empty()
+}
+
 const saved_gull_point = `{"shop":"gull_fuel","window":{"first":2,"last":3}}`
 const saved_pumps = `{"shop":"gull_fuel","window":{"first":2,"last":3},"terminal":"pump"}`
 const saved_boathouse = `{"shop":"boathouse","window":{"first":6,"last":7}}`
