@@ -17,7 +17,7 @@ const windows = [weeks(2, 2), weeks(3, 3), weeks(2, 3), weeks(6, 6), weeks(7, 7)
 
 fn weeks(first: Int, last: Int) -> DateWindow { DateWindow { first, last } }
 
-type Step = region | terminal | pick | window | reopen | accept | undo | reload
+type Step = region | terminal | pick | window | reopen | accept | undo | reload | other_tab
 
 data Noted { row: Row, terminal: Terminal? }
 
@@ -39,6 +39,7 @@ fn Paper.cards(self, count: Int) -> List<Card> {
 fn Paper.rows(self) -> List<Row> { model.rows(@cards(@noted.size), @region, @terminal) }
 
 fn Paper.open_row(self) -> Row? {
+  if not @cards(@noted.size).any(card => model.was_misused(card)) { return none }
   shop = @shop else return @rows().first()
   is_elsewhere = @region is some(region) and region != shop.region
   lacks_terminal = @terminal is some(terminal) and not shop.has(terminal)
@@ -99,6 +100,13 @@ fn Paper.follow(edit self, step: Step, tab: BrowserTab, edit rng: Rng) {
       tab.reload()
       self = Paper { noted: @noted }
     }
+    :other_tab => {
+      row = Paper { noted: @noted }.open_row() else return
+      other = open_eighteen_cards()
+      accept(other)
+      other.close()
+      @noted.push(Noted { row, terminal: none })
+    }
   }
 }
 
@@ -147,6 +155,13 @@ fn Paper.compare(self, tab: BrowserTab) {
   expect tab.count(css(".timeline .counted")) == row.hit
   expect tab.count(css(".tile.affected")) == row.hit
   expect tab.is_disabled(css("#accept")) == (row.gap() <= 0)
+
+  // Its sum adds up, but for rounding.
+  figures = tab.texts(css(".sum strong")).map(text => {
+    text.replace("%", "").replace("−", "-").to_float() else panic("it's a number")
+  })
+
+  expect (figures[0] - figures[1]).is_near(figures[2], 0.11)
 }
 
 // Acceptances outnumber the steps that take one back, so that findings pile up.
@@ -167,4 +182,19 @@ test "the page agrees with the paper, whatever she does" {
 
   // A session that accepted next to nothing would show little.
   expect most_findings >= 2
+}
+
+// Undo is left out, since the paper takes it to mean the last finding.
+const shared_mix: List<Step> = [
+  :region, :terminal, :pick, :pick, :window, :accept, :reopen, :other_tab, :other_tab,
+]
+
+test "it agrees while another tab is accepting suspects too" {
+  set_time_limit(5m)
+  var rng = random.new(each(0..4)), paper = Paper {}
+  tab = open_eighteen_cards()
+  for _ in 0..20 {
+    paper.follow(shared_mix[rng.below(shared_mix.size)], tab, edit rng)
+    paper.compare(tab)
+  }
 }
