@@ -41,7 +41,10 @@ live earlier_leads = if @accepted.is_empty() {
 }
 
 // The shop that's open is the one that she picked, if the filter allows it, or else the top one.
-live allowed_pick = if @pick is some(pick) and @filter.allows(pick.shop) {
+// Another tab may have explained every card, and then there's nothing to compare.
+live allowed_pick = if @pick is some(pick)
+    and @filter.allows(pick.shop)
+    and @unexplained_count > 0 {
   some(pick)
 } else {
   none
