@@ -73,6 +73,15 @@ test "a search keeps each merchant's rank, and an acceptance brings back the who
   expect merchants(tab) == ["Boathouse Grill", "Gull Point Fuel"]
 }
 
+test "when a filter hides the merchant that she searched for, clearing it finds that merchant" {
+  tab = open_eighteen_cards()
+  tab.click("Harbor")
+  tab.type("Find a merchant", "boat")
+  expect merchants(tab).is_empty()
+  tab.click(css(".leads button", showing: "Clear"))
+  expect merchants(tab) == ["Boathouse Grill"]
+}
+
 test "sorting by another column keeps each row's figures together" {
   tab = open_eighteen_cards()
   ranked = rows(tab)
