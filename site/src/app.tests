@@ -82,6 +82,22 @@ test "when a filter hides the merchant that she searched for, clearing it finds 
   expect merchants(tab) == ["Boathouse Grill"]
 }
 
+test "an empty list offers to clear the filters just when one is on, and that clears them all" {
+  (region, terminal) = (each("All regions", "Harbor", "Online"), each("All types", "Counter"))
+  search = each("", "boat", "colossal")
+  tab = open_eighteen_cards()
+  tab.click(region)
+  tab.click(terminal)
+  tab.type("Find a merchant", search)
+  clear = css(".leads button", showing: "Clear")
+  is_filtered = region != "All regions" or terminal != "All types"
+  expect tab.is_visible(clear) == (is_filtered and merchants(tab).is_empty())
+  if not tab.is_visible(clear) { return }
+  tab.click(clear)
+  expect tab.texts(css(`.filters [aria-pressed="true"]`)) == ["All regions", "All types"]
+  expect tab.value("Find a merchant") == search
+}
+
 test "sorting by another column keeps each row's figures together" {
   tab = open_eighteen_cards()
   ranked = rows(tab)
