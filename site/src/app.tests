@@ -77,7 +77,7 @@ test "when a filter hides the merchant that she searched for, clearing it finds 
   tab = open_eighteen_cards()
   tab.click("Harbor")
   tab.type("Find a merchant", "boat")
-  expect merchants(tab).is_empty()
+  expect merchants(tab).is_empty() and tab.is_visible("No merchant on this list has that name.")
   tab.click(css(".leads button", showing: "Clear"))
   expect merchants(tab) == ["Boathouse Grill"]
 }

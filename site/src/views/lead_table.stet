@@ -67,7 +67,8 @@ pub view LeadTable() {
       </hgroup>
       <data_table.Search table={@table} label="Find a merchant" class="search"/>
     </header>
-    if desk.leads.is_empty() {
+    // The table's own message would offer to clear filters that it knows nothing about.
+    if @table.total == 0 {
       <NoLeads/>
     } else {
       if desk.leads.all(lead => chance.strength(lead.best.tally) == :chance) {
@@ -90,7 +91,11 @@ view NoLeads() {
     if desk.unexplained_count == 0 {
       <p>"Every misused card has been explained."</p>
     } else {
-      <p>"No merchant here is shared more by affected cards than by unaffected ones."</p>
+      if desk.leads.is_empty() {
+        <p>"No merchant here is shared more by affected cards than by unaffected ones."</p>
+      } else {
+        <p>"No merchant on this list has that name."</p>
+      }
       if desk.filter != (Filter {}) {
         <button on.click={desk.clear_filter()}>"Clear the filters"</button>
       }
