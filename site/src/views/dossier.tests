@@ -41,6 +41,20 @@ test "the grid has every window's gap, and any of them can be tried" {
   expect tab.is_visible("Affected cards were no more likely to shop here than any others.")
 }
 
+test "a shop that affected cards used only too late isn't said to be one that they didn't favor" {
+  // Two of the six affected cards went to the bakery that week, and one of the twelve others.
+  tab = open_eighteen_cards()
+  tab.click(css(`.dot[aria-label^="Crumb Bakery"]`))
+  tab.click(css(`input[aria-label="Dec 14 – Dec 20"]`))
+  expect tab.texts(css(".advice"))
+    == ["The purchases that count give no reason to suspect this merchant in these weeks."]
+
+  // The thieves used all six at Voltage Electronics.
+  tab.click("Online")
+  expect tab.texts(css(".leads .empty p"))
+    == ["The purchases that count give no reason to suspect any merchant here."]
+}
+
 test "the bars are drawn to the chart's scale" {
   tab = open_eighteen_cards()
   expect tab.texts(css(".weekly .axis")) == ["50%"]
