@@ -37,7 +37,7 @@ pub view Dossier(lead: Lead, score: Score) {
       if tally.gap() > 0 {
         <StrengthBadge tally={tally}/> " {chance.strength(tally).meaning}"
       } else {
-        "Affected cards were no more likely to shop here than any others."
+        "The purchases that count give no reason to suspect this merchant in these weeks."
       }
     </p>
     <WeekChart lead={lead} chosen={suspect.window}/>

@@ -38,7 +38,9 @@ test "the grid has every window's gap, and any of them can be tried" {
   expect tab.is_checked("Oct 19 – Nov 1")
   tab.click(css(`input[aria-label="Nov 30 – Dec 6"]`))
   expect dossier(tab)[2..7] == ["0.0%", "0 of 6 affected", "8.3%", "1 of 12 unaffected", "−8.3"]
-  expect tab.is_visible("Affected cards were no more likely to shop here than any others.")
+  expect tab.is_visible(
+    "The purchases that count give no reason to suspect this merchant in these weeks."
+  )
 }
 
 test "a shop that affected cards used only too late isn't said to be one that they didn't favor" {

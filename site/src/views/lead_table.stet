@@ -92,7 +92,7 @@ view NoLeads() {
       <p>"Every misused card has been explained."</p>
     } else {
       if desk.leads.is_empty() {
-        <p>"No merchant here is shared more by affected cards than by unaffected ones."</p>
+        <p>"The purchases that count give no reason to suspect any merchant here."</p>
       } else {
         <p>"No merchant on this list has that name."</p>
       }
