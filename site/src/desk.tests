@@ -247,6 +247,13 @@ test "random clicking breaks nothing" {
   open_eighteen_cards().run_random_steps(50)
 }
 
+// A test can't kill its browser, so this checks for the area that Stet restores after a crash.
+test "a finding is saved where it outlasts a crash" {
+  tab = open_eighteen_cards()
+  accept(tab)
+  expect tab.stored_keys(:unsent) == ["findings"]
+}
+
 test "a finding still works when it can't be saved" {
   tab = open_eighteen_cards()
   tab.set_storage_full(true)
