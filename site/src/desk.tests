@@ -158,7 +158,7 @@ const saved_boathouse = `{"shop":"boathouse","window":{"first":6,"last":7}}`
 
 // Saves findings for the eighteen cards as another tab would, a moment before this one hears of it.
 fn save_unheard(tab: BrowserTab, suspects: [Str]) {
-  tab.store(:local, "findings", `{"accepted":[[5,[` + suspects.join(",") + "]]]}", is_heard: false)
+  tab.store(:unsent, "findings", `{"accepted":[[5,[` + suspects.join(",") + "]]]}", is_heard: false)
 }
 
 test "accepting and reopening keep a finding that this tab hasn't yet heard of" {
@@ -193,7 +193,7 @@ test "Reopen keeps a finding that differs only in its terminal" {
 test "saved text that can't be read is ignored" {
   tab = open_eighteen_cards()
   tab.store(
-    :local,
+    :unsent,
     "findings",
     `{"accepted":{"5":[{"shop":"crumb","window":{"first":9,"last":2}}]}}`,
   )
@@ -252,6 +252,25 @@ test "a finding is saved where it outlasts a crash" {
   tab = open_eighteen_cards()
   accept(tab)
   expect tab.stored_keys(:unsent) == ["findings"]
+}
+
+test "findings that an earlier version saved are kept, and stay reopened once she reopens them" {
+  tab = open_eighteen_cards()
+  tab.store(:local, "findings", `{"accepted":[[5,[` + saved_gull_point + "]]]}")
+  tab.type("Case", "The autumn wave")
+  tab.reload()
+  accept(tab)
+  tab.visit("/?case=5")
+  expect findings_shown(tab) == gull_point
+
+  for case in ["Eighteen cards", "The autumn wave"] {
+    tab.type("Case", case)
+    tab.click(css(".finding button.small"))
+    wait(1s)
+  }
+
+  tab.visit("/?case=5")
+  expect findings_shown(tab).is_empty()
 }
 
 test "a finding still works when it can't be saved" {

@@ -47,7 +47,11 @@ fn Saved.reopen(edit self, number: CaseNumber, suspect: Suspect) {
   @accepted.retain((_, accepted) => not accepted.is_empty())
 }
 
-live slot = storage.slot("findings", Saved {})
+// An earlier version of the page saved here. Its findings stand until the first new save.
+live earlier_slot = storage.slot("findings", Saved {})
+
+// This area outlasts a crash of the browser.
+live slot = storage.slot("findings", @earlier_slot.value, area: :unsent)
 
 pub live started_cases = @slot.value.accepted.keys()
 
