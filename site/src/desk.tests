@@ -218,6 +218,17 @@ test "saved findings are read, unless one has weeks or a shop that can't be" {
   expect findings_shown(tab).is_empty() and merchants(tab).size == 3
 }
 
+const unreadable =
+  "Findings were saved in this browser that can’t be read, so they’ve been left out."
+
+test "she's told when one bad finding has cost her those of another case" {
+  tab = open_eighteen_cards()
+  bad = `{"shop":"nowhere","window":{"first":2,"last":3}}`
+  tab.store(:unsent, "findings", `{"accepted":[[5,[` + saved_gull_point + "]],[1,[{bad}]]]}")
+  tab.reload()
+  expect findings_shown(tab).is_empty() and tab.is_visible(unreadable)
+}
+
 test "the first case runs out of strong leads after its two sources" {
   tab = open_tab("/")
   quiet = "Nothing in this list stands out from luck."
