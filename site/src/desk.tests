@@ -229,6 +229,20 @@ test "she's told when one bad finding has cost her those of another case" {
   expect findings_shown(tab).is_empty() and tab.is_visible(unreadable)
 }
 
+test "wherever saved text is cut or damaged, she has her finding or is told that she hasn't" {
+  whole = `{"accepted":[[5,[` + saved_gull_point + "]]]}"
+  at = each(1, 13, 20, 30, 55, whole.size)
+  tab = open_eighteen_cards()
+  tab.store(each(:unsent, :local), "findings", whole[..at] + each("", "9" + whole[at..]))
+  tab.reload()
+  is_kept = findings_shown(tab) == gull_point
+  expect tab.is_visible(unreadable) == not is_kept
+
+  // The notice goes once there's something to read again.
+  accept(tab)
+  expect not tab.is_visible(unreadable)
+}
+
 test "the first case runs out of strong leads after its two sources" {
   tab = open_tab("/")
   quiet = "Nothing in this list stands out from luck."
