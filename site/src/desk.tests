@@ -218,8 +218,7 @@ test "saved findings are read, unless one has weeks or a shop that can't be" {
   expect findings_shown(tab).is_empty() and merchants(tab).size == 3
 }
 
-const unreadable =
-  "Findings were saved in this browser that can’t be read, so they’ve been left out."
+const unreadable = "Your saved findings can’t be read, so they’ve been left out."
 
 test "she's told when one bad finding has cost her those of another case" {
   tab = open_eighteen_cards()

@@ -1,6 +1,7 @@
 .bar { grid-column: 1 / -1; display: flex; flex-wrap: wrap; align-items: center; gap: 0.5rem 1rem; outline: none; }
 ol, .hint { flex: 1 1 24rem; margin: 0; }
 ol { display: flex; flex-wrap: wrap; gap: 0.5rem; padding: 0; }
+.alert { flex-basis: 100%; margin: 0; }
 .actions { display: flex; flex-wrap: wrap; gap: 0.5rem; }
 
 /* The hint is as tall as a finding, so the page doesn't jump when the first is accepted. */

@@ -3,6 +3,7 @@ import browser
 import icons { Icon }
 import ../desk
 import ../findings { Finding }
+import ../notebook
 import ../report
 import ../words
 import ./answer { Answer }
@@ -11,6 +12,11 @@ pub view FindingsBar() {
   var shows_answer = false
 
   <div class="bar" tabindex="-1">
+    if notebook.is_unreadable {
+      <p class="alert warning" role="alert">
+        "Your saved findings can’t be read, so they’ve been left out."
+      </p>
+    }
     if desk.found.is_empty() {
       <p class="hint">
         "No findings yet. A suspect that you accept goes here, with the cards that it explains."
