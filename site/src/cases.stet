@@ -7,8 +7,6 @@ import ./simulation { Leak, Plot }
 import ./town { Shop, Terminal }
 
 const last_number = 9999
-pub const first_random = Story.all.size + 1
-pub const random_count = last_number - Story.all.size
 
 pub type CaseNumber = Int where 1 <= it <= last_number
 
@@ -25,6 +23,12 @@ pub table Story | title: Str        | brief: Str {
 }
 
 pub fn read_number(text: Str) -> CaseNumber? { CaseNumber.of(try text.to_int()) }
+
+pub fn draw_number() -> CaseNumber {
+  claim story(result) is none
+
+  Story.all.size + 1 + Random.below(last_number - Story.all.size)
+}
 
 pub fn story(number: CaseNumber) -> Story? { Story.all.get(number - 1) }
 

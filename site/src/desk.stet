@@ -68,9 +68,7 @@ task start_each_case_afresh {
 
 pub fn open_case(number: CaseNumber) { router.push("?case={number}") }
 
-pub fn open_random_case() {
-  open_case(cases.first_random + Random.below(cases.random_count))
-}
+pub fn open_random_case() { open_case(cases.draw_number()) }
 
 pub fn set_region(region: Region?) { @filter.region = region }
 
