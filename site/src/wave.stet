@@ -25,6 +25,7 @@ pub fn by_day(cards: [Card], accepted: [Suspect], open: Suspect?) -> List<Day> {
     }
   }
 
+  claim every day in result { day.start % minutes_a_day == 0 }
   claim every i in 1..result.size { result[i].start == result[i - 1].start + minutes_a_day }
   claim every day in result {
     is_permutation(day.tiles, tiles_on(day.start, cards, accepted, open))
