@@ -10,8 +10,14 @@ const last_number = 9999
 
 pub type CaseNumber = Int where 1 <= it <= last_number
 
-// `sources` are where the details really leaked. Only the answer may read them.
-pub data Case { number: CaseNumber, cards: List<Card>, sources: List<Suspect> }
+pub type Case {
+  pub readonly number: CaseNumber,
+  pub readonly cards: List<Card>,
+  sources: List<Suspect>,
+}
+
+// Where the details really leaked. package.stet lets only the answer ask.
+pub fn Case.true_sources(self) -> [Suspect] { @sources }
 
 // The first few cases are written by hand, and the rest are drawn at random.
 pub table Story | title: Str        | brief: Str {

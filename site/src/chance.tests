@@ -83,5 +83,5 @@ test "following the strong leads finds each written case's leaks, and nothing el
 // called strong.
 test "it finds the leaks of twenty random cases too" {
   case = cases.open(each(100..120))
-  expect Set.of(solve(case)) == Set.of(case.sources.map(source => source.shop))
+  expect Set.of(solve(case)) == Set.of(case.true_sources().map(source => source.shop))
 }

@@ -53,7 +53,8 @@ live earlier_slot = storage.slot("findings", Saved {})
 // This area outlasts a crash of the browser.
 live slot = storage.slot("findings", @earlier_slot.value, area: :unsent)
 
-pub live is_unreadable = @slot.is_unreadable or (@slot.found is none and @earlier_slot.is_unreadable)
+pub live is_unreadable =
+  @slot.is_unreadable or (@slot.found is none and @earlier_slot.is_unreadable)
 
 pub live started_cases = @slot.value.accepted.keys()
 

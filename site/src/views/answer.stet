@@ -5,7 +5,7 @@ import ../verdict { Outcome }
 import ../words
 
 pub view Answer(on.close) {
-  marks = verdict.mark(desk.case.sources, desk.accepted)
+  marks = verdict.mark(desk.case.true_sources(), desk.accepted)
 
   <dialog.Dialog class="answer" aria-label="The answer" on.close={on.close()}>
     <h2>{verdict.headline(marks)}</h2>
