@@ -8,7 +8,7 @@ their **gap**: the share of affected cards that were used there, less the share 
 2. Open a suspect to see its weeks, try another window, or read the cards behind its count.
 3. Accept it. The cards that it explains are set aside, its innocent neighbors fall, and any second
    source rises. Reopen the finding to bring them back.
-4. When only chance is left, reveal the answer, or download the misused and at-risk cards.
+4. When only chance is left, reveal the answer, or download each finding's misused and at-risk cards.
 
 There are five written cases, one of them small enough to check by hand, and thousands of random
 ones. The address names the case, and findings are saved in the browser. There's no server.
@@ -19,6 +19,24 @@ ones. The address names the case, and findings are saved in the browser. There's
     stet release        # writes the site to site/dist
 
 It's written in Stet, whose pages are experimental. It has been tried only in Chromium.
+
+## Open questions for the owner
+
+1. **Should luck be allowed for in the order?** The list goes by the gap alone, as the brief says,
+   and luck makes wider gaps at a busy shop. In the 1,255 random cases with no leak, one of the three
+   largest merchants comes first 44% of the time, where an even share would be 7%. No top suspect
+   there is labeled Strong. Ordering by the probability behind the labels would allow for size.
+2. **Should the download have one row for each card?** A card that two findings took is at risk under
+   both, so a bank that worked down the rows would replace it twice. In case 9994, 348 at-risk rows
+   are 260 cards. Misused cards that no finding explains have no row at all.
+3. **Should a card leave the comparison once it's been misused?** It stays in its group's total, so a
+   late leak can be hidden. If half of the affected cards were misused earlier, a shop that took all
+   of the rest and half of the unaffected cards isn't listed. No made-up case has a leak that late.
+4. **Should a finding's unaffected cards be set aside too?** They stay, which understates a second
+   leak on the same street. Following the Strong leads blames an innocent merchant in 7 random
+   cases, such as 2517, and 5 of those have two leaks on one street.
+5. **Does part of a leak earn "You found every leak."?** It does now, even for one of its weeks or
+   terminals, while the merchant may still top the list. Only that leak's own mark says so.
 
 ## The rules, and what's proved
 
@@ -38,11 +56,14 @@ These are proved for any cards and purchases, in any order.
 | The purchases behind a count are split exactly into too late, repeats and counted, and leave out other terminals. Each purchase on a card has the role that fits it. | audit.stet |
 | Each misused card has one tile, on the day of its first fraud, marked as set aside, suspected or left over. | wave.stet |
 | The answer marks each leak as found, found at only one terminal, found in other weeks or missed, and each finding that overlaps no leak as wrongly blamed. A plain "Found" means that the findings take every purchase that leaked there. It says "You found every leak." just when there was one, none was missed and nobody was wrongly blamed. | verdict.stet |
+| "Random case" never deals a written one. | cases.stet |
 | The labels change at the limits given below. Working out the probability is only tested. | chance.stet |
 
 The proofs stop at the values that these functions return. They don't cover which cards, filter or
 suspect the page passes in, what it draws from the result, or the browser's storage. Nor do they rule
 out a panic: an index or a sum that the compiler can't prove safe is checked at run time.
+
+The compiler also checks that only the answer asks a case for its true sources (package.stet).
 
 ## What's only tested
 
@@ -50,35 +71,35 @@ out a panic: an index or a sum that the compiler can't prove safe is checked at 
   against the eighteen-card case, whose figures were worked out by hand. The list, the download and
   the cards behind a count are also compared with a slow, plain model on full-size cases.
 - That the controls do what they say. Ten random sessions of forty steps filter, pick, accept, undo,
-  reopen and reload, and the page is compared with that model after each step.
-- Saving: that findings outlast a reload, that two tabs keep each other's, and that saved text which
-  can't be right is ignored. A browser has no lock on its storage, so if two tabs save within a few
-  milliseconds, one change can still be lost.
+  reopen and reload, and the page is compared with that model after each step. In four more, another
+  tab accepts suspects too.
+- That the keyboard reaches every button outside the dialogs, and that no tooltip is for the mouse
+  alone. The tiles are one stop for Tab, and the left and right arrows go through them.
+- Saving: that findings outlast a reload, that two tabs keep each other's, and that an earlier
+  version's are kept. If any saved text can't be right, all of it is left out, and the page says so.
+  That findings outlast a killed browser was tried by hand. A browser has no lock on its storage, so
+  if two tabs save within a few milliseconds, one change can still be lost.
 - Fisher's probability, against exact counting for up to 45 cards, and just either side of each
   limit for 1,200.
 - The answer's other headlines, and the order of tiles within a day.
 - The made-up cases. Following the Strong leads finds just the planted merchants in the four large
-  written cases and in twenty random ones. In one trial of 300 random cases it blamed no innocent
-  merchant, and missed a faint leak in five.
+  written cases and in twenty random ones. In one trial of all 9,994 random cases, it blamed an
+  innocent merchant in 7 and missed a leak in 94.
 
 ## Choices that the brief left open
 
 - A window is one to four whole weeks, from Monday to Sunday. If a merchant's windows tie, the
   shortest wins, and then the earliest. Merchants that tie keep the order of town.stet.
 - A purchase in the same minute as the first fraud doesn't count, and nor does the fraud itself.
-- A card that's already been misused stays in its group's total. So late windows lean toward
-  innocence.
 - A region narrows the merchants, and a terminal type narrows the purchases. A suspect that's
   accepted under a terminal filter explains only the cards that were used on that type.
 - Unaffected cards are never set aside. Those that an accepted suspect took are called at risk.
-  A card that two findings took is at risk under both, and has a row for each in the download. So
-  the findings' at-risk counts can add up to more than the number of cards at risk.
+  The findings' at-risk counts can add up to more than the number of cards at risk.
 - A misused card that two findings explain is credited to the earlier.
 - The answer counts a leak as found if a finding at that merchant shares a week with it, and isn't
   confined to another terminal. It says so if the weeks differ, or else if one of the leak's
   terminals was left out.
-- Luck makes wider gaps at a busy shop than at a quiet one, so a busy one can still drift up the
-  list. The labels allow for that, and never change the order. They come from Fisher's exact test,
+- The labels allow for luck, and never change the order. They come from Fisher's exact test,
   multiplied by the 2,024 pairs of merchant and window. Strong is under 0.005, and Possible under 0.2.
 
 ## The code
@@ -91,7 +112,8 @@ the random sessions are in session.tests.
 - **The made-up world** is town, quarter, simulation, cases and practice.
 - **The state** is in desk, and what's saved is in notebook. **The views** are in views/.
 
-The page uses Stet's look, data_table, dialog, toasts, tooltips and icons. It leaves out these parts:
+The page uses Stet's look, data_table, dialog, toasts, tooltips, list_keys and icons. It leaves out
+these parts:
 
 - widgets/range_slider, because a grid can show every window's gap as well as choose one.
 - widgets/combobox and data_table's filters, because each filter has a few fixed choices, and the

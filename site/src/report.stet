@@ -1,4 +1,4 @@
-// The findings as a spreadsheet, with a row for each card that the bank would act on.
+// The findings as a spreadsheet, with a row for each card that's listed under each of them.
 import csv
 import ./cards { Suspect }
 import ./findings { Finding }
