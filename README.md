@@ -32,9 +32,9 @@ It's written in Stet, whose pages are experimental. It has been tried only in Ch
 3. **Should a card leave the comparison once it's been misused?** It stays in its group's total, so a
    late leak can be hidden. If half of the affected cards were misused earlier, a shop that took all
    of the rest and half of the unaffected cards isn't listed. No made-up case has a leak that late.
-4. **Should a finding's unaffected cards be set aside too?** They stay, which understates a second
-   leak on the same street. Following the Strong leads blames an innocent merchant in 7 random
-   cases, such as 2517, and 5 of those have two leaks on one street.
+4. **Should a finding's unaffected cards be set aside too?** They stay, since the brief sets aside
+   only the cards that a suspect explains. Following the Strong leads then misses a leak in 94 of the
+   9,994 random cases. In a trial with them set aside, that fell to 44.
 5. **Does part of a leak earn "You found every leak."?** It does now, even for one of its weeks or
    terminals, while the merchant may still top the list. Only that leak's own mark says so.
 
