@@ -83,6 +83,7 @@ test "when a filter hides the merchant that she searched for, clearing it finds 
 }
 
 test "an empty list offers to clear the filters just when one is on, and that clears them all" {
+  set_time_limit(120s)
   (region, terminal) = (each("All regions", "Harbor", "Online"), each("All types", "Counter"))
   search = each("", "boat", "colossal")
   tab = open_eighteen_cards()

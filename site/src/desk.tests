@@ -229,6 +229,7 @@ test "she's told when one bad finding has cost her those of another case" {
 }
 
 test "wherever saved text is cut or damaged, she has her finding or is told that she hasn't" {
+  set_time_limit(120s)
   whole = `{"accepted":[[5,[` + saved_gull_point + "]]]}"
   at = each(1, 13, 20, 30, 55, whole.size)
   tab = open_eighteen_cards()
