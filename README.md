@@ -22,20 +22,10 @@ It's written in Stet, whose pages are experimental. It has been tried only in Ch
 
 ## Open questions for the owner
 
-1. **Should luck be allowed for in the order?** The list goes by the gap alone, as the brief says,
-   and luck makes wider gaps at a busy shop. In the 1,255 random cases with no leak, one of the three
-   largest merchants comes first 44% of the time, where an even share would be 7%. No top suspect
-   there is labeled Strong. Ordering by the probability behind the labels would allow for size.
-2. **Should the download have one row for each card?** A card that two findings took is at risk under
+1. **Should the download have one row for each card?** A card that two findings took is at risk under
    both, so a bank that worked down the rows would replace it twice. In case 9994, 348 at-risk rows
    are 260 cards. Misused cards that no finding explains have no row at all.
-3. **Should a card leave the comparison once it's been misused?** It stays in its group's total, so a
-   late leak can be hidden. If half of the affected cards were misused earlier, a shop that took all
-   of the rest and half of the unaffected cards isn't listed. No made-up case has a leak that late.
-4. **Should a finding's unaffected cards be set aside too?** They stay, since the brief sets aside
-   only the cards that a suspect explains. Following the Strong leads then misses a leak in 94 of the
-   9,994 random cases. In a trial with them set aside, that fell to 44.
-5. **Does part of a leak earn "You found every leak."?** It does now, even for one of its weeks or
+2. **Does part of a leak earn "You found every leak."?** It does now, even for one of its weeks or
    terminals, while the merchant may still top the list. Only that leak's own mark says so.
 
 ## The rules, and what's proved
@@ -77,8 +67,7 @@ The compiler also checks that only the answer asks a case for its true sources (
   alone. The tiles are one stop for Tab, and the left and right arrows go through them.
 - Saving: that findings outlast a reload, that two tabs keep each other's, and that an earlier
   version's are kept. If any saved text can't be right, all of it is left out, and the page says so.
-  That findings outlast a killed browser was tried by hand. A browser has no lock on its storage, so
-  if two tabs save within a few milliseconds, one change can still be lost.
+  That findings outlast a killed browser was tried by hand.
 - Fisher's probability, against exact counting for up to 45 cards, and just either side of each
   limit for 1,200.
 - The answer's other headlines, and the order of tiles within a day.
@@ -88,19 +77,28 @@ The compiler also checks that only the answer asks a case for its true sources (
 
 ## Choices that the brief left open
 
+- The order goes by the gap alone, as the brief says, and only the labels allow for luck. Luck makes
+  wider gaps at a busy shop, so in the 1,255 random cases with no leak, one of the three largest
+  merchants comes first 44% of the time, against an even share of 7%, though never labeled Strong.
+- The labels come from Fisher's exact test, multiplied by the 2,024 pairs of merchant and window.
+  Strong is under 0.005, and Possible under 0.2.
 - A window is one to four whole weeks, from Monday to Sunday. If a merchant's windows tie, the
   shortest wins, and then the earliest. Merchants that tie keep the order of town.stet.
 - A purchase in the same minute as the first fraud doesn't count, and nor does the fraud itself.
 - A region narrows the merchants, and a terminal type narrows the purchases. A suspect that's
   accepted under a terminal filter explains only the cards that were used on that type.
-- Unaffected cards are never set aside. Those that an accepted suspect took are called at risk.
-  The findings' at-risk counts can add up to more than the number of cards at risk.
+- A misused card stays in its group's total until a finding explains it. That can hide a leak that
+  began after many cards had been misused, though no made-up case has one so late.
+- Unaffected cards are never set aside. Following the Strong leads then misses a leak in 94 of the
+  9,994 random cases, against 44 in a trial that set them aside.
+- The unaffected cards that an accepted suspect took are called at risk. The findings' at-risk
+  counts can add up to more than the number of cards at risk.
 - A misused card that two findings explain is credited to the earlier.
 - The answer counts a leak as found if a finding at that merchant shares a week with it, and isn't
   confined to another terminal. It says so if the weeks differ, or else if one of the leak's
   terminals was left out.
-- The labels allow for luck, and never change the order. They come from Fisher's exact test,
-  multiplied by the 2,024 pairs of merchant and window. Strong is under 0.005, and Possible under 0.2.
+- Two tabs that save within a few milliseconds may lose one change, since a browser has no lock on
+  its storage. In a trial at 20 ms apart, both were kept.
 
 ## The code
 
