@@ -41,7 +41,28 @@ pub fn accept(tab: BrowserTab) {
   wait(1s)
 }
 
+// Accepts a merchant on the list's first page, for weeks such as "Oct 19 – Nov 1".
+pub fn accept_for(tab: BrowserTab, merchant: Str, weeks: Str) {
+  tab.click(css(".merchant", text: merchant))
+  tab.click(css(`input[aria-label="` + weeks + `"]`))
+  accept(tab)
+}
+
+// Both findings take cards 1001 to 1003, which were misused, and card 2001, which wasn't.
+pub fn open_with_suds_and_gull_point() -> BrowserTab {
+  tab = open_eighteen_cards()
+  accept_for(tab, "Suds Car Wash", "Oct 19 – Oct 25")
+  accept_for(tab, "Gull Point Fuel", "Oct 19 – Nov 1")
+  tab
+}
+
 // Returns each finding's name, weeks and counts, one after another.
 pub fn findings_shown(tab: BrowserTab) -> List<Text> {
   tab.texts(css(".finding strong, .finding small"))
+}
+
+pub fn download_cards(tab: BrowserTab) -> Text {
+  tab.click("Download cards")
+  file = tab.downloads().last() else panic("there should be a download")
+  file.body.utf8_lossy()
 }

@@ -1,7 +1,11 @@
+import csv
 import test_tabs { css, open_tab }
 import ../cases
 import ../model
-import ../reading { accept, findings_shown, open_eighteen_cards }
+import ../reading {
+  accept, accept_for, download_cards, findings_shown, open_eighteen_cards,
+  open_with_suds_and_gull_point,
+}
 import ../town { Shop }
 
 with test_tabs
@@ -30,27 +34,48 @@ test "the download lists each finding's misused cards, and then those at risk" {
   ]
 }
 
-test "a card that two findings took is at risk under each, but misused under only the first" {
-  tab = open_eighteen_cards()
-  tab.click("Suds Car Wash")
-  accept(tab)
-  tab.click("Gull Point Fuel")
-  tab.click(css(`input[aria-label="Oct 19 – Nov 1"]`))
-  accept(tab)
+test "a card that two findings took has one row, and so has a misused card that none explains" {
+  tab = open_with_suds_and_gull_point()
   expect findings_shown(tab) == [
     "Suds Car Wash", "Oct 19 – Oct 25", "3 set aside", "1 more at risk",
     "Gull Point Fuel", "Oct 19 – Nov 1", "1 set aside", "2 more at risk",
   ]
-  tab.click("Download cards")
-  expect tab.downloads()[0].body.utf8_lossy().lines()[1..] == [
-    "1001,Misused,Suds Car Wash,2026-10-19,2026-10-25,Any",
-    "1002,Misused,Suds Car Wash,2026-10-19,2026-10-25,Any",
-    "1003,Misused,Suds Car Wash,2026-10-19,2026-10-25,Any",
-    "2001,At risk,Suds Car Wash,2026-10-19,2026-10-25,Any",
-    "1004,Misused,Gull Point Fuel,2026-10-19,2026-11-01,Any",
-    "2001,At risk,Gull Point Fuel,2026-10-19,2026-11-01,Any",
-    "2002,At risk,Gull Point Fuel,2026-10-19,2026-11-01,Any",
+  expect download_cards(tab).lines() == [
+    "Card,Status,Merchant,From,To,Terminal,Also at",
+    `1001,Misused,Suds Car Wash,2026-10-19,2026-10-25,Any,"Gull Point Fuel, Oct 19 – Nov 1"`,
+    `1002,Misused,Suds Car Wash,2026-10-19,2026-10-25,Any,"Gull Point Fuel, Oct 19 – Nov 1"`,
+    `1003,Misused,Suds Car Wash,2026-10-19,2026-10-25,Any,"Gull Point Fuel, Oct 19 – Nov 1"`,
+    `2001,At risk,Suds Car Wash,2026-10-19,2026-10-25,Any,"Gull Point Fuel, Oct 19 – Nov 1"`,
+    "1004,Misused,Gull Point Fuel,2026-10-19,2026-11-01,Any,",
+    "2002,At risk,Gull Point Fuel,2026-10-19,2026-11-01,Any,",
+    "1005,Misused,,,,,",
+    "1006,Misused,,,,,",
   ]
+}
+
+test "three findings that share many cards list each once, and keep their own counts on the page" {
+  set_time_limit(120s)
+  tab = open_tab("/?case=9994")
+  accept_for(tab, "Old Mill Market", "Nov 9 – Dec 6")
+  accept_for(tab, "Bridge Street ATM", "Nov 9 – Dec 6")
+  accept_for(tab, "Wren's Apothecary", "Oct 26 – Nov 22")
+  expect tab.texts(css(".finding small[data-tip]"))
+    == ["128 more at risk", "97 more at risk", "123 more at risk"]
+
+  rows = csv.rows(download_cards(tab), ',')[1..]
+  expect rows.size == 423 and Set.of(rows.map(row => row[0])).size == 423
+  expect rows.count(row => row[1] == "Misused") == 163
+  expect rows.count(row => row[2] == "") == 12
+  expect rows[411..].all(row => row[1..] == ["Misused", "", "", "", "", ""])
+
+  at_risk = rows.filter(row => row[1] == "At risk")
+  expect at_risk.size == 260
+  expect ["Old Mill Market", "Bridge Street ATM", "Wren's Apothecary"].map(
+    merchant => at_risk.count(row => row[2] == merchant)
+  ) == [128, 28, 104]
+  both = "Bridge Street ATM, Nov 9 – Dec 6; Wren's Apothecary, Oct 26 – Nov 22"
+  expect at_risk.count(row => row[6] != "" and not row[6].has(';')) == 64
+  expect at_risk.filter(row => row[6].has(';')).map(row => row[6]) == List<Text>.filled(12, both)
 }
 
 test "a full-size download has every card that a plain model lists, in order of number" {
