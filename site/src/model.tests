@@ -1,5 +1,7 @@
-// A slow, plain ranking that's written from the brief, and calls none of the code that it checks.
-import ./cards { Card }
+// A slow, plain ranking and download, which are written from their rules, and call none of the code
+// that they check.
+import time
+import ./cards { Card, Suspect }
 import ./town { Region, Shop, Terminal }
 
 pub data Row {
@@ -72,4 +74,46 @@ pub fn rows(cards: [Card], region: Region?, terminal: Terminal?) -> List<Row> {
     .map(shop => best_row(cards, shop, terminal))
     .filter(row => row.gap() > 0)
     .sorted_by(row => -row.gap())
+}
+
+fn counts_for(card: Card, finding: Suspect) -> Bool {
+  visited(card, finding.shop, finding.window.first, finding.window.last, finding.terminal)
+}
+
+fn date(day: Int) -> Text {
+  "{time.Date.of(2026, 10, 5)?.plus_days(day) else panic("it's within the quarter")}"
+}
+
+fn name(finding: Suspect) -> Text {
+  only = if finding.terminal is some(it) { " · {it.label} only" } else { "" }
+  "{finding.shop.label}, {finding.window.label()}{only}"
+}
+
+// Returns the cells under the heading. Each finding takes its cards off the pile.
+pub fn download(cards: [Card], findings: [Suspect]) -> List<List<Text>> {
+  var sheet = List<List<Text>>(), pile = cards.sorted_by(card => card.number)
+  for at, finding in findings {
+    for (status, is_misused) in [("Misused", true), ("At risk", false)] {
+      for card in pile {
+        if was_misused(card) != is_misused or not counts_for(card, finding) { continue }
+        sheet.push([
+          "{card.number}",
+          status,
+          finding.shop.label,
+          date(7 * finding.window.first),
+          date(7 * finding.window.last + 6),
+          finding.terminal?.label else "Any",
+          findings[at + 1..].filter(later => counts_for(card, later)).map(name).join("; "),
+        ])
+      }
+    }
+
+    pile.retain(card => not counts_for(card, finding))
+  }
+
+  for card in pile {
+    if was_misused(card) { sheet.push(["{card.number}", "Misused", "", "", "", "", ""]) }
+  }
+
+  sheet
 }

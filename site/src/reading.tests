@@ -1,4 +1,5 @@
 // Ways for the page tests to read the page back.
+import csv
 import test_tabs { BrowserTab, css, open_tab, wait }
 import ./model
 import ./quarter { DateWindow }
@@ -66,3 +67,6 @@ pub fn download_cards(tab: BrowserTab) -> Text {
   file = tab.downloads().last() else panic("there should be a download")
   file.body.utf8_lossy()
 }
+
+// Returns the download's cells, without its heading.
+pub fn download_rows(tab: BrowserTab) -> List<List<Text>> { csv.rows(download_cards(tab), ',')[1..] }

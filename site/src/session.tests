@@ -1,11 +1,11 @@
 // Works the eighteen-card case at random, on the page and on paper, and compares them at each step.
 import random { Rng }
 import test_tabs { BrowserTab, css, wait }
-import ./cards { Card }
+import ./cards { Card, Suspect }
 import ./model { Row }
 import ./practice
 import ./quarter { DateWindow }
-import ./reading { accept, as_shown, findings_shown, open_eighteen_cards, rows }
+import ./reading { accept, as_shown, download_rows, findings_shown, open_eighteen_cards, rows }
 import ./town { Region, Shop, Terminal }
 
 with test_tabs
@@ -20,6 +20,10 @@ fn weeks(first: Int, last: Int) -> DateWindow { DateWindow { first, last } }
 type Step = region | terminal | pick | window | reopen | accept | undo | reload | other_tab
 
 data Noted { row: Row, terminal: Terminal? }
+
+fn Noted.suspect(self) -> Suspect {
+  Suspect { shop: @row.shop, window: weeks(@row.first, @row.last), terminal: @terminal }
+}
 
 type Paper {
   region: Region? = none,
@@ -110,6 +114,17 @@ fn Paper.follow(edit self, step: Step, tab: BrowserTab, edit rng: Rng) {
   }
 }
 
+fn Paper.compare_download(self, sheet: [List<Text>]) {
+  // A bank that works down the rows replaces each card that's in danger once, and no other.
+  in_danger = @cards(0).filter(
+    card => model.was_misused(card)
+      or @noted.any(it => model.visited(card, it.row.shop, it.row.first, it.row.last, it.terminal))
+  )
+
+  expect sheet.map(row => row[0]).sorted() == in_danger.map(card => "{card.number}").sorted()
+  expect sheet == model.download(@cards(0), @noted.map(it => it.suspect()))
+}
+
 fn Paper.compare(self, tab: BrowserTab) {
   expect rows(tab) == @rows().map(as_shown)
 
@@ -137,6 +152,9 @@ fn Paper.compare(self, tab: BrowserTab) {
   }
 
   expect findings_shown(tab) == findings
+  expect tab.is_disabled("Download cards") == @noted.is_empty()
+  if not @noted.is_empty() { @compare_download(download_rows(tab)) }
+
   unexplained = @cards(@noted.size).count(card => model.was_misused(card))
   expect tab.count(css(".tile.affected, .tile.unexplained")) == unexplained
 

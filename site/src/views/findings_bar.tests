@@ -1,12 +1,11 @@
-import csv
 import test_tabs { css, open_tab }
 import ../cases
+import ../helpers { suspect }
 import ../model
 import ../reading {
-  accept, accept_for, download_cards, findings_shown, open_eighteen_cards,
+  accept, accept_for, download_cards, download_rows, findings_shown, open_eighteen_cards,
   open_with_suds_and_gull_point,
 }
-import ../town { Shop }
 
 with test_tabs
 
@@ -62,7 +61,7 @@ test "three findings that share many cards list each once, and keep their own co
   expect tab.texts(css(".finding small[data-tip]"))
     == ["128 more at risk", "97 more at risk", "123 more at risk"]
 
-  rows = csv.rows(download_cards(tab), ',')[1..]
+  rows = download_rows(tab)
   expect rows.size == 423 and Set.of(rows.map(row => row[0])).size == 423
   expect rows.count(row => row[1] == "Misused") == 163
   expect rows.count(row => row[2] == "") == 12
@@ -83,21 +82,8 @@ test "a full-size download has every card that a plain model lists, in order of 
   tab = open_tab("/")
   accept(tab)
   accept(tab)
-  tab.click("Download cards")
-
-  var expected = List<Text>(), left = cases.open(1).cards.sorted_by(card => card.number)
-  for (shop, first, last, place) in [
-    (Shop.gull_fuel, 2, 4, "Gull Point Fuel,2026-10-19,2026-11-08,Any"),
-    (Shop.boathouse, 6, 7, "Boathouse Grill,2026-11-16,2026-11-29,Any"),
-  ] {
-    taken = left.filter(card => model.visited(card, shop, first, last, none))
-    misused = taken.filter(card => model.was_misused(card)).map(card => card.number)
-    at_risk = taken.filter(card => not model.was_misused(card)).map(card => card.number)
-    expected.append(misused.map(number => "{number},Misused,{place}"))
-    expected.append(at_risk.map(number => "{number},At risk,{place}"))
-    left.retain(card => not misused.has(card.number))
-  }
-
+  expected =
+    model.download(cases.open(1).cards, [suspect(:gull_fuel, 2, 4), suspect(:boathouse, 6, 7)])
   expect expected.size > 200
-  expect tab.downloads()[0].body.utf8_lossy().lines()[1..].join("\n") == expected.join("\n")
+  expect download_rows(tab) == expected
 }
