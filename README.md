@@ -8,7 +8,7 @@ their **gap**: the share of affected cards that were used there, less the share 
 2. Open a suspect to see its weeks, try another window, or read the cards behind its count.
 3. Accept it. The cards that it explains are set aside, its innocent neighbors fall, and any second
    source rises. Reopen the finding to bring them back.
-4. When only chance is left, reveal the answer, or download each finding's misused and at-risk cards.
+4. When only chance is left, reveal the answer, or download the misused and at-risk cards.
 
 There are five written cases, one of them small enough to check by hand, and thousands of random
 ones. The address names the case, and findings are saved in the browser. There's no server.
@@ -22,10 +22,7 @@ It's written in Stet, whose pages are experimental. It has been tried only in Ch
 
 ## Open questions for the owner
 
-1. **Should the download have one row for each card?** A card that two findings took is at risk under
-   both, so a bank that worked down the rows would replace it twice. In case 9994, 348 at-risk rows
-   are 260 cards. Misused cards that no finding explains have no row at all.
-2. **Does part of a leak earn "You found every leak."?** It does now, even for one of its weeks or
+1. **Does part of a leak earn "You found every leak."?** It does now, even for one of its weeks or
    terminals, while the merchant may still top the list. Only that leak's own mark says so.
 
 ## The rules, and what's proved
@@ -43,6 +40,7 @@ These are proved for any cards and purchases, in any order.
 | A suspect can be accepted just when its gap among the remaining cards is above zero, and it then has no affected cards left. | findings.stet |
 | Reopening takes back that one finding, and keeps the others in order, even at the same merchant. Reopening what was just accepted leaves the findings as they were. Neither step changes another case's. | findings.stet, notebook.stet |
 | Every misused card is either still unexplained, or listed under just the earliest finding that explains it. A finding's at-risk cards are all the unaffected cards that it took. | findings.stet |
+| **The download has one row** for every misused card, and for every unaffected card that a finding took, and none for any other. A row goes under the earliest finding that the card counts for, and has each later one in order. The rows go finding by finding, misused before at risk, by card number, and the unexplained cards come last. Writing the rows out as text is only tested. | report.stet |
 | The purchases behind a count are split exactly into too late, repeats and counted, and leave out other terminals. Each purchase on a card has the role that fits it. | audit.stet |
 | Each misused card has one tile, on the day of its first fraud, marked as set aside, suspected or left over. | wave.stet |
 | The answer marks each leak as found, found at only one terminal, found in other weeks or missed, and each finding that overlaps no leak as wrongly blamed. A plain "Found" means that the findings take every purchase that leaked there. It says "You found every leak." just when there was one, none was missed and nobody was wrongly blamed. | verdict.stet |
@@ -57,12 +55,12 @@ The compiler also checks that only the answer asks a case for its true sources (
 
 ## What's only tested
 
-- All that the page shows, including percentages, charts and the download. Page tests read them back
-  against the eighteen-card case, whose figures were worked out by hand. The list, the download and
-  the cards behind a count are also compared with a slow, plain model on full-size cases.
+- All that the page shows, including percentages, charts and the download's cells. Page tests read
+  them back against the eighteen-card case, whose figures were worked out by hand. The list, the
+  download and the cards behind a count are also compared with a slow, plain model on full-size cases.
 - That the controls do what they say. Ten random sessions of forty steps filter, pick, accept, undo,
-  reopen and reload, and the page is compared with that model after each step. In four more, another
-  tab accepts suspects too.
+  reopen and reload, and the page and its download are compared with that model after each step. In
+  four more, another tab accepts suspects too.
 - That the keyboard reaches every button outside the dialogs, and that no tooltip is for the mouse
   alone. The tiles are one stop for Tab, and the left and right arrows go through them.
 - Saving: that findings outlast a reload, that two tabs keep each other's, and that an earlier
@@ -71,9 +69,9 @@ The compiler also checks that only the answer asks a case for its true sources (
 - Fisher's probability, against exact counting for up to 45 cards, and just either side of each
   limit for 1,200.
 - The answer's other headlines, and the order of tiles within a day.
-- The made-up cases. Following the Strong leads finds just the planted merchants in the four large
-  written cases and in twenty random ones. In one trial of all 9,994 random cases, it blamed an
-  innocent merchant in 7 and missed a leak in 94.
+- The made-up cases, and that no two of a case's cards share a number. Following the Strong leads
+  finds just the planted merchants in the four large written cases and in twenty random ones. In one
+  trial of all 9,994 random cases, it blamed an innocent merchant in 7 and missed a leak in 94.
 
 ## Choices that the brief left open
 
@@ -92,8 +90,10 @@ The compiler also checks that only the answer asks a case for its true sources (
 - Unaffected cards are never set aside. Following the Strong leads then misses a leak in 94 of the
   9,994 random cases, against 44 in a trial that set them aside.
 - The unaffected cards that an accepted suspect took are called at risk. The findings' at-risk
-  counts can add up to more than the number of cards at risk.
+  counts on the page can add up to more than the download's at-risk rows.
 - A misused card that two findings explain is credited to the earlier.
+- The download needs a finding. Its last column, "Also at", names a card's later findings as the page
+  does, joined by "; ". A misused card that no finding explains has only its number and status.
 - The answer counts a leak as found if a finding at that merchant shares a week with it, and isn't
   confined to another terminal. It says so if the weeks differ, or else if one of the leak's
   terminals was left out.

@@ -1,6 +1,6 @@
 // Ways for the page tests to read the page back.
 import csv
-import test_tabs { BrowserTab, css, open_tab, wait }
+import test_tabs { BrowserTab, becomes_true, css, open_tab, wait }
 import ./model
 import ./quarter { DateWindow }
 
@@ -62,11 +62,15 @@ pub fn findings_shown(tab: BrowserTab) -> List<Text> {
   tab.texts(css(".finding strong, .finding small"))
 }
 
+// A browser starts only ten downloads in a second or so, and the rest wait their turn.
 pub fn download_cards(tab: BrowserTab) -> Text {
+  earlier = tab.downloads().size
   tab.click("Download cards")
-  file = tab.downloads().last() else panic("there should be a download")
-  file.body.utf8_lossy()
+  expect becomes_true(2s, () => tab.downloads().size > earlier)
+  tab.downloads()[earlier].body.utf8_lossy()
 }
 
 // Returns the download's cells, without its heading.
-pub fn download_rows(tab: BrowserTab) -> List<List<Text>> { csv.rows(download_cards(tab), ',')[1..] }
+pub fn download_rows(tab: BrowserTab) -> List<List<Text>> {
+  csv.rows(download_cards(tab), ',')[1..]
+}

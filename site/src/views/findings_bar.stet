@@ -37,7 +37,9 @@ pub view FindingsBar() {
 }
 
 fn download() {
-  Files.download(File([report.as_csv(desk.found)], "case-{desk.number}-cards.csv"))
+  Files.download(
+    File([report.as_csv(desk.case.cards, desk.accepted)], "case-{desk.number}-cards.csv")
+  )
 }
 
 view FindingCard(at: Int, finding: Finding) {

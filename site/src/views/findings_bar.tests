@@ -21,15 +21,15 @@ test "the download lists each finding's misused cards, and then those at risk" {
   expect file.name == "case-5-cards.csv"
   expect file.body.starts_with("\u{feff}")
   expect file.body.utf8_lossy().lines() == [
-    "Card,Status,Merchant,From,To,Terminal",
-    "1005,Misused,Boathouse Grill,2026-11-16,2026-11-29,Any",
-    "1006,Misused,Boathouse Grill,2026-11-16,2026-11-29,Any",
-    "2003,At risk,Boathouse Grill,2026-11-16,2026-11-29,Any",
-    "1001,Misused,Gull Point Fuel,2026-10-19,2026-11-01,Fuel pump",
-    "1002,Misused,Gull Point Fuel,2026-10-19,2026-11-01,Fuel pump",
-    "1003,Misused,Gull Point Fuel,2026-10-19,2026-11-01,Fuel pump",
-    "1004,Misused,Gull Point Fuel,2026-10-19,2026-11-01,Fuel pump",
-    "2001,At risk,Gull Point Fuel,2026-10-19,2026-11-01,Fuel pump",
+    "Card,Status,Merchant,From,To,Terminal,Also at",
+    "1005,Misused,Boathouse Grill,2026-11-16,2026-11-29,Any,",
+    "1006,Misused,Boathouse Grill,2026-11-16,2026-11-29,Any,",
+    "2003,At risk,Boathouse Grill,2026-11-16,2026-11-29,Any,",
+    "1001,Misused,Gull Point Fuel,2026-10-19,2026-11-01,Fuel pump,",
+    "1002,Misused,Gull Point Fuel,2026-10-19,2026-11-01,Fuel pump,",
+    "1003,Misused,Gull Point Fuel,2026-10-19,2026-11-01,Fuel pump,",
+    "1004,Misused,Gull Point Fuel,2026-10-19,2026-11-01,Fuel pump,",
+    "2001,At risk,Gull Point Fuel,2026-10-19,2026-11-01,Fuel pump,",
   ]
 }
 
