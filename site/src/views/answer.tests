@@ -1,5 +1,5 @@
-import test_tabs { css, open_tab }
-import ../reading { accept, merchants, open_eighteen_cards }
+import test_tabs { BrowserTab, css, open_tab }
+import ../reading { accept, accept_for, merchants, open_eighteen_cards }
 
 with test_tabs
 
@@ -30,17 +30,56 @@ test "a leak that she caught in only some of its weeks is found, and says so" {
 
 test "a leak that she caught at only one of its terminals is found, and says so" {
   tab = open_tab("/?case=3")
-  accept(tab)
-  accept(tab)
+  accept_for(tab, "Clock Tower ATM", "Oct 12 – Nov 1")
+  accept_for(tab, "Pawprint Pet Supply", "Nov 2 – Nov 29")
   tab.click("Counter")
-  tab.click(css(".merchant", text: "Starlite Cinema"))
-  accept(tab)
+  accept_for(tab, "Starlite Cinema", "Nov 23 – Dec 6")
 
   // Its kiosks leaked too, so it's still the top suspect.
   tab.click("All types")
   expect merchants(tab)[0] == "Starlite Cinema"
   tab.click("Reveal the answer")
   expect tab.texts(css(".answer .badge")) == ["Found", "Found", "Found, but at only one terminal"]
+  expect tab.texts(css(".answer h2")) == ["You found only part of a leak."]
+}
+
+// Returns the headline, and then each mark.
+fn read_answer(tab: BrowserTab) -> List<Text> {
+  tab.click("Reveal the answer")
+  shown = tab.texts(css(".answer h2, .answer .badge"))
+  tab.click("Back to the case")
+  shown
+}
+
+// The other leak is at Boathouse Grill, for Nov 16 – Nov 29.
+fn open_with_the_pumps_found() -> BrowserTab {
+  tab = open_eighteen_cards()
+  tab.click("Fuel pump")
+  accept_for(tab, "Gull Point Fuel", "Oct 19 – Nov 1")
+  tab.click("All types")
+  tab
+}
+
+const weeks_differ: Text = "Found, but your weeks differ"
+
+test "one week of a leak is only part of it, until another finding covers the rest" {
+  tab = open_with_the_pumps_found()
+  accept_for(tab, "Boathouse Grill", "Nov 23 – Nov 29")
+  expect read_answer(tab) == ["You found only part of a leak.", "Found", weeks_differ]
+  accept_for(tab, "Boathouse Grill", "Nov 16 – Nov 22")
+  expect read_answer(tab) == ["You found every leak.", "Found", weeks_differ]
+}
+
+test "wider weeks find the whole of a leak" {
+  tab = open_with_the_pumps_found()
+  accept_for(tab, "Boathouse Grill", "Nov 9 – Dec 6")
+  expect read_answer(tab) == ["You found every leak.", "Found", weeks_differ]
+}
+
+test "a leak that got away comes before one that she found in part" {
+  tab = open_eighteen_cards()
+  accept_for(tab, "Boathouse Grill", "Nov 23 – Nov 29")
+  expect read_answer(tab) == ["A leak got away.", "Missed", weeks_differ]
 }
 
 test "the answer doesn't stay open to give the next case away" {
