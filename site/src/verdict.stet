@@ -100,3 +100,12 @@ pub proof fn full_marks_are_earned(sources: [Suspect], accepted: [Suspect]) {
       and sources.all(source => accepted.any(suspect => overlaps(suspect, source)))
       and accepted.all(suspect => sources.any(source => overlaps(suspect, source))))
 }
+
+// She's never told that she found every leak while a purchase that leaked is outside her findings.
+pub proof fn praise_leaves_nothing_out(sources: [Suspect], accepted: [Suspect], leaked: Purchase) {
+  require leaked.shop.has(leaked.terminal) and sources.any(source => source.took(leaked))
+
+  claim if headline(mark(sources, accepted)).starts_with("You found every leak") {
+    accepted.any(suspect => suspect.took(leaked))
+  }
+}
