@@ -20,11 +20,6 @@ ones. The address names the case, and findings are saved in the browser. There's
 
 It's written in Stet, whose pages are experimental. It has been tried only in Chromium.
 
-## Open questions for the owner
-
-1. **Does part of a leak earn "You found every leak."?** It does now, even for one of its weeks or
-   terminals, while the merchant may still top the list. Only that leak's own mark says so.
-
 ## The rules, and what's proved
 
 These are proved for any cards and purchases, in any order.
@@ -43,7 +38,8 @@ These are proved for any cards and purchases, in any order.
 | **The download has one row** for every misused card, and for every unaffected card that a finding took, and none for any other. A row goes under the earliest finding that the card counts for, and has each later one in order. The rows go finding by finding, misused before at risk, by card number, and the unexplained cards come last. Writing the rows out as text is only tested. | report.stet |
 | The purchases behind a count are split exactly into too late, repeats and counted, and leave out other terminals. Each purchase on a card has the role that fits it. | audit.stet |
 | Each misused card has one tile, on the day of its first fraud, marked as set aside, suspected or left over. | wave.stet |
-| The answer marks each leak as found, found at only one terminal, found in other weeks or missed, and each finding that overlaps no leak as wrongly blamed. A plain "Found" means that the findings take every purchase that leaked there. It says "You found every leak." just when there was one, none was missed and nobody was wrongly blamed. | verdict.stet |
+| The answer marks each leak as found, found at only one terminal, found in other weeks or missed, and each finding that overlaps no leak as wrongly blamed. A plain "Found" means that the findings take every purchase that leaked there. | verdict.stet |
+| **A headline that begins "You found every leak"** means that the findings take every purchase that leaked, on any terminal that the merchant has. She gets one just when there was a leak, none was missed and each is wholly found, and it adds "but blamed too much" just when a merchant was wrongly blamed. If none was missed but one isn't wholly found, it's "You found only part of a leak.", whoever else she blamed. | verdict.stet |
 | "Random case" never deals a written one. | cases.stet |
 | The labels change at the limits given below. Working out the probability is only tested. | chance.stet |
 
@@ -94,9 +90,11 @@ The compiler also checks that only the answer asks a case for its true sources (
 - A misused card that two findings explain is credited to the earlier.
 - The download needs a finding. Its last column, "Also at", names a card's later findings as the page
   does, joined by "; ". A misused card that no finding explains has only its number and status.
-- The answer counts a leak as found if a finding at that merchant shares a week with it, and isn't
+- A leak's own mark is "Found" if a finding at that merchant shares a week with it, and isn't
   confined to another terminal. It says so if the weeks differ, or else if one of the leak's
   terminals was left out.
+- For the headline, a leak is wholly found when her findings, taken together, cover each of its weeks
+  at each terminal that leaked. Wider weeks do no harm, and nor does covering it with several.
 - Two tabs that save within a few milliseconds may lose one change, since a browser has no lock on
   its storage. In a trial at 20 ms apart, both were kept.
 

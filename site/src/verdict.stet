@@ -1,11 +1,13 @@
 // Marks the accepted suspects against where the details really leaked.
 import ./cards { Purchase, Suspect }
+import ./quarter { minutes_a_week }
 import ./town { Terminal }
 
 pub type Outcome = found | one_terminal | other_weeks | missed | innocent
 
-// `suspect` is a true source, unless the outcome is `innocent`.
-pub data Mark { suspect: Suspect, outcome: Outcome }
+// `suspect` is a true source, unless the outcome is `innocent`. `is_left_open` says that the
+// findings leave out some of what leaked there, which an outcome of `other_weeks` doesn't settle.
+pub data Mark { suspect: Suspect, outcome: Outcome, is_left_open: Bool = false }
 
 // Returns a mark for each source, and then one for each accepted suspect that matches none.
 pub fn mark(sources: [Suspect], accepted: [Suspect]) -> List<Mark> {
@@ -28,14 +30,23 @@ pub fn mark(sources: [Suspect], accepted: [Suspect]) -> List<Mark> {
     }
   }
 
+  claim every i, source in sources {
+    result[i].is_left_open == not is_wholly_found(source, accepted)
+  }
+
   claim result[sources.size..]
     == accepted
       .filter(suspect => not sources.any(source => overlaps(suspect, source)))
       .map(suspect => Mark { suspect, outcome: :innocent })
 
   innocent = accepted.filter(suspect => not sources.any(source => overlaps(suspect, source)))
-  sources.map(source => Mark { suspect: source, outcome: outcome_for(source, accepted) })
-    + innocent.map(suspect => Mark { suspect, outcome: :innocent })
+  leaks = sources.map(source => Mark {
+    suspect: source,
+    outcome: outcome_for(source, accepted),
+    is_left_open: not is_wholly_found(source, accepted),
+  })
+
+  leaks + innocent.map(suspect => Mark { suspect, outcome: :innocent })
 }
 
 // A plain "Found" means that her findings take every purchase that leaked, so that no card which
@@ -57,6 +68,26 @@ fn outcome_for(source: Suspect, accepted: [Suspect]) -> Outcome {
   leaking = Terminal.all.filter(terminal => source.shop.has(terminal) and source.covers(terminal))
   is_whole = leaking.all(terminal => matches.any(suspect => suspect.covers(terminal)))
   if is_whole { :found } else { :one_terminal }
+}
+
+// Whether the findings together cover each of the leak's weeks, at each terminal that leaked.
+fn is_wholly_found(source: Suspect, accepted: [Suspect]) -> Bool {
+  claim result == every purchase: Purchase {
+    if purchase.shop.has(purchase.terminal) and source.took(purchase) {
+      accepted.any(suspect => suspect.took(purchase))
+    }
+  }
+
+  leaking = Terminal.all.filter(terminal => source.shop.has(terminal) and source.covers(terminal))
+  for week in source.window.first..=source.window.last {
+    for terminal in leaking {
+      // A finding takes all of a week's purchases on a terminal or none, so one will do.
+      sample = Purchase { shop: source.shop, terminal, at: week * minutes_a_week, cents: 0 }
+      if not accepted.any(suspect => suspect.took(sample)) { return false }
+    }
+  }
+
+  true
 }
 
 // Whether one purchase could have been taken by both.
@@ -82,10 +113,13 @@ fn overlaps(a: Suspect, b: Suspect) -> Bool {
 }
 
 pub fn headline(marks: [Mark]) -> Str {
+  claim if result.starts_with("You found every leak") { marks.all(it => not it.is_left_open) }
+
   blamed_wrongly = marks.any(it => it.outcome == :innocent)
   if marks.is_empty() { return "There was no leak, and you blamed nobody." }
   if marks.all(it => it.outcome == :innocent) { return "There was no leak." }
   if marks.any(it => it.outcome == :missed) { return "A leak got away." }
+  if marks.any(it => it.is_left_open) { return "You found only part of a leak." }
   if blamed_wrongly {
     "You found every leak, but blamed too much."
   } else {
@@ -93,12 +127,19 @@ pub fn headline(marks: [Mark]) -> Str {
   }
 }
 
-// She's told that she found every leak just when she did, and blamed nobody else.
+// She's told that she found every leak just when she found the whole of each. A part that's left
+// out comes before an innocent merchant that's blamed.
 pub proof fn full_marks_are_earned(sources: [Suspect], accepted: [Suspect]) {
-  claim (headline(mark(sources, accepted)) == "You found every leak.")
-    == (not sources.is_empty()
-      and sources.all(source => accepted.any(suspect => overlaps(suspect, source)))
-      and accepted.all(suspect => sources.any(source => overlaps(suspect, source))))
+  spec said = headline(mark(sources, accepted))
+  spec missed_none = not sources.is_empty()
+    and sources.all(source => accepted.any(suspect => overlaps(suspect, source)))
+  spec is_whole = sources.all(source => is_wholly_found(source, accepted))
+  spec is_fair = accepted.all(suspect => sources.any(source => overlaps(suspect, source)))
+
+  claim (said == "You found only part of a leak.") == (missed_none and not is_whole)
+  claim (said == "You found every leak, but blamed too much.")
+    == (missed_none and is_whole and not is_fair)
+  claim (said == "You found every leak.") == (missed_none and is_whole and is_fair)
 }
 
 // She's never told that she found every leak while a purchase that leaked is outside her findings.

@@ -36,3 +36,22 @@ test "the headline sums up the marks" {
   expect headline(mark([pumps], [pumps, wrong])) == "You found every leak, but blamed too much."
   expect headline(mark([pumps], [pumps])) == "You found every leak."
 }
+
+const only_part = "You found only part of a leak."
+
+test "part of a leak is the headline, even if she blamed an innocent merchant too" {
+  (early, late) = (suspect(:gull_fuel, 0, 2), suspect(:gull_fuel, 4, 7))
+  expect headline(mark([pumps], [early, late])) == only_part
+  expect headline(mark([pumps], [early, late, suspect(:suds, 3, 3)])) == only_part
+  expect headline(mark([pumps], [early, late, suspect(:gull_fuel, 3, 3)]))
+    == "You found every leak."
+}
+
+test "each week has to be covered at each terminal, and not just at one or the other" {
+  cinema = suspect(:starlite, 7, 8)
+  kiosks = Suspect { ..cinema, terminal: :kiosk }
+  counter = Suspect { ..suspect(:starlite, 5, 7), terminal: :counter }
+  expect headline(mark([cinema], [kiosks, counter])) == only_part
+  expect headline(mark([cinema], [kiosks, counter, suspect(:starlite, 8, 8)]))
+    == "You found every leak."
+}
