@@ -1,7 +1,10 @@
 import test_tabs { BrowserTab, css, open_tab, wait }
 import ./cases
 import ./model
-import ./reading { accept, as_shown, dossier, findings_shown, merchants, open_eighteen_cards, rows }
+import ./reading {
+  accept, accept_for, as_shown, dossier, findings_shown, merchants, open_eighteen_cards,
+  open_with_suds_and_gull_point, rows,
+}
 
 with test_tabs
 
@@ -63,7 +66,7 @@ test "Undo and Reopen each bring back the list as it was" {
   expect rows(tab) == before
   accept(tab)
   tab.click("Reopen Gull Point Fuel, Oct 19 – Nov 1")
-  expect rows(tab) == before and not tab.is_visible("Undo")
+  expect rows(tab) == before and not tab.is_visible("Gull Point Fuel explains 4 cards.")
 }
 
 test "reopening an earlier finding hands its cards to a later one that explains them" {
@@ -76,6 +79,54 @@ test "reopening an earlier finding hands its cards to a later one that explains 
   expect findings_shown(tab)[6] == "1 set aside"
   tab.click("Reopen Suds Car Wash, Oct 19 – Oct 25")
   expect findings_shown(tab) == gull_point
+}
+
+const reopen_suds = "Reopen Suds Car Wash, Oct 19 – Oct 25"
+const suds_was_reopened = "Suds Car Wash was reopened."
+
+const suds_and_gull_point: List<Text> = [
+  "Suds Car Wash", "Oct 19 – Oct 25", "3 set aside", "1 more at risk",
+  "Gull Point Fuel", "Oct 19 – Nov 1", "1 set aside", "2 more at risk",
+]
+
+test "Undo puts a reopened finding back in its place, saves that, and makes no further offer" {
+  tab = open_with_suds_and_gull_point()
+  tab.click(reopen_suds)
+  expect findings_shown(tab) == gull_point and tab.is_visible(suds_was_reopened)
+  tab.click("Undo")
+  expect findings_shown(tab) == suds_and_gull_point and not tab.is_visible("Undo")
+  tab.reload()
+  expect findings_shown(tab) == suds_and_gull_point
+}
+
+test "an acceptance ends the offer to undo a Reopen" {
+  tab = open_with_suds_and_gull_point()
+  tab.click(reopen_suds)
+  expect tab.is_visible(suds_was_reopened)
+  accept_for(tab, "Boathouse Grill", "Nov 16 – Nov 29")
+  expect tab.count("Undo") == 1 and not tab.is_visible(suds_was_reopened)
+  tab.click("Undo")
+  expect findings_shown(tab) == gull_point and not tab.is_visible("Undo")
+}
+
+test "a second Reopen takes the offer over, and Undo brings back even a case's last finding" {
+  tab = open_with_suds_and_gull_point()
+  tab.click(reopen_suds)
+  wait(1s)
+  tab.click("Reopen Gull Point Fuel, Oct 19 – Nov 1")
+  expect tab.is_visible("Gull Point Fuel was reopened.") and not tab.is_visible(suds_was_reopened)
+  tab.click("Undo")
+  expect findings_shown(tab) == gull_point and not tab.is_visible("Undo")
+}
+
+test "a change of case ends the offer to undo a Reopen" {
+  tab = open_with_suds_and_gull_point()
+  tab.click(reopen_suds)
+  expect tab.is_visible("Undo")
+  tab.type("Case", "The rumor")
+  expect not tab.is_visible("Undo")
+  tab.back()
+  expect findings_shown(tab) == gull_point and not tab.is_visible("Undo")
 }
 
 test "Reopen and Undo keep the same merchant's findings for other weeks or another terminal" {
@@ -180,6 +231,52 @@ test "a suspect that another tab has just accepted isn't added twice, or offered
   expect not tab.is_visible("Undo")
   tab.reload()
   expect findings_shown(tab) == gull_point
+}
+
+const nothing_undone = "Another tab has changed this case’s findings, so nothing was undone."
+
+test "Undo changes nothing, and says so, if another tab has changed the findings since the Reopen" {
+  tab = open_with_suds_and_gull_point()
+  tab.click(reopen_suds)
+  changes: List<(List<Str>, List<Text>)> = [
+    ([], []),
+    ([saved_boathouse], boathouse),
+    ([saved_gull_point, saved_boathouse], gull_point + boathouse),
+  ]
+
+  (theirs, shown) = changes[each(0..3)]
+  save_unheard(tab, theirs)
+  tab.click("Undo")
+  expect tab.is_visible(nothing_undone) and not tab.is_visible("Undo")
+  expect findings_shown(tab) == shown
+  tab.reload()
+  expect findings_shown(tab) == shown
+}
+
+test "Undo still works, and keeps what another tab has found in another case" {
+  (first, second) = (open_with_suds_and_gull_point(), open_tab("/"))
+  first.click(reopen_suds)
+  accept(second)
+  first.click("Undo")
+  expect findings_shown(first) == suds_and_gull_point and not first.is_visible(nothing_undone)
+  second.reload()
+  expect second.count(css(".finding")) == 1
+}
+
+test "Undo keeps a finding that another tab saved just before the Reopen" {
+  tab = open_eighteen_cards()
+  accept(tab)
+  save_unheard(tab, [saved_gull_point, saved_boathouse])
+  tab.click("Reopen Gull Point Fuel, Oct 19 – Nov 1")
+  tab.click("Undo")
+  expect findings_shown(tab) == gull_point + boathouse
+}
+
+test "a finding that another tab has just reopened isn't offered for Undo" {
+  tab = open_with_suds_and_gull_point()
+  save_unheard(tab, [saved_gull_point])
+  tab.click(reopen_suds)
+  expect findings_shown(tab) == gull_point and not tab.is_visible("Undo")
 }
 
 test "Reopen keeps a finding that differs only in its terminal" {
@@ -303,6 +400,15 @@ test "a finding still works when it can't be saved" {
   tab.set_storage_full(true)
   accept(tab)
   expect findings_shown(tab) == gull_point
+}
+
+test "a Reopen can be undone when neither can be saved" {
+  tab = open_with_suds_and_gull_point()
+  tab.set_storage_full(true)
+  tab.click(reopen_suds)
+  expect findings_shown(tab) == gull_point
+  tab.click("Undo")
+  expect findings_shown(tab) == suds_and_gull_point and not tab.is_visible(nothing_undone)
 }
 
 test "a slow double click is still one acceptance" {
