@@ -25,12 +25,16 @@ fn Noted.suspect(self) -> Suspect {
   Suspect { shop: @row.shop, window: weeks(@row.first, @row.last), terminal: @terminal }
 }
 
+// What Undo would take back. A Reopen is `spoiled` once another tab has changed the findings.
+type Offer = accepted(Noted) | reopened(before: List<Noted>) | spoiled
+
 type Paper {
   region: Region? = none,
   terminal: Terminal? = none,
   shop: Shop? = none,
   window: DateWindow? = none,
   noted: List<Noted> = [],
+  offer: Offer? = none,
 }
 
 // The cards that are left after the first `count` findings.
@@ -88,16 +92,24 @@ fn Paper.follow(edit self, step: Step, tab: BrowserTab, edit rng: Rng) {
       row = @open_row() else return
       if row.gap() <= 0 { return }
       accept(tab)
-      @noted.push(Noted { row, terminal: @terminal })
+      it = Noted { row, terminal: @terminal }
+      @noted.push(it)
+      @offer = :accepted(it)
       @shop = none
     }
     :undo => if tab.is_visible("Undo") {
       tab.click("Undo")
-      @noted.truncate(@noted.size - 1)
+      match @offer.take() else panic("there's nothing to undo") {
+        :accepted(it) => @noted.retain(other => other != it)
+        :reopened(before) => @noted = before
+        :spoiled => expect tab.has_text(css("body"), "nothing was undone")
+      }
     }
     :reopen => if not @noted.is_empty() {
+      @offer = :reopened(before: @noted)
       it = @noted.remove(rng.below(@noted.size))
       tab.click("Reopen {it.row.shop.label}, {scope(it.row, it.terminal)}")
+      expect tab.is_visible("{it.row.shop.label} was reopened.") and tab.is_visible("Undo")
       wait(1s)
     }
     :reload => {
@@ -110,6 +122,7 @@ fn Paper.follow(edit self, step: Step, tab: BrowserTab, edit rng: Rng) {
       accept(other)
       other.close()
       @noted.push(Noted { row, terminal: none })
+      if @offer is some(:reopened(_)) { @offer = :spoiled }
     }
   }
 }
@@ -127,6 +140,9 @@ fn Paper.compare_download(self, sheet: [List<Text>]) {
 
 fn Paper.compare(self, tab: BrowserTab) {
   expect rows(tab) == @rows().map(as_shown)
+
+  // An offer goes by itself after a while, so there may be none on the page.
+  expect tab.count("Undo") <= Int(@offer is not none)
 
   // Each row says how far the latest finding moved it, under the filter that's on now.
   earlier = model.rows(@cards(max(@noted.size - 1, 0)), @region, @terminal).map(row => row.shop)
@@ -185,7 +201,7 @@ fn Paper.compare(self, tab: BrowserTab) {
 // Acceptances outnumber the steps that take one back, so that findings pile up.
 const mix: List<Step> = [
   :region, :terminal, :terminal, :pick, :pick, :window, :window, :window, :accept, :accept, :accept,
-  :accept, :reopen, :reopen, :undo, :reload,
+  :accept, :reopen, :reopen, :undo, :undo, :reload,
 ]
 
 test "the page agrees with the paper, whatever she does" {
@@ -202,9 +218,9 @@ test "the page agrees with the paper, whatever she does" {
   expect most_findings >= 2
 }
 
-// Undo is left out, since the paper takes it to mean the last finding.
 const shared_mix: List<Step> = [
-  :region, :terminal, :pick, :pick, :window, :accept, :reopen, :other_tab, :other_tab,
+  :region, :terminal, :pick, :pick, :window, :accept, :reopen, :reopen, :undo, :undo, :other_tab,
+  :other_tab,
 ]
 
 test "it agrees while another tab is accepting suspects too" {
