@@ -7,7 +7,7 @@ their **gap**: the share of affected cards that were used there, less the share 
 1. Read the list, and filter it by region or terminal type.
 2. Open a suspect to see its weeks, try another window, or read the cards behind its count.
 3. Accept it. The cards that it explains are set aside, its innocent neighbors fall, and any second
-   source rises. Reopen the finding to bring them back.
+   source rises. Reopen the finding to bring them back. Either step can be undone.
 4. When only chance is left, reveal the answer, or download the misused and at-risk cards.
 
 There are five written cases, one of them small enough to check by hand, and thousands of random
@@ -34,6 +34,7 @@ These are proved for any cards and purchases, in any order.
 | Accepting a suspect sets aside just the affected cards that count for it, and no unaffected card. | findings.stet |
 | A suspect can be accepted just when its gap among the remaining cards is above zero, and it then has no affected cards left. | findings.stet |
 | Reopening takes back that one finding, and keeps the others in order, even at the same merchant. Reopening what was just accepted leaves the findings as they were. Neither step changes another case's. | findings.stet, notebook.stet |
+| **Reopen and then Undo leaves the findings exactly as they were,** in every case. That Undo is refused just when the case's findings are no longer as the Reopen left them, and then it changes nothing. It never changes another case's. | notebook.stet |
 | Every misused card is either still unexplained, or listed under just the earliest finding that explains it. A finding's at-risk cards are all the unaffected cards that it took. | findings.stet |
 | **The download has one row** for every misused card, and for every unaffected card that a finding took, and none for any other. A row goes under the earliest finding that the card counts for, and has each later one in order. The rows go finding by finding, misused before at risk, by card number, and the unexplained cards come last. Writing the rows out as text is only tested. | report.stet |
 | The purchases behind a count are split exactly into too late, repeats and counted, and leave out other terminals. Each purchase on a card has the role that fits it. | audit.stet |
@@ -57,6 +58,7 @@ The compiler also checks that only the answer asks a case for its true sources (
 - That the controls do what they say. Ten random sessions of forty steps filter, pick, accept, undo,
   reopen and reload, and the page and its download are compared with that model after each step. In
   four more, another tab accepts suspects too.
+- When Undo is offered, what it says, and when the offer ends.
 - That the keyboard reaches every button outside the dialogs, and that no tooltip is for the mouse
   alone. The tiles are one stop for Tab, and the left and right arrows go through them.
 - Saving: that findings outlast a reload, that two tabs keep each other's, and that an earlier
@@ -95,6 +97,12 @@ The compiler also checks that only the answer asks a case for its true sources (
   terminals was left out.
 - For the headline, a leak is wholly found when her findings, taken together, cover each of its weeks
   at each terminal that leaked. Wider weeks do no harm, and nor does covering it with several.
+- Undo is offered for ten seconds after an acceptance or a Reopen. The offer ends sooner if she
+  accepts, reopens another or changes case, and an Undo makes no further offer. There's none for a
+  step that another tab had just taken.
+- Undo puts a reopened finding back in its old place, and that's saved. If another tab has changed
+  this case's findings meanwhile, it changes nothing and says so. A change that the other tab has
+  since taken back doesn't count.
 - Two tabs that save within a few milliseconds may lose one change, since a browser has no lock on
   its storage. In a trial at 20 ms apart, both were kept.
 
@@ -115,4 +123,4 @@ these parts:
 - widgets/combobox and data_table's filters, because each filter has a few fixed choices, and the
   terminal changes the counts and not just which rows show.
 - data_table's cards on a phone, which made each suspect three times as tall.
-- extra/undo, because any finding can be reopened, and not only the latest.
+- extra/undo, because only the latest step is on offer, and it has to allow for another tab's changes.

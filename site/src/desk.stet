@@ -4,7 +4,7 @@ import widgets/toasts
 import ./cards { Suspect }
 import ./cases { CaseNumber }
 import ./findings
-import ./notebook
+import ./notebook { Reopening }
 import ./quarter { DateWindow }
 import ./ranking { Filter, Lead }
 import ./tally { Score }
@@ -16,6 +16,9 @@ const pause = 600ms
 
 // A shop that she chose to look at. With no window, it's shown in its best one.
 data Pick { shop: Shop, window: DateWindow? }
+
+// What Undo would take back.
+type Decision = accepted(Score) | reopened(Shop, Reopening)
 
 // The case's number is in the address, so that a link or a reload gives the same cards.
 pub live number = cases.read_number(router.query("case") else "") else 1
@@ -87,25 +90,45 @@ pub action accept(score: Score) {
 
   if notebook.accept(@case, score.suspect) {
     @pick = none
-    offer_undo(score)
+    offer_undo(:accepted(score))
   }
 
   await sleep(pause)
-}
-
-action offer_undo(score: Score) {
-  restart if running
-
-  cards = score.tally.affected.visitors.with_noun("card", "cards")
-  if await toasts.show_with_button("{score.suspect.shop.label} explains {cards}.", "Undo") {
-    notebook.reopen(@number, score.suspect)
-  }
 }
 
 pub action reopen(suspect: Suspect) {
   skip if running
 
   offer_undo.stop()
-  notebook.reopen(@number, suspect)
+  if notebook.reopen(@number, suspect) is some(reopening) {
+    offer_undo(:reopened(suspect.shop, reopening))
+  }
+
   await sleep(pause)
+}
+
+// Only her latest decision is on offer.
+action offer_undo(decision: Decision) {
+  restart if running
+
+  if not await toasts.show_with_button(decision.notice(), "Undo") { return }
+  match decision {
+    :accepted(score) => _ = notebook.reopen(@number, score.suspect)
+    :reopened(_, reopening) => if not notebook.undo(reopening) {
+      toasts.show(
+        "Another tab has changed this case’s findings, so nothing was undone.",
+        kind: :warning,
+      )
+    }
+  }
+}
+
+fn Decision.notice(self) -> Text {
+  match self {
+    :accepted(score) => {
+      cards = score.tally.affected.visitors.with_noun("card", "cards")
+      "{score.suspect.shop.label} explains {cards}."
+    }
+    :reopened(shop, _) => "{shop.label} was reopened."
+  }
 }

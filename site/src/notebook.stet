@@ -34,7 +34,19 @@ fn Saved.accept(edit self, case: Case, suspect: Suspect) -> Bool {
   true
 }
 
-fn Saved.reopen(edit self, number: CaseNumber, suspect: Suspect) {
+// A case's findings on either side of a Reopen. Undo can't just accept the suspect again, since a
+// later finding may have taken over its cards.
+pub type Reopening { number: CaseNumber, before: List<Suspect>, after: List<Suspect> }
+
+// Returns none if the suspect wasn't a finding.
+fn Saved.reopen(edit self, number: CaseNumber, suspect: Suspect) -> Reopening? {
+  claim result
+    == if (old @accepted_in(number)).has(suspect) {
+      some(Reopening { number, before: old @accepted_in(number), after: @accepted_in(number) })
+    } else {
+      none
+    }
+
   claim @accepted_in(number) == (old @accepted_in(number)).filter(other => other != suspect)
   claim every other: CaseNumber {
     if other != number { @accepted_in(other) == old @accepted_in(other) }
@@ -43,8 +55,41 @@ fn Saved.reopen(edit self, number: CaseNumber, suspect: Suspect) {
   // A case with no findings leaves the menu.
   claim every _, accepted in @accepted { not accepted.is_empty() }
 
+  before = @accepted_in(number)
   findings.reopen(edit @accepted.get_or_insert(number, []), suspect)
   @accepted.retain((_, accepted) => not accepted.is_empty())
+  if before.has(suspect) { Reopening { number, before, after: @accepted_in(number) } } else { none }
+}
+
+// It's refused unless the findings are as the Reopen left them, so no other tab's change is lost.
+fn Saved.undo(edit self, reopening: Reopening) -> Bool {
+  claim result == (old @accepted_in(reopening.number) == reopening.after)
+  claim if result {
+    @accepted_in(reopening.number) == reopening.before
+  } else {
+    identical(self, old self)
+  }
+
+  claim every other: CaseNumber {
+    if other != reopening.number { @accepted_in(other) == old @accepted_in(other) }
+  }
+
+  if @accepted_in(reopening.number) != reopening.after { return false }
+  @accepted[reopening.number] = reopening.before
+  true
+}
+
+// A slip on Reopen costs her nothing, in this case or any other.
+pub proof fn undo_takes_back_a_reopen(saved: Saved, number: CaseNumber, suspect: Suspect) {
+  claim every any_case: CaseNumber {
+    after_slip(saved, number, suspect).accepted_in(any_case) == saved.accepted_in(any_case)
+  }
+}
+
+fn after_slip(before: Saved, number: CaseNumber, suspect: Suspect) -> Saved {
+  var saved = before
+  if saved.reopen(number, suspect) is some(reopening) { _ = saved.undo(reopening) }
+  saved
 }
 
 // An earlier version of the page saved here. Its findings stand until the first new save.
@@ -65,6 +110,8 @@ pub fn accept(case: Case, suspect: Suspect) -> Bool {
   @slot.change(saved => saved.accept(case, suspect))
 }
 
-pub fn reopen(number: CaseNumber, suspect: Suspect) {
+pub fn reopen(number: CaseNumber, suspect: Suspect) -> Reopening? {
   @slot.change(saved => saved.reopen(number, suspect))
 }
+
+pub fn undo(reopening: Reopening) -> Bool { @slot.change(saved => saved.undo(reopening)) }

@@ -201,7 +201,7 @@ fn Paper.compare(self, tab: BrowserTab) {
 // Acceptances outnumber the steps that take one back, so that findings pile up.
 const mix: List<Step> = [
   :region, :terminal, :terminal, :pick, :pick, :window, :window, :window, :accept, :accept, :accept,
-  :accept, :reopen, :reopen, :undo, :undo, :reload,
+  :accept, :reopen, :reopen, :undo, :reload,
 ]
 
 test "the page agrees with the paper, whatever she does" {
