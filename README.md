@@ -57,7 +57,7 @@ The compiler also checks that only the answer asks a case for its true sources (
   download and the cards behind a count are also compared with a slow, plain model on full-size cases.
 - That the controls do what they say. Ten random sessions of forty steps filter, pick, accept, undo,
   reopen and reload, and the page and its download are compared with that model after each step. In
-  four more, another tab accepts suspects too.
+  four more, another tab accepts suspects too, and eight short ones undo a Reopen.
 - When Undo is offered, what it says, and when the offer ends.
 - That the keyboard reaches every button outside the dialogs, and that no tooltip is for the mouse
   alone. The tiles are one stop for Tab, and the left and right arrows go through them.

@@ -232,3 +232,22 @@ test "it agrees while another tab is accepting suspects too" {
     paper.compare(tab)
   }
 }
+
+// Random steps seldom put Undo just after a Reopen that had several findings to choose from.
+test "it agrees when she reopens one of several findings, and then presses Undo" {
+  set_time_limit(5m)
+  var rng = random.new(each(0..4)), paper = Paper {}
+  meanwhile: Step = each(:terminal, :other_tab)
+  tab = open_eighteen_cards()
+  while paper.noted.size < 3 {
+    for step in [Step.pick, :window, :accept] { paper.follow(step, tab, edit rng) }
+    if paper.rows().is_empty() { break }
+  }
+
+  expect paper.noted.size >= 2
+  for step in [Step.reopen, meanwhile, :undo, :reload] {
+    if step == :undo { expect tab.is_visible("Undo") }
+    paper.follow(step, tab, edit rng)
+    paper.compare(tab)
+  }
+}
