@@ -11,7 +11,8 @@ their **gap**: the share of affected cards that were used there, less the share 
 4. When only chance is left, reveal the answer, or download the misused and at-risk cards.
 
 There are five written cases, one of them small enough to check by hand, and thousands of random
-ones. The address names the case, and findings are saved in the browser. There's no server.
+ones. "Open purchases" makes a case of a file from her own bank. The address names the case, and
+findings are saved in the browser. There's no server.
 
     stet run --watch    # serves it at http://127.0.0.1:8080, and needs Node 22.15 or later
     stet test           # some tests need Chromium
@@ -19,6 +20,42 @@ ones. The address names the case, and findings are saved in the browser. There's
     stet release        # writes the site to site/dist
 
 It's written in Stet, whose pages are experimental. It has been tried only in Chromium.
+
+## Her own purchases
+
+"Open purchases" takes a CSV file in UTF-8, with a heading row and a purchase on each row, in any
+order. For a sample, press "Download purchases" in a made-up case.
+
+    Card,Time,Merchant,Region,Terminal,Amount,Fraud
+    A7,2025-03-04 10:00,Kwik Gas,East,Fuel pump,40.00,No
+    A7,2025-03-20 09:00,Gift Hub,Online,Web,300,Yes
+    007,2025-03-13 09:00,"Bean, Inc.",West,Counter,4.50,No
+
+| Column | Holds |
+|-|-|
+| Card, Merchant, Region | Any text but empty. Cards "007" and "7" differ. A merchant has one region. |
+| Time | Like 2025-03-04 10:00, with no time zone. Seconds may follow, and are dropped. |
+| Terminal | Counter, Kiosk, Fuel pump, ATM or Web. A merchant has the types that its rows show. |
+| Amount | Dollars, like 45 or 45.00. |
+| Fraud | Yes or No. |
+
+The columns may come in any order, and others are ignored. So are blank lines, spaces around a cell,
+and letter case in headings, Terminal and Fraud.
+
+- **The weeks** are the 13, Monday to Sunday, that end with the latest row's week. Earlier rows are
+  left out, and so are all rows of a card that was first misused before those weeks. The case has
+  only the cards, merchants and regions of the rows that are used.
+- **A file opens whole or changes nothing.** It's refused, with the reason, if it can't be read as
+  CSV, lacks or repeats a column, has a bad row anywhere, puts a merchant in two regions, or leaves no
+  misused card or no unaffected one. So is one with more than 200,000 rows, 500 merchants or 30
+  regions. She's told how many rows are bad, and what's wrong with the first five.
+- **Each row is used or counted as left out,** and their order changes no count, rank or download.
+- **She works it as any case,** but it has no answer to reveal. Cards, regions and merchants that tie
+  go in order of their text, by Unicode code point.
+- **Her purchases are never saved or sent anywhere.** The case goes by its file's name, and stays on
+  the menu until she opens another file or reloads. Reloading it asks for the file again.
+- **Her findings are saved.** They come back for a file with exactly the same contents, under any
+  name, and never show for another.
 
 ## The rules, and what's proved
 
@@ -76,10 +113,10 @@ The compiler also checks that only the answer asks a case for its true sources (
 - The order goes by the gap alone, as the brief says, and only the labels allow for luck. Luck makes
   wider gaps at a busy shop, so in the 1,255 random cases with no leak, one of the three largest
   merchants comes first 44% of the time, against an even share of 7%, though never labeled Strong.
-- The labels come from Fisher's exact test, multiplied by the 2,024 pairs of merchant and window.
-  Strong is under 0.005, and Possible under 0.2.
+- The labels come from Fisher's exact test, multiplied by 46 windows times the case's merchants,
+  which is 2,024 in a made-up case. Strong is under 0.005, and Possible under 0.2.
 - A window is one to four whole weeks, from Monday to Sunday. If a merchant's windows tie, the
-  shortest wins, and then the earliest. Merchants that tie keep the order of town.stet.
+  shortest wins, and then the earliest. Made-up merchants that tie keep the order of town.stet.
 - A purchase in the same minute as the first fraud doesn't count, and nor does the fraud itself.
 - A region narrows the merchants, and a terminal type narrows the purchases. A suspect that's
   accepted under a terminal filter explains only the cards that were used on that type.
@@ -94,7 +131,8 @@ The compiler also checks that only the answer asks a case for its true sources (
   does, joined by "; ". A misused card that no finding explains has only its number and status.
 - A leak's own mark is "Found" if a finding at that merchant shares a week with it, and isn't
   confined to another terminal. It says so if the weeks differ, or else if one of the leak's
-  terminals was left out.
+  terminals was left out. If the weeks differ and the leak isn't wholly found, it's "Found only in
+  part".
 - For the headline, a leak is wholly found when her findings, taken together, cover each of its weeks
   at each terminal that leaked. Wider weeks do no harm, and nor does covering it with several.
 - Undo is offered for ten seconds after an acceptance or a Reopen. The offer ends sooner if she
