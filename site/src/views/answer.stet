@@ -1,7 +1,7 @@
 // A dialog that gives away where the details really leaked.
 import widgets/dialog
 import ../desk
-import ../verdict { Outcome }
+import ../verdict { Mark }
 import ../words
 
 pub view Answer(on.close) {
@@ -16,7 +16,7 @@ pub view Answer(on.close) {
             <div>
               <strong>{mark.suspect.shop.label}</strong> <small>{words.scope(mark.suspect)}</small>
             </div>
-            <OutcomeBadge outcome={mark.outcome}/>
+            <OutcomeBadge mark={mark}/>
           </li>
         }
       </ul>
@@ -31,10 +31,11 @@ pub view Answer(on.close) {
   </dialog.Dialog>
 }
 
-view OutcomeBadge(outcome: Outcome) {
-  match outcome {
+view OutcomeBadge(mark: Mark) {
+  match mark.outcome {
     :found => <span class="badge success">"Found"</span>
     :one_terminal => <span class="badge warning">"Found, but at only one terminal"</span>
+    :other_weeks if mark.is_left_open => <span class="badge warning">"Found only in part"</span>
     :other_weeks => <span class="badge warning">"Found, but your weeks differ"</span>
     :missed => <span class="badge danger">"Missed"</span>
     :innocent => <span class="badge">"Wrongly blamed"</span>

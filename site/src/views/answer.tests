@@ -25,7 +25,7 @@ test "a leak that she caught in only some of its weeks is found, and says so" {
   tab.click(css(`input[aria-label="Oct 19 – Oct 25"]`))
   accept(tab)
   tab.click("Reveal the answer")
-  expect tab.texts(css(".answer .badge")) == ["Found, but your weeks differ", "Missed"]
+  expect tab.texts(css(".answer .badge")) == ["Found only in part", "Missed"]
 }
 
 test "a leak that she caught at only one of its terminals is found, and says so" {
@@ -61,11 +61,12 @@ fn open_with_the_pumps_found() -> BrowserTab {
 }
 
 const weeks_differ: Text = "Found, but your weeks differ"
+const in_part: Text = "Found only in part"
 
 test "one week of a leak is only part of it, until another finding covers the rest" {
   tab = open_with_the_pumps_found()
   accept_for(tab, "Boathouse Grill", "Nov 23 – Nov 29")
-  expect read_answer(tab) == ["You found only part of a leak.", "Found", weeks_differ]
+  expect read_answer(tab) == ["You found only part of a leak.", "Found", in_part]
   accept_for(tab, "Boathouse Grill", "Nov 16 – Nov 22")
   expect read_answer(tab) == ["You found every leak.", "Found", weeks_differ]
 }
@@ -76,10 +77,17 @@ test "wider weeks find the whole of a leak" {
   expect read_answer(tab) == ["You found every leak.", "Found", weeks_differ]
 }
 
+test "of two leaks whose weeks differ, the marks say which is unfinished" {
+  tab = open_eighteen_cards()
+  accept_for(tab, "Gull Point Fuel", "Oct 12 – Nov 1")
+  accept_for(tab, "Boathouse Grill", "Nov 23 – Nov 29")
+  expect read_answer(tab) == ["You found only part of a leak.", weeks_differ, in_part]
+}
+
 test "a leak that got away comes before one that she found in part" {
   tab = open_eighteen_cards()
   accept_for(tab, "Boathouse Grill", "Nov 23 – Nov 29")
-  expect read_answer(tab) == ["A leak got away.", "Missed", weeks_differ]
+  expect read_answer(tab) == ["A leak got away.", "Missed", in_part]
 }
 
 test "the answer doesn't stay open to give the next case away" {
