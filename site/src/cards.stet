@@ -7,8 +7,9 @@ pub data Purchase { shop: Shop, terminal: Terminal, at: Minute, cents: Int, is_f
 // A shop during some weeks. With no `terminal`, every terminal that it has is under suspicion.
 pub data Suspect { shop: Shop, window: DateWindow, terminal: Terminal? = none }
 
+// Its number is text, since a bank's may have letters, and "007" isn't "7".
 pub type Card {
-  pub readonly number: Int,
+  pub readonly number: Text,
   pub readonly purchases: List<Purchase>,
   pub readonly first_fraud: Minute?,
 }
@@ -19,7 +20,7 @@ pub type Card {
       and @purchases.all(purchase => not purchase.is_fraud or first <= purchase.at)
   }
 
-pub fn Card.new(number: Int, take purchases: List<Purchase>) -> Card {
+pub fn Card.new(number: Str, take purchases: List<Purchase>) -> Card {
   claim result.number == number and result.purchases == old purchases
 
   var first_fraud: Minute? = none

@@ -85,7 +85,7 @@ spec fn after_undo(cards: [Card], before: List<Suspect>, suspect: Suspect) -> Li
 
 // `explained` are the numbers of the cards that an accepted suspect set aside. `exposed` are those
 // of the unaffected cards that it took, whose details may have leaked too.
-pub data Finding { suspect: Suspect, explained: List<Int>, exposed: List<Int> }
+pub data Finding { suspect: Suspect, explained: List<Text>, exposed: List<Text> }
 
 // A misused card is credited to the earliest finding that explains it.
 spec fn is_credited(card: Card, accepted: [Suspect], at: Int) -> Bool {
@@ -168,6 +168,6 @@ pub proof fn a_finding_has_the_cards_that_were_offered(
   }
 }
 
-fn numbers(cards: [Card], is_wanted: fn(Card) -> Bool) -> List<Int> {
+fn numbers(cards: [Card], is_wanted: fn(Card) -> Bool) -> List<Text> {
   cards.filter_map(card => if is_wanted(card) { some(card.number) } else { none })
 }

@@ -5,25 +5,25 @@ const bookshop = suspect(:quill, 5, 5)
 
 fn six_cards() -> List<Card> {
   [
-    Card(1, [bought(:crumb, 2), fraud(9)]),
-    Card(2, [bought(:crumb, 3), bought(:quill, 5), fraud(9)]),
-    Card(3, [bought(:quill, 5), fraud(9)]),
-    Card(4, [fraud(1), bought(:crumb, 2)]),
-    Card(5, [bought(:crumb, 2)]),
-    Card(6, []),
+    Card("1", [bought(:crumb, 2), fraud(9)]),
+    Card("2", [bought(:crumb, 3), bought(:quill, 5), fraud(9)]),
+    Card("3", [bought(:quill, 5), fraud(9)]),
+    Card("4", [fraud(1), bought(:crumb, 2)]),
+    Card("5", [bought(:crumb, 2)]),
+    Card("6", []),
   ]
 }
 
 test "only the affected cards that were there before their fraud are set aside" {
-  expect remaining(six_cards(), [bakery]).map(card => card.number) == [3, 4, 5, 6]
+  expect remaining(six_cards(), [bakery]).map(card => card.number) == ["3", "4", "5", "6"]
 }
 
 test "a card that two suspects explain goes to the earlier, and to the other if that's reopened" {
   expect findings(six_cards(), [bakery, bookshop]) == [
-    Finding { suspect: bakery, explained: [1, 2], exposed: [5] },
-    Finding { suspect: bookshop, explained: [3], exposed: [] },
+    Finding { suspect: bakery, explained: ["1", "2"], exposed: ["5"] },
+    Finding { suspect: bookshop, explained: ["3"], exposed: [] },
   ]
-  expect findings(six_cards(), [bookshop])[0].explained == [2, 3]
+  expect findings(six_cards(), [bookshop])[0].explained == ["2", "3"]
 }
 
 test "a suspect can't be accepted twice, or with equal shares" {
@@ -42,6 +42,6 @@ test "reopening takes back one finding, and keeps those that differ in shop, wee
 }
 
 test "an unaffected card that two findings took is at risk under both" {
-  cards = six_cards() + [Card(7, [bought(:crumb, 3), bought(:quill, 5)])]
-  expect findings(cards, [bakery, bookshop]).map(finding => finding.exposed) == [[5, 7], [7]]
+  cards = six_cards() + [Card("7", [bought(:crumb, 3), bought(:quill, 5)])]
+  expect findings(cards, [bakery, bookshop]).map(finding => finding.exposed) == [["5", "7"], ["7"]]
 }

@@ -12,7 +12,7 @@ pub fn bought(shop: Shop, week: Week) -> Purchase {
 
 pub fn fraud(week: Week) -> Purchase { Purchase { ..bought(:voltage, week), is_fraud: true } }
 
-pub fn card(take purchases: List<Purchase>) -> Card { Card(0, purchases) }
+pub fn card(take purchases: List<Purchase>) -> Card { Card("0", purchases) }
 
 pub fn suspect(shop: Shop, first: Week, last: Week) -> Suspect {
   Suspect { shop, window: DateWindow { first, last } }

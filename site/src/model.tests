@@ -97,7 +97,7 @@ pub fn download(cards: [Card], findings: [Suspect]) -> List<List<Text>> {
       for card in pile {
         if was_misused(card) != is_misused or not counts_for(card, finding) { continue }
         sheet.push([
-          "{card.number}",
+          card.number,
           status,
           finding.shop.label,
           date(7 * finding.window.first),
@@ -112,7 +112,7 @@ pub fn download(cards: [Card], findings: [Suspect]) -> List<List<Text>> {
   }
 
   for card in pile {
-    if was_misused(card) { sheet.push(["{card.number}", "Misused", "", "", "", "", ""]) }
+    if was_misused(card) { sheet.push([card.number, "Misused", "", "", "", "", ""]) }
   }
 
   sheet

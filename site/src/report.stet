@@ -6,7 +6,7 @@ import ./words
 
 // `under` is the position of the earliest finding that the card counts for, and `also_at` are the
 // later ones.
-data Row { number: Int, is_misused: Bool, under: Int?, also_at: List<Suspect> }
+data Row { number: Text, is_misused: Bool, under: Int?, also_at: List<Suspect> }
 
 pub fn as_csv(cards: [Card], accepted: [Suspect]) -> Text {
   var sheet = csv.Writer.for_people(',')
@@ -19,7 +19,7 @@ pub fn as_csv(cards: [Card], accepted: [Suspect]) -> Text {
 
 fn rows(cards: [Card], accepted: [Suspect]) -> List<Row> {
   // A bank that works down the rows replaces each card that's in danger once, and no other.
-  claim every number: Int {
+  claim every number: Text {
     result.count(row => row.number == number) == cards.count(
       card => card.number == number
         and (card.is_affected() or accepted.any(suspect => card.points_to(suspect)))
@@ -32,7 +32,7 @@ fn rows(cards: [Card], accepted: [Suspect]) -> List<Row> {
   cards
     .map(card => row_for(card, accepted))
     .filter(row => row.is_misused or row.under is not none)
-    .sorted_by(row => (row.under else accepted.size, not row.is_misused, row.number))
+    .sorted_by(row => (row.under else accepted.size, not row.is_misused, row.number[..]))
 }
 
 // The rows go finding by finding, misused before at risk, by number. Those with no finding are
@@ -69,10 +69,10 @@ fn row_for(card: Card, accepted: [Suspect]) -> Row {
 
 fn Row.cells(self, accepted: [Suspect]) -> List<Text> {
   status = if @is_misused { "Misused" } else { "At risk" }
-  at = @under else return ["{@number}", status, "", "", "", "", ""]
+  at = @under else return [@number, status, "", "", "", "", ""]
   suspect = accepted[at]
   [
-    "{@number}",
+    @number,
     status,
     suspect.shop.label,
     quarter.format("%F", suspect.window.start()),

@@ -16,7 +16,7 @@ test "a row names each later finding that the card counts for, as the page does"
   others = "Gull Point Fuel, Oct 19 – Nov 1 · Fuel pump only; Crumb Bakery, Oct 12 – Oct 18"
 
   // The misused card went to the bookshop only after its fraud.
-  expect cells([Card(1, visits), Card(2, visits + [fraud(9)]), Card(3, [])], accepted) == [
+  expect cells([Card("1", visits), Card("2", visits + [fraud(9)]), Card("3", [])], accepted) == [
     ["2", "Misused", "Otter Café", "2026-11-02", "2026-11-08", "Any", others],
     [
       "1",

@@ -134,7 +134,7 @@ fn Paper.compare_download(self, sheet: [List<Text>]) {
       or @noted.any(it => model.visited(card, it.row.shop, it.row.first, it.row.last, it.terminal))
   )
 
-  expect sheet.map(row => row[0]).sorted() == in_danger.map(card => "{card.number}").sorted()
+  expect sheet.map(row => row[0]).sorted() == in_danger.map(card => card.number).sorted()
   expect sheet == model.download(@cards(0), @noted.map(it => it.suspect()))
 }
 

@@ -25,7 +25,7 @@ pub fn make_cards(seed: Int, plot: Plot) -> List<Card> {
     var purchases = go_shopping(edit rng)
     if is_stolen(edit rng, purchases, plot) { purchases.append(misuse(edit rng)) }
     purchases.sort_by(purchase => purchase.at)
-    cards.push(Card(number, purchases))
+    cards.push(Card("{number}", purchases))
   }
 
   cards

@@ -7,7 +7,7 @@ import ./quarter { Minute, minutes_a_day }
 // neither.
 pub type Standing = set_aside(Int) | suspected | unexplained
 
-pub data Tile { number: Int, standing: Standing }
+pub data Tile { number: Text, standing: Standing }
 pub data Day { start: Minute, tiles: List<Tile> }
 
 spec fn tiles_on(start: Minute, cards: [Card], accepted: [Suspect], open: Suspect?) -> [Tile] {

@@ -44,6 +44,6 @@ pub fn scope(suspect: Suspect) -> Text {
 pub fn name(suspect: Suspect) -> Text { "{suspect.shop.label}, {scope(suspect)}" }
 
 // A card is known by its last four digits.
-pub fn card(number: Int) -> Text { "•• {number}" }
+pub fn card(number: Str) -> Text { "•• {number}" }
 
 pub fn dollars(cents: Int) -> Text { "${(cents / 100).with_commas()}.{(cents % 100).zero_pad(2)}" }

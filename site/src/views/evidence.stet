@@ -9,12 +9,13 @@ import ../quarter { Minute, day_label, minutes_a_week }
 import ../words
 import ./statement
 
-data CardRow { number: Int, first_fraud: Int }
+// The table would put card "9" before "10", so it sorts by each card's `position` in text order.
+data CardRow { position: Int, first_fraud: Int? }
 CardRow is fields.Fields
 
 pub view Evidence(suspect: Suspect) {
   live counts = audit.audit(desk.remaining, suspect)
-  live used = audit.cards_used_at(desk.remaining, suspect)
+  live used = audit.cards_used_at(desk.remaining, suspect).sorted_by(card => card.number[..])
 
   <div class="part">
     <h3>"The cards behind it"</h3>
@@ -39,30 +40,30 @@ pub view Evidence(suspect: Suspect) {
 
 view CardTable(cards: List<Card>, suspect: Suspect) {
   live columns = [
-    data_table.column("number", "Card", width: 80),
+    data_table.column("position", "Card", width: 80),
     data_table.column("visits", "Visits to this shop", has_data: false),
     data_table.column("first_fraud", "First fraud", width: 116),
   ]
-  live rows = cards.filter_map(card => some(CardRow {
-    number: card.number,
-    first_fraud: try card.first_fraud,
-  }))
+  live rows = List.filled_by(cards.size, position => CardRow {
+    position,
+    first_fraud: cards[position].first_fraud,
+  })
 
   var query = data_table.Query { page_size: 10 }
   live table = data_table.table(
     @rows,
-    row => "{row.number}",
+    row => "{row.position}",
     @columns,
     @query,
-    default_sort: "number",
+    default_sort: "position",
     on.query: @query = value,
   )
 
   <data_table.Table table={@table} label="Cards used here" cards={false} class="evidence">
     view cell(row, field) {
-      card = cards.first_where(card => card.number == row.number) else return
+      card = cards.get(row.position) else return
       match field {
-        "number" => <button
+        "position" => <button
           class="row-link plain"
           aria-label="Card {card.number}"
           on.click={statement.open(card.number)}

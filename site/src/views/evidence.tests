@@ -84,7 +84,7 @@ test "under a terminal filter, a statement marks only the visits to that termina
   victim = kiosk_victims().first_where(used_the_counter) else panic("some victim used both")
   tab = open_tab("/?case=2")
   tab.click("Kiosk")
-  tab.click(css(`.tile[aria-label="Card ` + "{victim.number}" + `"]`))
+  tab.click(css(`.tile[aria-label="Card ` + victim.number + `"]`))
   marked = tab.texts(css(".purchases tbody td"))
     .chunks(5)
     .filter(cells => cells[4] == "Counts" or cells[4] == "Repeat")

@@ -9,7 +9,7 @@ import ../findings
 import ../quarter { time_label }
 import ../words
 
-var card_number: Int? = none
+var card_number: Text? = none
 
 task close_with_its_case {
   restart on desk.number
@@ -17,7 +17,7 @@ task close_with_its_case {
   @card_number = none
 }
 
-pub fn open(number: Int) { @card_number = number }
+pub fn open(number: Str) { @card_number = number }
 
 pub view StatementDialog() {
   card = desk.case.cards.first_where(card => @card_number == card.number) else return

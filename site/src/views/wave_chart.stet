@@ -11,7 +11,7 @@ pub view WaveChart() {
   live numbers = @days.flat_map(day => day.tiles.map(tile => tile.number))
 
   // There are too many tiles to tab through, so Tab stops at one, and the arrow keys go on from it.
-  var last_focused: Int? = none
+  var last_focused: Text? = none
   live current = @numbers.find_where(number => @last_focused == number) else 0
 
   fn move_focus(event: KeyEvent) {
@@ -20,7 +20,7 @@ pub view WaveChart() {
     move = list_keys.move_for(event.key, :row) else return
     next = list_keys.item_after(move, @current, @numbers.size, :stop, _ => true) else return
     event.prevent_default()
-    Window.focus("tile-{@numbers[next]}")
+    Window.focus_match(".wave .tile", next)
   }
 
   <figure class="wave" style.--tallest="{max(@tallest, 1)}">
@@ -50,7 +50,6 @@ pub view WaveChart() {
 
 view CardTile(tile: Tile, is_tab_stop: Bool, on.focus) {
   <button
-    id="tile-{tile.number}"
     tabindex={if is_tab_stop { 0 } else { -1 }}
     class={match tile.standing {
       :set_aside(at) => "plain tile source-{at % 5}"
