@@ -24,7 +24,7 @@ test "the first case's larger leak tops the list, and its neighbors hide the sma
 
 test "the eighteen cards rank as they do by hand" {
   rows = rank(open(5).cards, Filter {}).map(lead => {
-    "{lead.best.suspect.shop.name} {lead.best.suspect.window.label()} {lead.best.tally.points().to_fixed(1)}"
+    "{lead.best.suspect.shop.name} {town.calendar.label(lead.best.suspect.window)} {lead.best.tally.points().to_fixed(1)}"
   })
 
   expect rows == [

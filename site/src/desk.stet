@@ -23,6 +23,7 @@ type Decision = accepted(Score) | reopened(Shop, Reopening)
 // The case's number is in the address, so that a link or a reload gives the same cards.
 pub live number = cases.read_number(router.query("case") else "") else 1
 pub live case = cases.open(@number)
+pub live calendar = town.calendar
 
 pub var filter = Filter {}
 var pick: Pick? = none

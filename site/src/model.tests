@@ -86,7 +86,7 @@ fn date(day: Int) -> Text {
 
 fn name(finding: Suspect) -> Text {
   only = if finding.terminal is some(it) { " · {it.label} only" } else { "" }
-  "{finding.shop.label}, {finding.window.label()}{only}"
+  "{finding.shop.label}, {town.calendar.label(finding.window)}{only}"
 }
 
 // Returns the cells under the heading. Each finding takes its cards off the pile.

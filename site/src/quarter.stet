@@ -9,7 +9,7 @@ pub const minutes_a_day = 24 * 60
 pub const minutes_a_week = 7 * minutes_a_day
 pub const minute_count = week_count * minutes_a_week
 
-// Weeks and minutes both count from 0, at the start of Monday, October 5, 2026.
+// Weeks and minutes both count from 0, at the start of the first Monday.
 pub type Week = Int where 0 <= it < week_count
 pub type Minute = Int where 0 <= it < minute_count
 
@@ -58,17 +58,29 @@ pub fn DateWindow.start(self) -> Minute { @first * minutes_a_week }
 // The window's last minute, which is in it.
 pub fn DateWindow.end(self) -> Minute { (@last + 1) * minutes_a_week - 1 }
 
-pub fn DateWindow.label(self) -> Text { "{day_label(@start())} – {day_label(@end())}" }
+// A time on the wall, with no zone, in minutes from the start of 1970.
+pub type WallTime = Int
+
+pub fn wall_time(date: time.Date, minute_of_day: Int = 0) -> WallTime {
+  date.day_number() * minutes_a_day + minute_of_day
+}
+
+// The dates that a case's weeks and minutes stand for.
+pub data Calendar { start: WallTime }
+
+pub fn Calendar.label(self, window: DateWindow) -> Text {
+  "{@day_label(window.start())} – {@day_label(window.end())}"
+}
 
 // A week is known by its Monday.
-pub fn week_label(week: Week) -> Text { day_label(week * minutes_a_week) }
+pub fn Calendar.week_label(self, week: Week) -> Text { @day_label(week * minutes_a_week) }
 
-pub fn day_label(minute: Minute) -> Text { format("%b %-d", minute) }
+pub fn Calendar.day_label(self, minute: Minute) -> Text { @format("%b %-d", minute) }
 
-pub fn time_label(minute: Minute) -> Text { format("%b %-d, %H:%M", minute) }
+pub fn Calendar.time_label(self, minute: Minute) -> Text { @format("%b %-d, %H:%M", minute) }
 
-// The town is made up, so its times are the same in every reader's time zone.
-pub fn format(pattern: Str, minute: Minute) -> Text {
-  first_day = time.Date.of(2026, 10, 5) else panic("this is a real date")
-  zone.format(pattern, first_day.start_of_day() + 1m * minute)
+// A time reads the same in every reader's time zone.
+pub fn Calendar.format(self, pattern: Str, minute: Minute) -> Text {
+  moment = Moment.checked_from_ms((@start + minute) * 60_000) else panic("it's near a real date")
+  zone.format(pattern, moment)
 }

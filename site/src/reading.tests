@@ -3,6 +3,7 @@ import csv
 import test_tabs { BrowserTab, becomes_true, css, open_tab, wait }
 import ./model
 import ./quarter { DateWindow }
+import ./town
 
 // The cards of this case are written out in practice.stet.
 pub fn open_eighteen_cards() -> BrowserTab { open_tab("/?case=5") }
@@ -25,7 +26,7 @@ pub fn rows(tab: BrowserTab) -> List<Text> {
 
 // Returns the line that `rows` should give for a row of the model.
 pub fn as_shown(row: model.Row) -> Text {
-  weeks = DateWindow { first: row.first, last: row.last }.label()
+  weeks = town.calendar.label(DateWindow { first: row.first, last: row.last })
   hit = 100.0 * F64(row.hit) / F64(row.affected)
   spared = 100.0 * F64(row.spared) / F64(row.unaffected)
   "{row.shop.label} | {weeks} | {hit.to_fixed(1)}% | {spared.to_fixed(1)}% | +{(hit - spared).to_fixed(1)}"

@@ -5,7 +5,7 @@ import ./model
 import ./town { Shop }
 
 fn cells(cards: [Card], accepted: [Suspect]) -> List<List<Text>> {
-  csv.rows(as_csv(cards, accepted), ',')[1..]
+  csv.rows(as_csv(cards, accepted, town.calendar), ',')[1..]
 }
 
 test "a row names each later finding that the card counts for, as the page does" {

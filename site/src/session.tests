@@ -57,7 +57,7 @@ fn Paper.open_row(self) -> Row? {
 }
 
 fn scope(row: Row, terminal: Terminal?) -> Text {
-  dates = weeks(row.first, row.last).label()
+  dates = town.calendar.label(weeks(row.first, row.last))
   if terminal is some(it) { "{dates} · {it.label} only" } else { dates }
 }
 
@@ -84,7 +84,7 @@ fn Paper.follow(edit self, step: Step, tab: BrowserTab, edit rng: Rng) {
       row = @open_row() else return
       window = windows[rng.below(windows.size)]
       if window == weeks(row.first, row.last) { return }
-      tab.click(css(`input[aria-label="` + window.label() + `"]`))
+      tab.click(css(`input[aria-label="` + town.calendar.label(window) + `"]`))
       @shop = row.shop
       @window = window
     }

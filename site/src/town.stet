@@ -1,4 +1,10 @@
 // The made-up town: its regions, its merchants and the terminals that they take cards on.
+import time
+import ./quarter { Calendar, wall_time }
+
+pub const calendar = Calendar {
+  start: wall_time(time.Date.of(2026, 10, 5) else panic("this is a real date")),
+}
 
 pub table Region | label: Str {
   harbor         | "Harbor"

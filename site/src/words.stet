@@ -1,5 +1,6 @@
 // Figures and names, as the page writes them.
 import ./cards { Suspect }
+import ./quarter { Calendar }
 import ./tally { Share, Tally }
 import ./town { Shop }
 
@@ -36,12 +37,15 @@ pub fn whole_gap(tally: Tally) -> Text {
 
 pub fn whereabouts(shop: Shop) -> Text { "{shop.trade.label} · {shop.region.label}" }
 
-pub fn scope(suspect: Suspect) -> Text {
-  terminal = suspect.terminal else return suspect.window.label()
-  "{suspect.window.label()} · {terminal.label} only"
+pub fn scope(suspect: Suspect, calendar: Calendar) -> Text {
+  weeks = calendar.label(suspect.window)
+  terminal = suspect.terminal else return weeks
+  "{weeks} · {terminal.label} only"
 }
 
-pub fn name(suspect: Suspect) -> Text { "{suspect.shop.label}, {scope(suspect)}" }
+pub fn name(suspect: Suspect, calendar: Calendar) -> Text {
+  "{suspect.shop.label}, {scope(suspect, calendar)}"
+}
 
 // A card is known by its last four digits.
 pub fn card(number: Str) -> Text { "•• {number}" }

@@ -14,7 +14,9 @@ pub view Answer(on.close) {
         for i, mark in marks key i {
           <li>
             <div>
-              <strong>{mark.suspect.shop.label}</strong> <small>{words.scope(mark.suspect)}</small>
+              <strong>{mark.suspect.shop.label}</strong> <small>
+                {words.scope(mark.suspect, desk.calendar)}
+              </small>
             </div>
             <OutcomeBadge mark={mark}/>
           </li>

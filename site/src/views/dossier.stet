@@ -15,7 +15,9 @@ pub view Dossier(lead: Lead, score: Score) {
     <header id="dossier-top">
       <hgroup>
         <h2>{suspect.shop.label}</h2>
-        <p class="scope">"{words.whereabouts(suspect.shop)} · {words.scope(suspect)}"</p>
+        <p class="scope">
+          "{words.whereabouts(suspect.shop)} · {words.scope(suspect, desk.calendar)}"
+        </p>
       </hgroup>
       <button
         id="accept"

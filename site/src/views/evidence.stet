@@ -5,7 +5,7 @@ import extra/data_table/pagination { Pagination }
 import ../audit
 import ../cards { Card, Suspect }
 import ../desk
-import ../quarter { Minute, day_label, minutes_a_week }
+import ../quarter { Minute, minutes_a_week }
 import ../words
 import ./statement
 
@@ -33,7 +33,7 @@ pub view Evidence(suspect: Suspect) {
         <span><i class="mark too_late"></i>"Too late"</span>
         <span><i class="mark fraud"></i>"First fraud"</span>
       </p>
-      <CardTable key={words.name(suspect)} cards={@used} suspect={suspect}/>
+      <CardTable key={words.name(suspect, desk.calendar)} cards={@used} suspect={suspect}/>
     }
   </div>
 }
@@ -71,7 +71,7 @@ view CardTable(cards: List<Card>, suspect: Suspect) {
           {words.card(card.number)}
         </button>
         "visits" => <Timeline card={card} suspect={suspect}/>
-        else => if card.first_fraud is some(at) { {day_label(at)} }
+        else => if card.first_fraud is some(at) { {desk.calendar.day_label(at)} }
       }
     }
   </data_table.Table>

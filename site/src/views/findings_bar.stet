@@ -38,7 +38,10 @@ pub view FindingsBar() {
 
 fn download() {
   Files.download(
-    File([report.as_csv(desk.case.cards, desk.accepted)], "case-{desk.number}-cards.csv")
+    File(
+      [report.as_csv(desk.case.cards, desk.accepted, desk.calendar)],
+      "case-{desk.number}-cards.csv",
+    )
   )
 }
 
@@ -48,7 +51,7 @@ view FindingCard(at: Int, finding: Finding) {
   <li class="finding source-{at % 5}">
     <div>
       <strong>{suspect.shop.label}</strong>
-      <small>{words.scope(suspect)}</small>
+      <small>{words.scope(suspect, desk.calendar)}</small>
     </div>
     <div>
       <strong>"{finding.explained.size} set aside"</strong>
@@ -56,7 +59,11 @@ view FindingCard(at: Int, finding: Finding) {
         "{finding.exposed.size} more at risk"
       </small>
     </div>
-    <button class="small" aria-label="Reopen {words.name(suspect)}" on.click={desk.reopen(suspect)}>
+    <button
+      class="small"
+      aria-label="Reopen {words.name(suspect, desk.calendar)}"
+      on.click={desk.reopen(suspect)}
+    >
       "Reopen"
     </button>
   </li>

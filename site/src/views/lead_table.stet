@@ -3,7 +3,6 @@ import fields
 import extra/data_table
 import ../chance
 import ../desk
-import ../quarter
 import ../ranking { Filter, Lead }
 import ../tally { Share, Tally }
 import ../town { Shop }
@@ -18,7 +17,7 @@ fn row_for(rank: Int, lead: Lead) -> LeadRow {
   LeadRow {
     rank,
     merchant: suspect.shop.label,
-    weeks: quarter.format("%F", suspect.window.start()),
+    weeks: desk.calendar.format("%F", suspect.window.start()),
     shares: tally.affected.percent(),
     gap: tally.points(),
   }
@@ -122,7 +121,7 @@ view Cell(rank: Int, lead: Lead, field: Str) {
       <small>{words.whereabouts(suspect.shop)}</small>
     }
     "weeks" => {
-      <span class="weeks">{suspect.window.label()}</span>
+      <span class="weeks">{desk.calendar.label(suspect.window)}</span>
       <WeekStrip lead={lead}/>
     }
     "shares" => {

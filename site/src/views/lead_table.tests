@@ -1,9 +1,10 @@
 import test_tabs { css, open_tab }
+import ../quarter
 import ../reading { accept, merchants, open_eighteen_cards }
 
 with test_tabs
 
-const mondays = List.filled_by(quarter.week_count, week => quarter.week_label(week))
+const mondays = List.filled_by(quarter.week_count, week => town.calendar.week_label(week))
 
 test "a row's bars and week strip are drawn from its own figures" {
   tab = open_eighteen_cards()

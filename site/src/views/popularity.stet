@@ -17,7 +17,7 @@ pub view Popularity(open: Suspect) {
     <hgroup>
       <h2>"Popular, or suspicious?"</h2>
       <p>
-        "Each dot is a merchant during {@window.label()}. Being busy moves one along the line. "
+        "Each dot is a merchant during {desk.calendar.label(@window)}. Being busy moves one along the line. "
         "Only its height above the line counts."
       </p>
     </hgroup>

@@ -6,7 +6,6 @@ import ../audit { Role }
 import ../cards { Card, Purchase, Suspect }
 import ../desk
 import ../findings
-import ../quarter { time_label }
 import ../words
 
 var card_number: Text? = none
@@ -45,11 +44,11 @@ fn subject(card: Card) -> Suspect? {
 fn describe(card: Card, accepted: [Suspect]) -> Text {
   first_fraud = card.first_fraud else return "It hasn’t been misused."
   ending = match findings.explained_by(accepted, card) {
-    some(at) => "Explained by {words.name(accepted[at])}."
+    some(at) => "Explained by {words.name(accepted[at], desk.calendar)}."
     none => "Still unexplained."
   }
 
-  "First misused on {time_label(first_fraud)}. {ending}"
+  "First misused on {desk.calendar.time_label(first_fraud)}. {ending}"
 }
 
 data PurchaseRow { position: Int, merchant: Text, terminal: Text, cents: Int }
@@ -87,7 +86,7 @@ view Purchases(card: Card, suspect: Suspect?) {
   <data_table.Table table={@table} label="Purchases" class="purchases">
     view cell(row, field) {
       match field {
-        "position" => "{time_label(card.purchases[row.position].at)}"
+        "position" => "{desk.calendar.time_label(card.purchases[row.position].at)}"
         "cents" => "{words.dollars(row.cents)}"
         "note" => <Note purchase={card.purchases[row.position]} role={@roles[row.position]}/>
         else => "{@table.cell_text(row, field)}"

@@ -1,7 +1,6 @@
 // Every misused card, colored by whether it has been explained.
 import widgets/list_keys
 import ../desk
-import ../quarter { day_label }
 import ../wave { Tile }
 import ./statement
 
@@ -41,7 +40,7 @@ pub view WaveChart() {
               on.focus={@last_focused = tile.number}
             />
           }
-          if i % 7 == 0 { <small>{day_label(day.start)}</small> }
+          if i % 7 == 0 { <small>{desk.calendar.day_label(day.start)}</small> }
         </div>
       }
     </div>

@@ -1,6 +1,6 @@
 // A shop's two shares week by week, over a grid from which to choose any of its windows.
 import ../desk
-import ../quarter { DateWindow, longest_window, week_label }
+import ../quarter { DateWindow, longest_window }
 import ../ranking { Lead }
 import ../tally { Score }
 import ../words
@@ -37,7 +37,7 @@ pub view WeekChart(lead: Lead, chosen: DateWindow) {
 
 view Bars(score: Score, top: Int, is_chosen: Bool) {
   (affected, unaffected) = (score.tally.affected, score.tally.unaffected)
-  label = "{score.suspect.window.label()}: {words.shares(score.tally)}"
+  label = "{desk.calendar.label(score.suspect.window)}: {words.shares(score.tally)}"
 
   <div class="bars" class.chosen={is_chosen} role="img" aria-label={label} data-tip={label}>
     <i class="affected" style.height="{scale.extent(affected, top)}%"></i>
@@ -48,7 +48,7 @@ view Bars(score: Score, top: Int, is_chosen: Bool) {
 view WeekLabels() {
   <div class="calendar dates" aria-hidden="true">
     <span></span>
-    for week in 0..quarter.week_count - 1 by 2 { <span>{week_label(week)}</span> }
+    for week in 0..quarter.week_count - 1 by 2 { <span>{desk.calendar.week_label(week)}</span> }
   </div>
 }
 
@@ -61,12 +61,12 @@ view WindowChoice(score: Score, best: Score, is_chosen: Bool) {
     class.best={suspect == best.suspect}
     style.--column="{2 + suspect.window.first + suspect.window.last}"
     style.--heat="{heat.round_to(2)}"
-    data-tip="{suspect.window.label()}: {words.gap(score.tally)} points"
+    data-tip="{desk.calendar.label(suspect.window)}: {words.gap(score.tally)} points"
   >
     <input
       type="radio"
       name="window"
-      aria-label={suspect.window.label()}
+      aria-label={desk.calendar.label(suspect.window)}
       checked={is_chosen}
       on.change={desk.look_at(suspect.shop, window: suspect.window)}
     />
