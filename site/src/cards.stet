@@ -1,11 +1,17 @@
 // Cards and their purchases, and which of those purchases are evidence against a shop.
 import ./quarter { DateWindow, Minute, minutes_a_week }
-import ./town { Shop, Terminal }
+import ./setting { ShopIndex, Terminal }
 
-pub data Purchase { shop: Shop, terminal: Terminal, at: Minute, cents: Int, is_fraud: Bool = false }
+pub data Purchase {
+  shop: ShopIndex,
+  terminal: Terminal,
+  at: Minute,
+  cents: Int,
+  is_fraud: Bool = false,
+}
 
 // A shop during some weeks. With no `terminal`, every terminal that it has is under suspicion.
-pub data Suspect { shop: Shop, window: DateWindow, terminal: Terminal? = none }
+pub data Suspect { shop: ShopIndex, window: DateWindow, terminal: Terminal? = none }
 
 // Its number is text, since a bank's may have letters, and "007" isn't "7".
 pub type Card {
@@ -48,7 +54,7 @@ pub fn Card.is_evidence(self, purchase: Purchase) -> Bool {
   is_before(purchase.at, @first_fraud)
 }
 
-pub fn Purchase.is_at(self, shop: Shop, terminal: Terminal?) -> Bool {
+pub fn Purchase.is_at(self, shop: ShopIndex, terminal: Terminal?) -> Bool {
   claim result == (@shop == shop and (terminal is none or terminal == some(@terminal)))
 
   @shop == shop and (terminal else @terminal) == @terminal

@@ -4,7 +4,8 @@ import ./cards { Card, Suspect }
 import ./practice
 import ./quarter { DateWindow, Week }
 import ./simulation { Leak, Plot }
-import ./town { Shop, Terminal }
+import ./setting { Setting, Terminal }
+import ./town { Shop, town_setting }
 
 const last_number = 9999
 
@@ -12,6 +13,7 @@ pub type CaseNumber = Int where 1 <= it <= last_number
 
 pub type Case {
   pub readonly number: CaseNumber,
+  pub readonly setting: Setting,
   pub readonly cards: List<Card>,
   sources: List<Suspect>,
 }
@@ -57,7 +59,12 @@ pub fn open(number: CaseNumber) -> Case {
       leak(:starlite, 7, 8, 0.4),
     ])
     some(:rumor) => simulate(number, 0.1, [])
-    some(:by_hand) => Case { number, cards: practice.make_cards(), sources: practice.sources }
+    some(:by_hand) => Case {
+      number,
+      setting: town_setting,
+      cards: practice.make_cards(),
+      sources: practice.sources,
+    }
     none => {
       leaks = draw_leaks(number)
       simulate(number, if leaks.is_empty() { 0.1 } else { 0.025 }, leaks)
@@ -67,11 +74,14 @@ pub fn open(number: CaseNumber) -> Case {
 
 fn simulate(number: CaseNumber, stray_rate: F64, leaks: List<Leak>) -> Case {
   cards = simulation.make_cards(number, Plot { leaks, stray_rate })
-  Case { number, cards, sources: leaks.map(leak => leak.source) }
+  Case { number, setting: town_setting, cards, sources: leaks.map(leak => leak.source) }
 }
 
 fn leak(shop: Shop, first: Week, last: Week, misuse_rate: F64, terminal: Terminal? = none) -> Leak {
-  Leak { source: Suspect { shop, window: DateWindow { first, last }, terminal }, misuse_rate }
+  Leak {
+    source: Suspect { shop: shop.index(), window: DateWindow { first, last }, terminal },
+    misuse_rate,
+  }
 }
 
 // A leak goes in a shop of middling size, where it has enough victims to find.

@@ -12,19 +12,20 @@ test "made-up cards are plausible" {
   for card in cards {
     expect card.purchases.is_sorted_by(purchase => purchase.at)
     expect card.purchases.all(
-      purchase => purchase.shop.has(purchase.terminal) and purchase.cents > 0
+      purchase => Shop.all[purchase.shop].has(purchase.terminal) and purchase.cents > 0
     )
   }
 }
 
 test "the first case's larger leak tops the list, and its neighbors hide the smaller one" {
-  shops = rank(open(1).cards, Filter {}).map(lead => lead.best.suspect.shop)
+  shops =
+    rank(open(1).cards, town.merchants, Filter {}).map(lead => Shop.all[lead.best.suspect.shop])
   expect shops[0] == :gull_fuel and shops[1].street == 1 and shops[2].street == 1
 }
 
 test "the eighteen cards rank as they do by hand" {
-  rows = rank(open(5).cards, Filter {}).map(lead => {
-    "{lead.best.suspect.shop.name} {town.calendar.label(lead.best.suspect.window)} {lead.best.tally.points().to_fixed(1)}"
+  rows = rank(open(5).cards, town.merchants, Filter {}).map(lead => {
+    "{Shop.all[lead.best.suspect.shop].name} {town.calendar.label(lead.best.suspect.window)} {lead.best.tally.points().to_fixed(1)}"
   })
 
   expect rows == [

@@ -1,7 +1,6 @@
 // Whether luck alone could have made a gap. This advises the analyst, and has no part in the order.
 import ./quarter
 import ./tally { Tally }
-import ./town { Shop }
 
 pub table Strength | label: Str | meaning: Str {
   strong           | "Strong"   | "Luck alone would almost never make a gap like this."
@@ -11,14 +10,12 @@ pub table Strength | label: Str | meaning: Str {
 
 // Some shop always looks odd in some window, so a gap is judged against the whole search. That
 // doesn't shrink with a filter, or trying filters would make luck look like evidence.
-const comparisons = Shop.all.size * quarter.windows.size
-
-pub fn strength(tally: Tally) -> Strength {
+pub fn strength(tally: Tally, merchant_count: Size) -> Strength {
   // These are the figures that README.md gives.
-  claim (result == :strong) == (probability(tally) * 2024.0 < 0.005)
-  claim (result != :chance) == (probability(tally) * 2024.0 < 0.2)
+  claim (result == :strong) == (probability(tally) * F64(46 * merchant_count) < 0.005)
+  claim (result != :chance) == (probability(tally) * F64(46 * merchant_count) < 0.2)
 
-  expected_by_luck = probability(tally) * F64(comparisons)
+  expected_by_luck = probability(tally) * F64(quarter.windows.size * merchant_count)
   if expected_by_luck < 0.005 {
     :strong
   } else if expected_by_luck < 0.2 {

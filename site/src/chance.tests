@@ -3,6 +3,9 @@ import ./cases
 import ./findings
 import ./helpers { counts }
 import ./ranking { Filter, rank }
+import ./town { Shop }
+
+fn in_town(tally: Tally) -> Strength { strength(tally, town.merchants.size) }
 
 test "the probabilities are those of Fisher's lady tasting tea" {
   expect probability(counts(4, 4, 0, 4)).is_near(1.0 / 70.0, 1e-12)
@@ -11,19 +14,19 @@ test "the probabilities are those of Fisher's lady tasting tea" {
 }
 
 test "the same gap is stronger with more cards behind it" {
-  expect strength(counts(3, 10, 5, 100)) == :chance
-  expect strength(counts(9, 30, 15, 300)) == :possible
-  expect strength(counts(30, 100, 50, 1000)) == :strong
+  expect in_town(counts(3, 10, 5, 100)) == :chance
+  expect in_town(counts(9, 30, 15, 300)) == :possible
+  expect in_town(counts(30, 100, 50, 1000)) == :strong
 }
 
-expect strength(counts(0, 0, 0, 0)) == :chance
+expect in_town(counts(0, 0, 0, 0)) == :chance
 
 // Each comment has Fisher's probability times 2,024, worked out separately in exact fractions.
 test "at full size, the labels change at 0.005 and at 0.2" {
-  expect strength(counts(59, 150, 223, 1050)) == :strong   // 0.0049962
-  expect strength(counts(31, 150, 79, 1050)) == :possible  // 0.0050015
-  expect strength(counts(31, 75, 236, 1125)) == :possible  // 0.19973
-  expect strength(counts(65, 150, 291, 1050)) == :chance   // 0.20085
+  expect in_town(counts(59, 150, 223, 1050)) == :strong   // 0.0049962
+  expect in_town(counts(31, 150, 79, 1050)) == :possible  // 0.0050015
+  expect in_town(counts(31, 75, 236, 1125)) == :possible  // 0.19973
+  expect in_town(counts(65, 150, 291, 1050)) == :chance   // 0.20085
 }
 
 // Pascal's triangle, in which `ways[n][k]` counts the ways to choose k cards from n.
@@ -53,7 +56,7 @@ test "with few cards, every label is as exact counting says, and no gap means Ch
       }
 
       all_ways = ways[affected + unaffected][hit + spared]
-      label = strength(counts(hit, affected, spared, unaffected))
+      label = in_town(counts(hit, affected, spared, unaffected))
       expect (label == :strong) == (as_bad * 2024 * 200 < all_ways)
       expect (label != :chance) == (as_bad * 2024 * 5 < all_ways)
       if hit * unaffected <= spared * affected { expect label == :chance }
@@ -64,12 +67,13 @@ test "with few cards, every label is as exact counting says, and no gap means Ch
 // Works a case as the page advises, by accepting the top suspect for as long as it's strong.
 fn solve(case: cases.Case) -> List<Shop> {
   var accepted = List<cards.Suspect>()
-  while rank(findings.remaining(case.cards, accepted), Filter {}).first() is some(top) {
-    if strength(top.best.tally) != :strong { break }
+  while rank(findings.remaining(case.cards, accepted), town.merchants, Filter {}).first()
+      is some(top) {
+    if in_town(top.best.tally) != :strong { break }
     accepted.push(top.best.suspect)
   }
 
-  accepted.map(suspect => suspect.shop)
+  accepted.map(suspect => Shop.all[suspect.shop])
 }
 
 test "following the strong leads finds each written case's leaks, and nothing else" {
@@ -83,5 +87,5 @@ test "following the strong leads finds each written case's leaks, and nothing el
 // be called strong.
 test "it finds the leaks of twenty random cases too" {
   case = cases.open(each(100..120))
-  expect Set.of(solve(case)) == Set.of(case.true_sources().map(source => source.shop))
+  expect Set.of(solve(case)) == Set.of(case.true_sources().map(source => Shop.all[source.shop]))
 }

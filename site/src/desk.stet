@@ -3,27 +3,29 @@ import router
 import widgets/toasts
 import ./cards { Suspect }
 import ./cases { CaseNumber }
+import ./chance { Strength }
 import ./findings
 import ./notebook { Reopening }
 import ./quarter { DateWindow }
 import ./ranking { Filter, Lead }
-import ./tally { Score }
-import ./town { Region, Shop, Terminal }
+import ./setting { ShopIndex, Terminal }
+import ./tally { Score, Tally }
 
 // After a decision, another suspect's button moves under the pointer. This pause keeps the second
 // half of a double click from pressing it.
 const pause = 600ms
 
 // A shop that she chose to look at. With no window, it's shown in its best one.
-data Pick { shop: Shop, window: DateWindow? }
+data Pick { shop: ShopIndex, window: DateWindow? }
 
 // What Undo would take back.
-type Decision = accepted(Score) | reopened(Shop, Reopening)
+type Decision = accepted(Score) | reopened(ShopIndex, Reopening)
 
 // The case's number is in the address, so that a link or a reload gives the same cards.
 pub live number = cases.read_number(router.query("case") else "") else 1
 pub live case = cases.open(@number)
-pub live calendar = town.calendar
+pub live calendar = @case.setting.calendar
+pub live merchants = @case.setting.merchants
 
 pub var filter = Filter {}
 var pick: Pick? = none
@@ -35,19 +37,24 @@ pub live accepted = notebook.accepted_in(@number)
 pub live found = findings.findings(@case.cards, @accepted)
 pub live remaining = findings.remaining(@case.cards, @accepted)
 pub live unexplained_count = @remaining.count(card => card.is_affected())
-pub live leads = ranking.rank(@remaining, @filter)
+pub live leads = ranking.rank(@remaining, @merchants, @filter)
 
 // The list as it would be without the latest finding, to show what that has changed.
 live earlier_leads = if @accepted.is_empty() {
   @leads
 } else {
-  ranking.rank(findings.remaining(@case.cards, @accepted[..@accepted.size - 1]), @filter)
+  ranking.rank(
+    findings.remaining(@case.cards, @accepted[..@accepted.size - 1]),
+    @merchants,
+    @filter,
+  )
 }
 
 // The shop that's open is the one that she picked, if the filter allows it, or else the top one.
 // Another tab may have explained every card, and then there's nothing to compare.
 live allowed_pick = if @pick is some(pick)
-    and @filter.allows(pick.shop)
+    and @merchants.get(pick.shop) is some(merchant)
+    and @filter.allows(merchant)
     and @unexplained_count > 0 {
   some(pick)
 } else {
@@ -74,15 +81,19 @@ pub fn open_case(number: CaseNumber) { router.push("?case={number}") }
 
 pub fn open_random_case() { open_case(cases.draw_number()) }
 
-pub fn set_region(region: Region?) { @filter.region = region }
+pub fn set_region(region: Text?) { @filter.region = region }
 
 pub fn set_terminal(terminal: Terminal?) { @filter.terminal = terminal }
 
 pub fn clear_filter() { @filter = Filter {} }
 
-pub fn look_at(shop: Shop, window: DateWindow? = none) { @pick = Pick { shop, window } }
+pub fn look_at(shop: ShopIndex, window: DateWindow? = none) { @pick = Pick { shop, window } }
 
-pub fn earlier_rank(shop: Shop) -> Int? {
+pub fn label(shop: ShopIndex) -> Text { @merchants[shop].label }
+
+pub fn strength(tally: Tally) -> Strength { chance.strength(tally, @merchants.size) }
+
+pub fn earlier_rank(shop: ShopIndex) -> Int? {
   (try @earlier_leads.find_where(lead => lead.best.suspect.shop == shop)) + 1
 }
 
@@ -128,8 +139,8 @@ fn Decision.notice(self) -> Text {
   match self {
     :accepted(score) => {
       cards = score.tally.affected.visitors.with_noun("card", "cards")
-      "{score.suspect.shop.label} explains {cards}."
+      "{label(score.suspect.shop)} explains {cards}."
     }
-    :reopened(shop, _) => "{shop.label} was reopened."
+    :reopened(shop, _) => "{label(shop)} was reopened."
   }
 }

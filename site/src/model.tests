@@ -2,7 +2,8 @@
 // that they check.
 import time
 import ./cards { Card, Suspect }
-import ./town { Region, Shop, Terminal }
+import ./setting { Terminal }
+import ./town { Region, Shop }
 
 pub data Row {
   shop: Shop,
@@ -22,7 +23,7 @@ pub fn was_misused(card: Card) -> Bool { card.purchases.any(purchase => purchase
 pub fn visits(card: Card, shop: Shop, first: Int, last: Int, terminal: Terminal?) -> Int {
   var count = 0
   for purchase in card.purchases {
-    if purchase.shop != shop or not first <= purchase.at / 10_080 <= last { continue }
+    if Shop.all[purchase.shop] != shop or not first <= purchase.at / 10_080 <= last { continue }
     if terminal is some(wanted) and purchase.terminal != wanted { continue }
     if not card.purchases.any(other => other.is_fraud and other.at <= purchase.at) { count += 1 }
   }
@@ -77,7 +78,7 @@ pub fn rows(cards: [Card], region: Region?, terminal: Terminal?) -> List<Row> {
 }
 
 fn counts_for(card: Card, finding: Suspect) -> Bool {
-  visited(card, finding.shop, finding.window.first, finding.window.last, finding.terminal)
+  visited(card, Shop.all[finding.shop], finding.window.first, finding.window.last, finding.terminal)
 }
 
 fn date(day: Int) -> Text {
@@ -86,7 +87,7 @@ fn date(day: Int) -> Text {
 
 fn name(finding: Suspect) -> Text {
   only = if finding.terminal is some(it) { " · {it.label} only" } else { "" }
-  "{finding.shop.label}, {town.calendar.label(finding.window)}{only}"
+  "{Shop.all[finding.shop].label}, {town.calendar.label(finding.window)}{only}"
 }
 
 // Returns the cells under the heading. Each finding takes its cards off the pile.
@@ -99,7 +100,7 @@ pub fn download(cards: [Card], findings: [Suspect]) -> List<List<Text>> {
         sheet.push([
           card.number,
           status,
-          finding.shop.label,
+          Shop.all[finding.shop].label,
           date(7 * finding.window.first),
           date(7 * finding.window.last + 6),
           finding.terminal?.label else "Any",

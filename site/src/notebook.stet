@@ -4,15 +4,40 @@ import storage
 import ./cards { Suspect }
 import ./cases { Case, CaseNumber }
 import ./findings
+import ./quarter { DateWindow }
+import ./setting { Terminal }
 import ./tally { tally }
+import ./town { Shop }
 
-data Saved { accepted: Map<CaseNumber, List<Suspect>> = Map() }
+// A made-up case's suspect is saved by its shop's name.
+data TownSuspect { shop: Shop, window: DateWindow, terminal: Terminal? = none }
+
+fn TownSuspect.new(suspect: Suspect) -> TownSuspect {
+  TownSuspect { shop: Shop.all[suspect.shop], window: suspect.window, terminal: suspect.terminal }
+}
+
+fn TownSuspect.suspect(self) -> Suspect {
+  Suspect { shop: @shop.index(), window: @window, terminal: @terminal }
+}
+
+data Saved { accepted: Map<CaseNumber, List<TownSuspect>> = Map() }
 Saved is Json
 
 fn Saved.accepted_in(self, number: CaseNumber) -> List<Suspect> {
-  claim if @accepted.has(number) { @accepted.get(number) == result } else { result.is_empty() }
+  (@accepted.get(number) else []).map(it => it.suspect())
+}
 
-  @accepted.get(number) else []
+fn Saved.put(edit self, number: CaseNumber, accepted: List<Suspect>) {
+  claim @accepted_in(number) == accepted
+  claim every other: CaseNumber {
+    if other != number { @accepted_in(other) == old @accepted_in(other) }
+  }
+
+  // A case with no findings leaves the menu.
+  claim every _, kept in @accepted { not kept.is_empty() }
+
+  @accepted[number] = accepted.map(suspect => TownSuspect(suspect))
+  @accepted.retain((_, kept) => not kept.is_empty())
 }
 
 fn Saved.accept(edit self, case: Case, suspect: Suspect) -> Bool {
@@ -30,7 +55,7 @@ fn Saved.accept(edit self, case: Case, suspect: Suspect) -> Bool {
 
   var accepted = @accepted_in(case.number)
   if not findings.accept(edit accepted, suspect, case.cards) { return false }
-  @accepted[case.number] = accepted
+  @put(case.number, accepted)
   true
 }
 
@@ -56,9 +81,10 @@ fn Saved.reopen(edit self, number: CaseNumber, suspect: Suspect) -> Reopening? {
   claim every _, accepted in @accepted { not accepted.is_empty() }
 
   before = @accepted_in(number)
-  findings.reopen(edit @accepted.get_or_insert(number, []), suspect)
-  @accepted.retain((_, accepted) => not accepted.is_empty())
-  if before.has(suspect) { Reopening { number, before, after: @accepted_in(number) } } else { none }
+  var after = copy before
+  findings.reopen(edit after, suspect)
+  @put(number, after)
+  if before.has(suspect) { Reopening { number, before, after } } else { none }
 }
 
 // It's refused unless the findings are as the Reopen left them, so no other tab's change is lost.
@@ -75,7 +101,7 @@ fn Saved.undo(edit self, reopening: Reopening) -> Bool {
   }
 
   if @accepted_in(reopening.number) != reopening.after { return false }
-  @accepted[reopening.number] = reopening.before
+  @put(reopening.number, reopening.before)
   true
 }
 

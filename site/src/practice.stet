@@ -4,8 +4,12 @@ import ./quarter { DateWindow, Week, minutes_a_day, minutes_a_week }
 import ./town { Shop }
 
 pub const sources: List<Suspect> = [
-  Suspect { shop: :gull_fuel, window: DateWindow { first: 2, last: 3 }, terminal: :pump },
-  Suspect { shop: :boathouse, window: DateWindow { first: 6, last: 7 } },
+  Suspect {
+    shop: Shop.gull_fuel.index(),
+    window: DateWindow { first: 2, last: 3 },
+    terminal: :pump,
+  },
+  Suspect { shop: Shop.boathouse.index(), window: DateWindow { first: 6, last: 7 } },
 ]
 
 // Five in six of each group buy their groceries at the same store.
@@ -50,7 +54,7 @@ fn unaffected_cards() -> List<Card> {
 // A visit is at noon, and `day` counts from Monday.
 fn visit(shop: Shop, week: Week, day: Int) -> Purchase {
   at = week * minutes_a_week + day * minutes_a_day + 12 * 60
-  Purchase { shop, terminal: shop.trade.usual, at, cents: shop.trade.typical_cents }
+  Purchase { shop: shop.index(), terminal: shop.trade.usual, at, cents: shop.trade.typical_cents }
 }
 
 fn fuel(week: Week, day: Int) -> Purchase { visit(:gull_fuel, week, day) }

@@ -1,19 +1,35 @@
 // The ranked list: each shop in its most suspicious weeks, with the widest gap first.
 import ./cards { Card, Suspect }
 import ./quarter { DateWindow }
+import ./setting { Merchant, ShopIndex, Terminal }
 import ./tally { Score, scan, tally }
-import ./town { Region, Shop, Terminal }
 
 // A region narrows the shops, and a terminal narrows the purchases too. Neither takes a card out of
 // its group.
-pub data Filter { region: Region? = none, terminal: Terminal? = none }
+pub data Filter { region: Text? = none, terminal: Terminal? = none }
 
-pub fn Filter.allows(self, shop: Shop) -> Bool {
+pub fn Filter.allows(self, merchant: Merchant) -> Bool {
   claim result
-    == ((@region is none or @region == some(shop.region))
-      and (if @terminal is some(terminal) { shop.has(terminal) }))
+    == ((@region is none or @region == some(merchant.region))
+      and (if @terminal is some(terminal) { merchant.terminals.has(terminal) }))
 
-  (@region else shop.region) == shop.region and shop.has(@terminal else shop.trade.usual)
+  if @region is some(region) and region != merchant.region { return false }
+  if @terminal is some(terminal) { merchant.terminals.has(terminal) } else { true }
+}
+
+fn allowed_shops(merchants: [Merchant], filter: Filter) -> List<ShopIndex> {
+  claim every shop in result { shop < merchants.size and filter.allows(merchants[shop]) }
+  claim every shop, merchant in merchants { not filter.allows(merchant) or result.has(shop) }
+  claim every j in 0..result.size {
+    every i in 0..j { result[i] < result[j] }
+  }
+
+  var shops = List<ShopIndex>()
+  for shop, merchant in merchants {
+    if filter.allows(merchant) { shops.push(shop) }
+  }
+
+  shops
 }
 
 // A shop's best window, and its scores in all of them.
@@ -29,7 +45,7 @@ pub fn Lead.scores_of_length(self, weeks: Int) -> List<Score> {
 }
 
 // The earliest of the widest gaps wins, so a window is no longer than it has to be.
-pub fn lead_for(cards: [Card], shop: Shop, terminal: Terminal?) -> Lead {
+pub fn lead_for(cards: [Card], shop: ShopIndex, terminal: Terminal?) -> Lead {
   claim result.scores == scan(cards, shop, terminal)
   claim result.best.suspect.shop == shop and result.best.suspect.terminal == terminal
   claim result.best.tally == tally(cards, result.best.suspect)
@@ -49,10 +65,11 @@ pub fn lead_for(cards: [Card], shop: Shop, terminal: Terminal?) -> Lead {
   Lead { best, scores }
 }
 
-pub fn rank(cards: [Card], filter: Filter) -> List<Lead> {
+pub fn rank(cards: [Card], merchants: [Merchant], filter: Filter) -> List<Lead> {
   // Each row fits the filter, has the right counts, and is in its shop's best window.
   claim every lead in result {
-    filter.allows(lead.best.suspect.shop)
+    lead.best.suspect.shop < merchants.size
+      and filter.allows(merchants[lead.best.suspect.shop])
       and lead.best.suspect.terminal == filter.terminal
       and lead.best.tally == tally(cards, lead.best.suspect)
   }
@@ -83,10 +100,10 @@ pub fn rank(cards: [Card], filter: Filter) -> List<Lead> {
   }
 
   // No such shop is left out.
-  claim every shop in Shop.all {
+  claim every shop, merchant in merchants {
     every window: DateWindow {
       suspect = Suspect { shop, window, terminal: filter.terminal }
-      if filter.allows(shop) and tally(cards, suspect).gap() > 0 {
+      if filter.allows(merchant) and tally(cards, suspect).gap() > 0 {
         result.any(lead => lead.best.suspect.shop == shop)
       }
     }
@@ -99,22 +116,20 @@ pub fn rank(cards: [Card], filter: Filter) -> List<Lead> {
 
   claim every i in 1..result.size { result[i - 1].best.tally.gap() >= result[i].best.tally.gap() }
 
-  // Shops that tie keep the order of town.stet.
+  // Shops that tie keep the order of `merchants`.
   claim every i in 1..result.size {
     (above, below) = (result[i - 1].best, result[i].best)
-    if above.tally.gap() == below.tally.gap() { Int(above.suspect.shop) < Int(below.suspect.shop) }
+    if above.tally.gap() == below.tally.gap() { above.suspect.shop < below.suspect.shop }
   }
 
   var leads = List<Lead>()
-  for at, shop in Shop.all {
-    invariant every lead in leads { Int(lead.best.suspect.shop) < at }
+  for shop, merchant in merchants {
+    invariant every lead in leads { lead.best.suspect.shop < shop }
     invariant every j in 0..leads.size {
-      every i in 0..j {
-        Int(leads[i].best.suspect.shop) < Int(leads[j].best.suspect.shop)
-      }
+      every i in 0..j { leads[i].best.suspect.shop < leads[j].best.suspect.shop }
     }
 
-    if not filter.allows(shop) { continue }
+    if not filter.allows(merchant) { continue }
     lead = lead_for(cards, shop, filter.terminal)
     if lead.best.tally.gap() > 0 { leads.push(lead) }
   }
@@ -133,15 +148,20 @@ pub proof fn a_chosen_window_has_its_own_score(cards: [Card], suspect: Suspect) 
 }
 
 // Scores every shop that the filter allows in one window, whether or not it would be listed.
-pub fn survey(cards: [Card], filter: Filter, window: DateWindow) -> List<Score> {
-  claim result.map(score => score.suspect.shop) == Shop.all.filter(shop => filter.allows(shop))
+pub fn survey(
+  cards: [Card],
+  merchants: [Merchant],
+  filter: Filter,
+  window: DateWindow,
+) -> List<Score> {
+  claim result.map(score => score.suspect.shop) == allowed_shops(merchants, filter)
   claim every score in result {
     score.suspect.window == window
       and score.suspect.terminal == filter.terminal
       and score.tally == tally(cards, score.suspect)
   }
 
-  Shop.all.filter(shop => filter.allows(shop)).map(shop => {
+  allowed_shops(merchants, filter).map(shop => {
     suspect = Suspect { shop, window, terminal: filter.terminal }
     Score { suspect, tally: tally(cards, suspect) }
   })

@@ -1,9 +1,10 @@
 import ./cards { Purchase }
 import ./helpers { bought, card, fraud, suspect }
 import ./model
+import ./town { Region, Shop }
 
 fn suspects(cards: [Card], filter: Filter = Filter {}) -> List<Suspect> {
-  rank(cards, filter).map(lead => lead.best.suspect)
+  rank(cards, town.merchants, filter).map(lead => lead.best.suspect)
 }
 
 test "a small shop that affected cards share is listed, and a giant that everyone uses isn't" {
@@ -33,10 +34,10 @@ test "shops that tie keep the town's order, whichever was visited first" {
 
 test "a region narrows the shops, and a terminal narrows the purchases" {
   cards = [card([bought(:gull_fuel, 4), bought(:crumb, 5), fraud(9)]), card([])]
-  expect suspects(cards, filter: Filter { region: :old_town }) == [suspect(:crumb, 5, 5)]
+  expect suspects(cards, filter: Filter { region: "Old Town" }) == [suspect(:crumb, 5, 5)]
   expect suspects(cards, filter: Filter { terminal: :counter })
     == [Suspect { ..suspect(:crumb, 5, 5), terminal: :counter }]
-  expect suspects(cards, filter: Filter { region: :old_town, terminal: :pump }).is_empty()
+  expect suspects(cards, filter: Filter { region: "Old Town", terminal: :pump }).is_empty()
 }
 
 expect suspects([]).is_empty()
@@ -54,15 +55,20 @@ fn purchase_for(visit: Visit) -> Purchase {
   }
 
   at = visit.week * 10_080 + if visit.is_late_on_sunday { 10_079 } else { 0 }
-  Purchase { shop, terminal, at, cents: 1, is_fraud: visit.is_fraud }
+  Purchase { shop: shop.index(), terminal, at, cents: 1, is_fraud: visit.is_fraud }
 }
 
-test "the ranking agrees with a plain model" (histories: List<List<Visit>>, filter: Filter) {
+test "the ranking agrees with a plain model" (
+  histories: List<List<Visit>>,
+  region: Region?,
+  terminal: Terminal?,
+) {
+  filter = Filter { region: region.map(it => Text(it.label)), terminal }
   cards = histories.map(visits => card(visits.map(purchase_for)))
-  ranked = rank(cards, filter).map(lead => {
+  ranked = rank(cards, town.merchants, filter).map(lead => {
     (it, counted) = (lead.best.suspect, lead.best.tally)
     model.Row {
-      shop: it.shop,
+      shop: Shop.all[it.shop],
       first: it.window.first,
       last: it.window.last,
       hit: counted.affected.visitors,
@@ -72,5 +78,5 @@ test "the ranking agrees with a plain model" (histories: List<List<Visit>>, filt
     }
   })
 
-  expect ranked == model.rows(cards, filter.region, filter.terminal)
+  expect ranked == model.rows(cards, region, terminal)
 }

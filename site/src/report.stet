@@ -1,17 +1,17 @@
 // The cards that a bank should replace, as a spreadsheet with one row for each.
 import csv
 import ./cards { Card, Suspect }
-import ./quarter { Calendar }
+import ./setting { Setting }
 import ./words
 
 // `under` is the position of the earliest finding that the card counts for, and `also_at` are the
 // later ones.
 data Row { number: Text, is_misused: Bool, under: Int?, also_at: List<Suspect> }
 
-pub fn as_csv(cards: [Card], accepted: [Suspect], calendar: Calendar) -> Text {
+pub fn as_csv(cards: [Card], accepted: [Suspect], setting: Setting) -> Text {
   var sheet = csv.Writer.for_people(',')
   sheet.write_row(["Card", "Status", "Merchant", "From", "To", "Terminal", "Also at"])
-  for row in rows(cards, accepted) { sheet.write_row(row.cells(accepted, calendar)) }
+  for row in rows(cards, accepted) { sheet.write_row(row.cells(accepted, setting)) }
 
   // Without this mark, Excel garbles a name such as Otter Café.
   "\u{feff}{sheet.take_text()}"
@@ -67,17 +67,17 @@ fn row_for(card: Card, accepted: [Suspect]) -> Row {
   }
 }
 
-fn Row.cells(self, accepted: [Suspect], calendar: Calendar) -> List<Text> {
+fn Row.cells(self, accepted: [Suspect], setting: Setting) -> List<Text> {
   status = if @is_misused { "Misused" } else { "At risk" }
   at = @under else return [@number, status, "", "", "", "", ""]
   suspect = accepted[at]
   [
     @number,
     status,
-    suspect.shop.label,
-    calendar.format("%F", suspect.window.start()),
-    calendar.format("%F", suspect.window.end()),
+    setting.merchants[suspect.shop].label,
+    setting.calendar.format("%F", suspect.window.start()),
+    setting.calendar.format("%F", suspect.window.end()),
     suspect.terminal?.label else "Any",
-    @also_at.map(later => words.name(later, calendar)).join("; "),
+    @also_at.map(later => words.name(later, setting)).join("; "),
   ]
 }

@@ -2,10 +2,11 @@ import random
 import ./cases
 import ./helpers { bought, fraud, suspect }
 import ./model
+import ./quarter
 import ./town { Shop }
 
 fn cells(cards: [Card], accepted: [Suspect]) -> List<List<Text>> {
-  csv.rows(as_csv(cards, accepted, town.calendar), ',')[1..]
+  csv.rows(as_csv(cards, accepted, town.town_setting), ',')[1..]
 }
 
 test "a row names each later finding that the card counts for, as the page does" {
@@ -38,7 +39,7 @@ test "a dozen findings drawn at random give the rows that a plain model does" {
     shop = Shop.all[rng.below(Shop.all.size)]
     window = quarter.windows[rng.below(quarter.windows.size)]
     terminal = if rng.chance(0.3) { some(shop.trade.usual) } else { none }
-    accepted.push(Suspect { shop, window, terminal })
+    accepted.push(Suspect { shop: shop.index(), window, terminal })
   }
 
   cards = cases.open(number).cards

@@ -6,7 +6,8 @@ import ./model { Row }
 import ./practice
 import ./quarter { DateWindow }
 import ./reading { accept, as_shown, download_rows, findings_shown, open_eighteen_cards, rows }
-import ./town { Region, Shop, Terminal }
+import ./setting { Terminal }
+import ./town { Region, Shop }
 
 with test_tabs
 
@@ -22,7 +23,7 @@ type Step = region | terminal | pick | window | reopen | accept | undo | reload 
 data Noted { row: Row, terminal: Terminal? }
 
 fn Noted.suspect(self) -> Suspect {
-  Suspect { shop: @row.shop, window: weeks(@row.first, @row.last), terminal: @terminal }
+  Suspect { shop: @row.shop.index(), window: weeks(@row.first, @row.last), terminal: @terminal }
 }
 
 // What Undo would take back. A Reopen is `spoiled` once another tab has changed the findings.

@@ -77,7 +77,7 @@ fn buy(edit rng: Rng, shop: Shop, at: Minute) -> Purchase {
 
   // A cash machine gives whole twenty-dollar bills.
   cents = if terminal == :atm { price - price % 2000 } else { price }
-  Purchase { shop, terminal, at, cents }
+  Purchase { shop: shop.index(), terminal, at, cents }
 }
 
 fn is_stolen(edit rng: Rng, purchases: [Purchase], plot: Plot) -> Bool {
@@ -96,7 +96,7 @@ fn misuse(edit rng: Rng) -> List<Purchase> {
   for _ in 0..rng.between(1, 3) {
     shop = thieves_shops[rng.below(thieves_shops.size)]
     cents = rng.between(9000, 60_000)
-    purchases.push(Purchase { shop, terminal: :web, at, cents, is_fraud: true })
+    purchases.push(Purchase { shop: shop.index(), terminal: :web, at, cents, is_fraud: true })
     at += rng.between(3, 180)
   }
 

@@ -1,7 +1,7 @@
 // Counting the cards that point to a suspect, and comparing the two groups.
 import ./cards { Card, Suspect }
 import ./quarter { DateWindow, Minute }
-import ./town { Shop, Terminal }
+import ./setting { ShopIndex, Terminal }
 
 // Of a group's `cards`, how many point to a suspect.
 pub data Share { visitors: Size, cards: Size } where visitors <= cards
@@ -78,7 +78,7 @@ pub proof fn a_card_counts_once(cards: [Card], card: Card, more: [Card], suspect
 }
 
 // Scores a shop in every window. It reads each card's purchases once, and not once for each window.
-pub fn scan(cards: [Card], shop: Shop, terminal: Terminal?) -> List<Score> {
+pub fn scan(cards: [Card], shop: ShopIndex, terminal: Terminal?) -> List<Score> {
   claim result.size == quarter.windows.size
   claim every i, score in result {
     score.suspect == Suspect { shop, window: quarter.windows[i], terminal }
@@ -103,7 +103,7 @@ pub fn scan(cards: [Card], shop: Shop, terminal: Terminal?) -> List<Score> {
 // For each of a group's cards that has any evidence at a shop, the times of that evidence.
 type Trails { times: List<List<Minute>>, cards: Size } where times.size <= cards
 
-fn trails(cards: [Card], shop: Shop, terminal: Terminal?, is_affected: Bool) -> Trails {
+fn trails(cards: [Card], shop: ShopIndex, terminal: Terminal?, is_affected: Bool) -> Trails {
   claim result.cards == cards.count(card => card.is_affected() == is_affected)
   claim every window: DateWindow {
     result.share(window).visitors == cards.count(
@@ -123,7 +123,7 @@ fn trails(cards: [Card], shop: Shop, terminal: Terminal?, is_affected: Bool) -> 
   Trails { times, cards: count }
 }
 
-fn evidence_times(card: Card, shop: Shop, terminal: Terminal?) -> List<Minute> {
+fn evidence_times(card: Card, shop: ShopIndex, terminal: Terminal?) -> List<Minute> {
   card.purchases
     .filter(purchase => purchase.is_at(shop, terminal) and card.is_evidence(purchase))
     .map(purchase => purchase.at)

@@ -1,10 +1,7 @@
 // The made-up town: its regions, its merchants and the terminals that they take cards on.
 import time
 import ./quarter { Calendar, wall_time }
-
-pub const calendar = Calendar {
-  start: wall_time(time.Date.of(2026, 10, 5) else panic("this is a real date")),
-}
+import ./setting { Merchant, Setting, ShopIndex, Terminal }
 
 pub table Region | label: Str {
   harbor         | "Harbor"
@@ -13,14 +10,6 @@ pub table Region | label: Str {
   riverside      | "Riverside"
   ring_road      | "Ring Road"
   online         | "Online"
-}
-
-pub table Terminal | label: Str {
-  counter          | "Counter"
-  kiosk            | "Kiosk"
-  pump             | "Fuel pump"
-  atm              | "ATM"
-  web              | "Web"
 }
 
 // Some trades have two types of terminal, and a leak may be in just one of them.
@@ -90,4 +79,23 @@ pub fn Shop.has(self, terminal: Terminal) -> Bool {
   claim result == [@trade.usual, @trade.other].has(terminal)
 
   terminal == @trade.usual or terminal == @trade.other
+}
+
+pub fn Shop.index(self) -> ShopIndex { Int(self) }
+
+pub const calendar = Calendar {
+  start: wall_time(time.Date.of(2026, 10, 5) else panic("this is a real date")),
+}
+
+pub const merchants = Shop.all.map(shop => Merchant {
+  label: shop.label,
+  region: shop.region.label,
+  terminals: Terminal.all.filter(terminal => shop.has(terminal)),
+  trade: shop.trade.label,
+})
+
+pub const town_setting = Setting {
+  merchants,
+  regions: Region.all.map(region => Text(region.label)),
+  calendar,
 }

@@ -1,13 +1,19 @@
 // Marks the accepted suspects against where the details really leaked.
 import ./cards { Purchase, Suspect }
 import ./quarter { minutes_a_week }
-import ./town { Terminal }
+import ./setting { ShopIndex, Terminal }
+import ./town { Shop }
 
 pub type Outcome = found | one_terminal | other_weeks | missed | innocent
 
 // `suspect` is a true source, unless the outcome is `innocent`. `is_left_open` says that the
 // findings leave out some of what leaked there, which an outcome of `other_weeks` doesn't settle.
 pub data Mark { suspect: Suspect, outcome: Outcome, is_left_open: Bool = false }
+
+// Only a made-up case has an answer, so its shops are the town's.
+fn has_terminal(shop: ShopIndex, terminal: Terminal) -> Bool {
+  shop < Shop.all.size and Shop.all[shop].has(terminal)
+}
 
 // Returns a mark for each source, and then one for each accepted suspect that matches none.
 pub fn mark(sources: [Suspect], accepted: [Suspect]) -> List<Mark> {
@@ -20,7 +26,7 @@ pub fn mark(sources: [Suspect], accepted: [Suspect]) -> List<Mark> {
           suspect => not overlaps(suspect, source) or suspect.window == source.window
         )
         and (result[i].outcome == :found) == every terminal: Terminal {
-          if source.shop.has(terminal) and source.covers(terminal) {
+          if has_terminal(source.shop, terminal) and source.covers(terminal) {
             accepted.any(suspect => overlaps(suspect, source) and suspect.covers(terminal))
           }
         }
@@ -52,7 +58,7 @@ pub fn mark(sources: [Suspect], accepted: [Suspect]) -> List<Mark> {
 // A plain "Found" means that her findings take every purchase that leaked, so that no card which
 // was exposed there is left off the download.
 pub proof fn found_leaves_nothing_out(sources: [Suspect], accepted: [Suspect], leaked: Purchase) {
-  require leaked.shop.has(leaked.terminal)
+  require has_terminal(leaked.shop, leaked.terminal)
 
   claim every it in mark(sources, accepted) {
     if it.outcome == :found and it.suspect.took(leaked) {
@@ -65,7 +71,8 @@ fn outcome_for(source: Suspect, accepted: [Suspect]) -> Outcome {
   matches = accepted.filter(suspect => overlaps(suspect, source))
   if matches.is_empty() { return :missed }
   if matches.any(suspect => suspect.window != source.window) { return :other_weeks }
-  leaking = Terminal.all.filter(terminal => source.shop.has(terminal) and source.covers(terminal))
+  leaking =
+    Terminal.all.filter(terminal => has_terminal(source.shop, terminal) and source.covers(terminal))
   is_whole = leaking.all(terminal => matches.any(suspect => suspect.covers(terminal)))
   if is_whole { :found } else { :one_terminal }
 }
@@ -73,12 +80,13 @@ fn outcome_for(source: Suspect, accepted: [Suspect]) -> Outcome {
 // Whether the findings together cover each of the leak's weeks, at each terminal that leaked.
 fn is_wholly_found(source: Suspect, accepted: [Suspect]) -> Bool {
   claim result == every purchase: Purchase {
-    if purchase.shop.has(purchase.terminal) and source.took(purchase) {
+    if has_terminal(purchase.shop, purchase.terminal) and source.took(purchase) {
       accepted.any(suspect => suspect.took(purchase))
     }
   }
 
-  leaking = Terminal.all.filter(terminal => source.shop.has(terminal) and source.covers(terminal))
+  leaking =
+    Terminal.all.filter(terminal => has_terminal(source.shop, terminal) and source.covers(terminal))
   for week in source.window.first..=source.window.last {
     for terminal in leaking {
       // A finding takes all of a week's purchases on a terminal or none, so one will do.
@@ -144,7 +152,7 @@ pub proof fn full_marks_are_earned(sources: [Suspect], accepted: [Suspect]) {
 
 // She's never told that she found every leak while a purchase that leaked is outside her findings.
 pub proof fn praise_leaves_nothing_out(sources: [Suspect], accepted: [Suspect], leaked: Purchase) {
-  require leaked.shop.has(leaked.terminal) and sources.any(source => source.took(leaked))
+  require has_terminal(leaked.shop, leaked.terminal) and sources.any(source => source.took(leaked))
 
   claim if headline(mark(sources, accepted)).starts_with("You found every leak") {
     accepted.any(suspect => suspect.took(leaked))

@@ -1,8 +1,8 @@
 // Figures and names, as the page writes them.
 import ./cards { Suspect }
 import ./quarter { Calendar }
+import ./setting { Merchant, Setting }
 import ./tally { Share, Tally }
-import ./town { Shop }
 
 pub fn percent(share: Share) -> Text { "{share.percent().to_fixed(1)}%" }
 
@@ -35,7 +35,9 @@ pub fn whole_gap(tally: Tally) -> Text {
   if points < 0 { "−{-points}" } else { "{points}" }
 }
 
-pub fn whereabouts(shop: Shop) -> Text { "{shop.trade.label} · {shop.region.label}" }
+pub fn whereabouts(merchant: Merchant) -> Text {
+  if merchant.trade is some(trade) { "{trade} · {merchant.region}" } else { merchant.region }
+}
 
 pub fn scope(suspect: Suspect, calendar: Calendar) -> Text {
   weeks = calendar.label(suspect.window)
@@ -43,8 +45,8 @@ pub fn scope(suspect: Suspect, calendar: Calendar) -> Text {
   "{weeks} · {terminal.label} only"
 }
 
-pub fn name(suspect: Suspect, calendar: Calendar) -> Text {
-  "{suspect.shop.label}, {scope(suspect, calendar)}"
+pub fn name(suspect: Suspect, setting: Setting) -> Text {
+  "{setting.merchants[suspect.shop].label}, {scope(suspect, setting.calendar)}"
 }
 
 // A card is known by its last four digits.

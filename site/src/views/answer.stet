@@ -14,7 +14,7 @@ pub view Answer(on.close) {
         for i, mark in marks key i {
           <li>
             <div>
-              <strong>{mark.suspect.shop.label}</strong> <small>
+              <strong>{desk.label(mark.suspect.shop)}</strong> <small>
                 {words.scope(mark.suspect, desk.calendar)}
               </small>
             </div>

@@ -1,5 +1,4 @@
 // All that's known about the suspect that's open.
-import ../chance
 import ../desk
 import ../ranking { Lead }
 import ../tally { Score, Share }
@@ -14,14 +13,14 @@ pub view Dossier(lead: Lead, score: Score) {
   <section class="panel dossier" aria-label="Dossier">
     <header id="dossier-top">
       <hgroup>
-        <h2>{suspect.shop.label}</h2>
+        <h2>{desk.label(suspect.shop)}</h2>
         <p class="scope">
-          "{words.whereabouts(suspect.shop)} · {words.scope(suspect, desk.calendar)}"
+          "{words.whereabouts(desk.merchants[suspect.shop])} · {words.scope(suspect, desk.calendar)}"
         </p>
       </hgroup>
       <button
         id="accept"
-        class.primary={chance.strength(tally) != :chance}
+        class.primary={desk.strength(tally) != :chance}
         disabled={tally.gap() <= 0}
         on.click={desk.accept(score)}
       >
@@ -37,7 +36,7 @@ pub view Dossier(lead: Lead, score: Score) {
     </div>
     <p class="advice">
       if tally.gap() > 0 {
-        <StrengthBadge tally={tally}/> " {chance.strength(tally).meaning}"
+        <StrengthBadge tally={tally}/> " {desk.strength(tally).meaning}"
       } else {
         "The purchases that count give no reason to suspect this merchant in these weeks."
       }

@@ -33,7 +33,7 @@ pub view Evidence(suspect: Suspect) {
         <span><i class="mark too_late"></i>"Too late"</span>
         <span><i class="mark fraud"></i>"First fraud"</span>
       </p>
-      <CardTable key={words.name(suspect, desk.calendar)} cards={@used} suspect={suspect}/>
+      <CardTable key={words.name(suspect, desk.case.setting)} cards={@used} suspect={suspect}/>
     }
   </div>
 }

@@ -1,5 +1,5 @@
 import ../desk
-import ../town { Region, Terminal }
+import ../setting { Terminal }
 
 pub view Filters() {
   <div class="filters">
@@ -10,9 +10,9 @@ pub view Filters() {
         is_on={desk.filter.region is none}
         on.pick={desk.set_region(none)}
       />
-      for region in Region.all {
+      for region in desk.case.setting.regions {
         <Choice
-          label={region.label}
+          label={region}
           is_on={desk.filter.region == region}
           on.pick={desk.set_region(region)}
         />

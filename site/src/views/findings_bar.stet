@@ -39,7 +39,7 @@ pub view FindingsBar() {
 fn download() {
   Files.download(
     File(
-      [report.as_csv(desk.case.cards, desk.accepted, desk.calendar)],
+      [report.as_csv(desk.case.cards, desk.accepted, desk.case.setting)],
       "case-{desk.number}-cards.csv",
     )
   )
@@ -50,7 +50,7 @@ view FindingCard(at: Int, finding: Finding) {
 
   <li class="finding source-{at % 5}">
     <div>
-      <strong>{suspect.shop.label}</strong>
+      <strong>{desk.label(suspect.shop)}</strong>
       <small>{words.scope(suspect, desk.calendar)}</small>
     </div>
     <div>
@@ -61,7 +61,7 @@ view FindingCard(at: Int, finding: Finding) {
     </div>
     <button
       class="small"
-      aria-label="Reopen {words.name(suspect, desk.calendar)}"
+      aria-label="Reopen {words.name(suspect, desk.case.setting)}"
       on.click={desk.reopen(suspect)}
     >
       "Reopen"

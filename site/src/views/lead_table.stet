@@ -1,11 +1,10 @@
 // The ranked list of suspects.
 import fields
 import extra/data_table
-import ../chance
 import ../desk
 import ../ranking { Filter, Lead }
+import ../setting { ShopIndex }
 import ../tally { Share, Tally }
-import ../town { Shop }
 import ../words
 
 // What the table sorts and searches by. The cells are drawn from the lead that has this `rank`.
@@ -16,7 +15,7 @@ fn row_for(rank: Int, lead: Lead) -> LeadRow {
   (suspect, tally) = (lead.best.suspect, lead.best.tally)
   LeadRow {
     rank,
-    merchant: suspect.shop.label,
+    merchant: desk.label(suspect.shop),
     weeks: desk.calendar.format("%F", suspect.window.start()),
     shares: tally.affected.percent(),
     gap: tally.points(),
@@ -70,7 +69,7 @@ pub view LeadTable() {
     if @table.total == 0 {
       <NoLeads/>
     } else {
-      if desk.leads.all(lead => chance.strength(lead.best.tally) == :chance) {
+      if desk.leads.all(lead => desk.strength(lead.best.tally) == :chance) {
         <p class="alert">"Nothing in this list stands out from luck."</p>
       }
       <data_table.Table table={@table} label="Ranked suspects" cards={false}>
@@ -116,9 +115,9 @@ view Cell(rank: Int, lead: Lead, field: Str) {
         aria-current={if desk.open_score?.suspect.shop == suspect.shop { "true" }}
         on.click={open_dossier(suspect.shop)}
       >
-        {suspect.shop.label}
+        {desk.label(suspect.shop)}
       </button>
-      <small>{words.whereabouts(suspect.shop)}</small>
+      <small>{words.whereabouts(desk.merchants[suspect.shop])}</small>
     }
     "weeks" => {
       <span class="weeks">{desk.calendar.label(suspect.window)}</span>
@@ -146,7 +145,7 @@ view Movement(rank: Int, earlier: Int?) {
 }
 
 // The dossier may be out of sight, as it is on a phone, where it's under the list.
-fn open_dossier(shop: Shop) {
+fn open_dossier(shop: ShopIndex) {
   desk.look_at(shop)
   Window.scroll_into_view("dossier-top")
 }
@@ -172,7 +171,7 @@ view ShareBar(share: Share, group: Literal) {
 }
 
 pub view StrengthBadge(tally: Tally) {
-  strength = chance.strength(tally)
+  strength = desk.strength(tally)
 
   <span
     class="badge strength"

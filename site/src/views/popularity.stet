@@ -1,6 +1,5 @@
 // Every merchant's popularity against its share of the affected cards, in the open suspect's weeks.
 import ../cards { Suspect }
-import ../chance
 import ../desk
 import ../ranking
 import ../tally { Score }
@@ -9,7 +8,7 @@ import ./scale
 
 pub view Popularity(open: Suspect) {
   live window = open.window
-  live scores = ranking.survey(desk.remaining, desk.filter, @window)
+  live scores = ranking.survey(desk.remaining, desk.merchants, desk.filter, @window)
   live top = scale.top_for(@scores)
   live busiest = @scores.max_by(score => score.tally.unaffected.visitors)?.suspect.shop
 
@@ -51,7 +50,7 @@ view Grid(top: Int) {
 view Dot(score: Score, top: Int, is_open: Bool, is_busiest: Bool) {
   (suspect, tally) = (score.suspect, score.tally)
   (x, y) = (scale.extent(tally.unaffected, top), scale.extent(tally.affected, top))
-  label = "{suspect.shop.label}: {words.shares(tally)}"
+  label = "{desk.label(suspect.shop)}: {words.shares(tally)}"
 
   if is_open {
     <i
@@ -63,7 +62,7 @@ view Dot(score: Score, top: Int, is_open: Bool, is_busiest: Bool) {
   }
   <button
     class="plain dot"
-    class.strong={chance.strength(tally) == :strong}
+    class.strong={desk.strength(tally) == :strong}
     aria-pressed={is_open}
     aria-label={label}
     data-tip={label}
@@ -72,7 +71,7 @@ view Dot(score: Score, top: Int, is_open: Bool, is_busiest: Bool) {
     on.click={desk.look_at(suspect.shop, window: suspect.window)}
   >
     if is_open or is_busiest {
-      <span class="name" class.flipped={x > 60.0}>{suspect.shop.label}</span>
+      <span class="name" class.flipped={x > 60.0}>{desk.label(suspect.shop)}</span>
     }
   </button>
 }

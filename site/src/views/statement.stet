@@ -44,7 +44,7 @@ fn subject(card: Card) -> Suspect? {
 fn describe(card: Card, accepted: [Suspect]) -> Text {
   first_fraud = card.first_fraud else return "It hasn’t been misused."
   ending = match findings.explained_by(accepted, card) {
-    some(at) => "Explained by {words.name(accepted[at], desk.calendar)}."
+    some(at) => "Explained by {words.name(accepted[at], desk.case.setting)}."
     none => "Still unexplained."
   }
 
@@ -57,7 +57,7 @@ PurchaseRow is fields.Fields
 fn row_for(position: Int, purchase: Purchase) -> PurchaseRow {
   PurchaseRow {
     position,
-    merchant: purchase.shop.label,
+    merchant: desk.label(purchase.shop),
     terminal: purchase.terminal.label,
     cents: purchase.cents,
   }

@@ -26,7 +26,7 @@ pub view WaveChart() {
     <figcaption class="legend">
       <span>"Each misused card, on the day of its first fraud"</span>
       if desk.open_score is some(score) {
-        <span class="key affected">"{score.suspect.shop.label} would explain"</span>
+        <span class="key affected">"{desk.label(score.suspect.shop)} would explain"</span>
       }
       <span class="key unexplained">"Left over"</span>
     </figcaption>
