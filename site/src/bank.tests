@@ -1,0 +1,35 @@
+// The ticket's bank.csv, and ways to change it.
+
+pub const heading = "Card,Time,Merchant,Region,Terminal,Amount,Fraud"
+
+pub const bank_rows: List<Text> = [
+  "A7,2025-03-20 09:00,Gift Hub,Online,Web,300,Yes",
+  "A7,2025-03-04 10:00,Kwik Gas,East,Fuel pump,40.00,No",
+  "A7,2025-03-06 10:00,Kwik Gas,East,Fuel pump,35.50,No",
+  `A7,2025-03-21 12:00,"Bean, Inc.",West,Counter,4.50,No`,
+  "007,2025-03-11 18:30,Kwik Gas,East,fuel pump,20,no",
+  "007,2025-03-22 08:15:40,Gift Hub,Online,Web,250,YES",
+  `007,2025-03-22 08:15:05,"Bean, Inc.",West,Counter,3.00,No`,
+  "B2,2025-03-12 13:00,Deli 9,West,Counter,12.00,No",
+  "B2,2025-03-12 13:20,Ace Parking,West,Kiosk,2.00,No",
+  "B2,2025-03-23 23:59,Gift Hub,Online,Web,99.99,Yes",
+  "7,2025-03-05 07:45,Kwik Gas,East,Counter,2.00,No",
+  `C1,2025-03-13 09:00,"Bean, Inc.",West,Counter,4.50,No`,
+  `C2,2025-03-14 09:00,"Bean, Inc.",West,Counter,4.50,No`,
+  "C3,2024-12-23 00:00,Gift Hub,Online,Web,25,No",
+]
+
+pub fn file_of(rows: [Text]) -> Text { "{heading}\n{rows.join("\n")}\n" }
+
+pub fn bank() -> Text { file_of(bank_rows) }
+
+// Returns bank.csv with each of these changes, which gives a line, some text in it and its new text.
+pub fn bank_with(changes: [(Int, Str, Str)]) -> Text {
+  var rows = bank_rows
+  for (line, text, changed) in changes {
+    expect rows[line - 2].contains(text)
+    rows[line - 2] = rows[line - 2].replace(text, changed)
+  }
+
+  file_of(rows)
+}

@@ -1,0 +1,188 @@
+// The CSV file of purchases that an analyst gets from her bank.
+import csv
+import time
+import unicode
+import ./quarter { WallTime, wall_time }
+import ./setting { Terminal }
+
+const max_rows = 200_000
+const max_merchants = 500
+const max_regions = 30
+const bad_rows_described = 5
+
+table Column | heading: Str {
+  card       | "Card"
+  time       | "Time"
+  merchant   | "Merchant"
+  region     | "Region"
+  terminal   | "Terminal"
+  amount     | "Amount"
+  fraud      | "Fraud"
+}
+
+pub data Row {
+  card: Text,
+  at: WallTime,
+  merchant: Text,
+  region: Text,
+  terminal: Terminal,
+  cents: Int,
+  is_fraud: Bool,
+}
+
+// Why a file wasn't opened, in words for her.
+pub data Refusal { reason: Text, details: List<Text> = [] }
+
+// Returns every row of the file, or none of them.
+pub fn read(bytes: [u8]) -> List<Row> {
+  text = bytes.utf8() else fail Refusal { reason: "It isn’t UTF-8 text. Save it as “CSV UTF-8”." }
+  rows = read_rows(csv.repair(text, ',', csv.Leniency { trim_around_quotes: true }))
+  check_merchants(rows)
+  rows
+}
+
+fn read_rows(text: Str) -> List<Row> {
+  var reader = csv.reader(text, ',')
+  if not next_row(edit reader) { fail Refusal { reason: "It’s empty." } }
+  layout = read_heading(reader.row)
+
+  var rows = List<Row>(), bad_count = 0, details = List<Text>()
+  while next_row(edit reader) {
+    check_limit(rows.size + bad_count + 1, max_rows, "rows")
+    row = layout.read_row(reader.row) catch bad {
+      bad_count += 1
+      if bad_count <= bad_rows_described { details.push("Line {reader.line}: {bad.faults}") }
+      continue
+    }
+
+    rows.push(row)
+  }
+
+  if bad_count == 0 { return rows }
+  first = if bad_count > details.size { " These are the first {details.size}." } else { "" }
+  count = "{bad_count.with_commas()} bad {if bad_count == 1 { "row" } else { "rows" }}"
+  fail Refusal { reason: "It has {count}.{first}", details }
+}
+
+// Skips blank lines, including those that a spreadsheet writes as nothing but commas.
+fn next_row(edit reader: csv.Reader) -> Bool {
+  loop {
+    is_row = reader.next() catch e {
+      fail Refusal { reason: "It can’t be read as CSV. On line {e.line}, {e.kind.message()}." }
+    }
+
+    if not is_row or reader.row.any(cell => not unicode.trim(cell).is_empty()) { return is_row }
+  }
+}
+
+// `positions` says where each Column is, among a row's `width` cells.
+data Layout { positions: List<Int>, width: Int }
+
+fn read_heading(cells: [Text]) -> Layout {
+  var positions = List<Int>(), faults = List<Text>()
+  for column in Column.all {
+    match cells.find_where(cell => column.is_headed(cell)) {
+      none => faults.push("It has no {column.heading} column.")
+      some(at) if cells[at + 1..].any(cell => column.is_headed(cell)) =>
+        faults.push("It has more than one {column.heading} column.")
+      some(at) => positions.push(at)
+    }
+  }
+
+  if faults.is_empty() { return Layout { positions, width: cells.size } }
+  fail Refusal {
+    reason: "Its heading row has to name each of the seven columns once, with commas between them.",
+    details: faults,
+  }
+}
+
+fn Column.is_headed(self, cell: Str) -> Bool { unicode.trim(cell).equals_no_case_ascii(@heading) }
+
+data BadRow { faults: Text }
+
+fn Layout.read_row(self, cells: [Text]) -> Row {
+  // A stray or missing comma would move cells into the wrong columns.
+  if cells.size != @width {
+    count = cells.size.with_noun("cell", "cells")
+    fail BadRow { faults: "It has {count}, but the heading has {@width}." }
+  }
+
+  values = @positions.map(at => unicode.trim(cells[at]))
+  parse_row(values) else fail BadRow {
+    faults: Column.all.filter_map(column => column.fault(values[Int(column)])).join(" "),
+  }
+}
+
+fn parse_row(values: [Str]) -> Row? {
+  [card, at, merchant, region, terminal, amount, fraud] = values else return none
+  if values.any(value => value.is_empty()) { return none }
+  Row {
+    card,
+    at: try parse_time(at),
+    merchant,
+    region,
+    terminal: try parse_terminal(terminal),
+    cents: try parse_cents(amount),
+    is_fraud: try parse_fraud(fraud),
+  }
+}
+
+fn Column.fault(self, value: Str) -> Text? {
+  if value.is_empty() { return "{@heading} is empty." }
+  wanted = match self {
+    :time if parse_time(value) is none => "a real date and time like 2025-03-04 10:00"
+    :terminal if parse_terminal(value) is none => "Counter, Kiosk, Fuel pump, ATM or Web"
+    :amount if parse_cents(value) is none => "dollars like 45 or 45.00"
+    :fraud if parse_fraud(value) is none => "Yes or No"
+    else => return none
+  }
+
+  start = value.first_chars(40)
+  "{@heading} “{start}{if start == value { "" } else { "…" }}” isn’t {wanted}."
+}
+
+fn parse_time(text: Str) -> WallTime? {
+  (date, some(clock)) = text.cut(' ') else return none
+  if clock.has('.') { return none }
+  of_day = try time.TimeOfDay.parse(clock)
+  wall_time(try time.Date.parse(date), minute_of_day: Int(of_day.hour) * 60 + of_day.minute)
+}
+
+fn parse_terminal(text: Str) -> Terminal? {
+  Terminal.all.first_where(terminal => text.equals_no_case_ascii(terminal.label))
+}
+
+// A spreadsheet saves 35.50 as 35.5, so one decimal will do.
+fn parse_cents(text: Str) -> Int? {
+  (dollars, fraction) = text.cut('.')
+  decimals = fraction else "00"
+  if dollars.is_empty() or not 1 <= decimals.size <= 2 { return none }
+  "{dollars}{decimals.pad_end(2, fill: '0')}".parse_digits(10)
+}
+
+fn parse_fraud(text: Str) -> Bool? {
+  if text.equals_no_case_ascii("yes") { return true }
+  if text.equals_no_case_ascii("no") { return false }
+  none
+}
+
+fn check_merchants(rows: [Row]) {
+  var regions = Map<Text, Text>()
+  for row in rows {
+    region = regions.get_or_insert(row.merchant, row.region)
+    if region != row.region {
+      fail Refusal { reason: "It puts {row.merchant} in two regions, {region} and {row.region}." }
+    }
+  }
+
+  check_limit(regions.size, max_merchants, "merchants")
+  check_limit(Set.of(regions.values()).size, max_regions, "regions")
+}
+
+fn check_limit(count: Int, limit: Int, things: Str) {
+  if count > limit {
+    fail Refusal {
+      reason: "It has more than {limit.with_commas()} {things}, which is the most that the page takes.",
+    }
+  }
+}
