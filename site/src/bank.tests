@@ -33,3 +33,10 @@ pub fn bank_with(changes: [(Int, Str, Str)]) -> Text {
 
   file_of(rows)
 }
+
+// None of these is used. D1 was first misused before the 13 weeks.
+pub const early_rows: List<Text> = [
+  "C4,2024-12-22 23:59,Old Shop,North,Counter,5,No",
+  "D1,2024-12-01 10:00,Gift Hub,Online,Web,80,Yes",
+  "D1,2025-03-12 10:00,Deli 9,West,Counter,9,No",
+]

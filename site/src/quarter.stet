@@ -61,12 +61,28 @@ pub fn DateWindow.end(self) -> Minute { (@last + 1) * minutes_a_week - 1 }
 // A time on the wall, with no zone, in minutes from the start of 1970.
 pub type WallTime = Int
 
+// This is January 5, 1970.
+const a_monday = 4 * minutes_a_day
+
 pub fn wall_time(date: time.Date, minute_of_day: Int = 0) -> WallTime {
   date.day_number() * minutes_a_day + minute_of_day
 }
 
 // The dates that a case's weeks and minutes stand for.
 pub data Calendar { start: WallTime }
+
+// Returns the thirteen weeks, from Monday to Sunday, whose last has this time in it.
+pub fn Calendar.ending_with(latest: WallTime) -> Calendar {
+  claim result.start + 12 * 7 * 24 * 60 <= latest < result.start + 13 * 7 * 24 * 60
+  claim (result.start - a_monday) % (7 * 24 * 60) == 0
+
+  last_monday = latest - (latest - a_monday).floor_mod(minutes_a_week)
+  Calendar { start: last_monday - (week_count - 1) * minutes_a_week }
+}
+
+pub fn Calendar.span(self) -> Text {
+  "{@format("%b %-d, %Y", 0)} to {@format("%b %-d, %Y", minute_count - 1)}"
+}
 
 pub fn Calendar.label(self, window: DateWindow) -> Text {
   "{@day_label(window.start())} – {@day_label(window.end())}"
