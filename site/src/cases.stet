@@ -1,7 +1,11 @@
-// The cases that can be worked on. A case's number decides everything in it.
+// The cases that can be worked on. A made-up case's number decides everything in it.
+import codec
 import random
+import sha256
 import ./cards { Card, Suspect }
+import ./intake
 import ./practice
+import ./purchase_file
 import ./quarter { DateWindow, Week }
 import ./simulation { Leak, Plot }
 import ./setting { Setting, Terminal }
@@ -11,11 +15,17 @@ const last_number = 9999
 
 pub type CaseNumber = Int where 1 <= it <= last_number
 
+// What a case's findings are saved under. For a file, that's a hash of its contents.
+pub type CaseKey = made_up(CaseNumber) | file(digest: Text)
+
+pub data FileSummary { name: Text, used: Int, left_out: Int }
+
 pub type Case {
-  pub readonly number: CaseNumber,
+  pub readonly key: CaseKey,
+  pub readonly file: FileSummary? = none,
   pub readonly setting: Setting,
   pub readonly cards: List<Card>,
-  sources: List<Suspect>,
+  sources: List<Suspect> = [],
 }
 
 // Where the details really leaked. package.stet lets only the answer ask.
@@ -60,7 +70,7 @@ pub fn open(number: CaseNumber) -> Case {
     ])
     some(:rumor) => simulate(number, 0.1, [])
     some(:by_hand) => Case {
-      number,
+      key: :made_up(number),
       setting: town_setting,
       cards: practice.make_cards(),
       sources: practice.sources,
@@ -72,9 +82,19 @@ pub fn open(number: CaseNumber) -> Case {
   }
 }
 
+pub fn open_file(name: Str, contents: [u8]) -> Case {
+  taken = intake.take_in(purchase_file.read(contents))
+  Case {
+    key: :file(digest: codec.hex(sha256.sha256(contents))),
+    file: FileSummary { name, used: taken.used, left_out: taken.left_out },
+    setting: taken.setting,
+    cards: taken.cards,
+  }
+}
+
 fn simulate(number: CaseNumber, stray_rate: F64, leaks: List<Leak>) -> Case {
   cards = simulation.make_cards(number, Plot { leaks, stray_rate })
-  Case { number, setting: town_setting, cards, sources: leaks.map(leak => leak.source) }
+  Case { key: :made_up(number), setting: town_setting, cards, sources: leaks.map(leak => leak.source) }
 }
 
 fn leak(shop: Shop, first: Week, last: Week, misuse_rate: F64, terminal: Terminal? = none) -> Leak {

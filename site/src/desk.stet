@@ -33,7 +33,7 @@ var pick: Pick? = none
 pub live affected_count = @case.cards.count(card => card.is_affected())
 pub live unaffected_count = @case.cards.size - @affected_count
 
-pub live accepted = notebook.accepted_in(@number)
+pub live accepted = notebook.accepted_in(@case.key)
 pub live found = findings.findings(@case.cards, @accepted)
 pub live remaining = findings.remaining(@case.cards, @accepted)
 pub live unexplained_count = @remaining.count(card => card.is_affected())
@@ -112,7 +112,7 @@ pub action reopen(suspect: Suspect) {
   skip if running
 
   offer_undo.stop()
-  if notebook.reopen(@number, suspect) is some(reopening) {
+  if notebook.reopen(@case.key, suspect) is some(reopening) {
     offer_undo(:reopened(suspect.shop, reopening))
   }
 
@@ -125,7 +125,7 @@ action offer_undo(decision: Decision) {
 
   if not await toasts.show_with_button(decision.notice(), "Undo") { return }
   match decision {
-    :accepted(score) => _ = notebook.reopen(@number, score.suspect)
+    :accepted(score) => _ = notebook.reopen(@case.key, score.suspect)
     :reopened(_, reopening) => if not notebook.undo(reopening) {
       toasts.show(
         "Another tab has changed this case’s findings, so nothing was undone.",

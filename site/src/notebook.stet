@@ -2,7 +2,7 @@
 import json { Json }
 import storage
 import ./cards { Suspect }
-import ./cases { Case, CaseNumber }
+import ./cases { Case, CaseKey, CaseNumber }
 import ./findings
 import ./quarter { DateWindow }
 import ./setting { Terminal }
@@ -20,101 +20,115 @@ fn TownSuspect.suspect(self) -> Suspect {
   Suspect { shop: @shop.index(), window: @window, terminal: @terminal }
 }
 
-data Saved { accepted: Map<CaseNumber, List<TownSuspect>> = Map() }
-Saved is Json
-
-fn Saved.accepted_in(self, number: CaseNumber) -> List<Suspect> {
-  (@accepted.get(number) else []).map(it => it.suspect())
+// This is all that's ever saved. Of a file, it has only the hash and the findings, which don't even
+// name their merchants.
+data Saved {
+  accepted: Map<CaseNumber, List<TownSuspect>> = Map(),
+  accepted_in_files: Map<Text, List<Suspect>> = Map(),
 }
 
-fn Saved.put(edit self, number: CaseNumber, accepted: List<Suspect>) {
-  claim @accepted_in(number) == accepted
-  claim every other: CaseNumber {
-    if other != number { @accepted_in(other) == old @accepted_in(other) }
+Saved is Json
+
+fn Saved.accepted_in(self, key: CaseKey) -> List<Suspect> {
+  match key {
+    :made_up(number) => (@accepted.get(number) else []).map(it => it.suspect())
+    :file(digest) => @accepted_in_files.get(digest) else []
+  }
+}
+
+fn Saved.put(edit self, key: CaseKey, accepted: List<Suspect>) {
+  claim @accepted_in(key) == accepted
+  claim every other: CaseKey {
+    if other != key { @accepted_in(other) == old @accepted_in(other) }
   }
 
   // A case with no findings leaves the menu.
   claim every _, kept in @accepted { not kept.is_empty() }
 
-  @accepted[number] = accepted.map(suspect => TownSuspect(suspect))
+  match key {
+    :made_up(number) => @accepted[number] = accepted.map(suspect => TownSuspect(suspect))
+    :file(digest) => @accepted_in_files[digest] = accepted
+  }
+
   @accepted.retain((_, kept) => not kept.is_empty())
+  @accepted_in_files.retain((_, kept) => not kept.is_empty())
 }
 
 fn Saved.accept(edit self, case: Case, suspect: Suspect) -> Bool {
-  spec before = old @accepted_in(case.number)
+  spec before = old @accepted_in(case.key)
   claim result == (tally(findings.remaining(case.cards, before), suspect).gap() > 0)
   claim if result {
-    @accepted_in(case.number) == before + [suspect]
+    @accepted_in(case.key) == before + [suspect]
   } else {
     identical(self, old self)
   }
 
-  claim every other: CaseNumber {
-    if other != case.number { @accepted_in(other) == old @accepted_in(other) }
+  claim every other: CaseKey {
+    if other != case.key { @accepted_in(other) == old @accepted_in(other) }
   }
 
-  var accepted = @accepted_in(case.number)
+  var accepted = @accepted_in(case.key)
   if not findings.accept(edit accepted, suspect, case.cards) { return false }
-  @put(case.number, accepted)
+  @put(case.key, accepted)
   true
 }
 
 // A case's findings on either side of a Reopen. Undo can't just accept the suspect again, since a
 // later finding may have taken over its cards.
-pub type Reopening { number: CaseNumber, before: List<Suspect>, after: List<Suspect> }
+pub type Reopening { key: CaseKey, before: List<Suspect>, after: List<Suspect> }
 
 // Returns none if the suspect wasn't a finding.
-fn Saved.reopen(edit self, number: CaseNumber, suspect: Suspect) -> Reopening? {
+fn Saved.reopen(edit self, key: CaseKey, suspect: Suspect) -> Reopening? {
   claim result
-    == if (old @accepted_in(number)).has(suspect) {
-      some(Reopening { number, before: old @accepted_in(number), after: @accepted_in(number) })
+    == if (old @accepted_in(key)).has(suspect) {
+      some(Reopening { key, before: old @accepted_in(key), after: @accepted_in(key) })
     } else {
       none
     }
 
-  claim @accepted_in(number) == (old @accepted_in(number)).filter(other => other != suspect)
-  claim every other: CaseNumber {
-    if other != number { @accepted_in(other) == old @accepted_in(other) }
+  claim @accepted_in(key) == (old @accepted_in(key)).filter(other => other != suspect)
+  claim every other: CaseKey {
+    if other != key { @accepted_in(other) == old @accepted_in(other) }
   }
 
   // A case with no findings leaves the menu.
   claim every _, accepted in @accepted { not accepted.is_empty() }
 
-  before = @accepted_in(number)
+  before = @accepted_in(key)
   var after = copy before
   findings.reopen(edit after, suspect)
-  @put(number, after)
-  if before.has(suspect) { Reopening { number, before, after } } else { none }
+  @put(key, after)
+  if before.has(suspect) { Reopening { key, before, after } } else { none }
 }
 
 // It's refused unless the findings are as the Reopen left them, so no other tab's change is lost.
 fn Saved.undo(edit self, reopening: Reopening) -> Bool {
-  claim result == (old @accepted_in(reopening.number) == reopening.after)
+  claim result == (old @accepted_in(reopening.key) == reopening.after)
   claim if result {
-    @accepted_in(reopening.number) == reopening.before
+    @accepted_in(reopening.key) == reopening.before
   } else {
     identical(self, old self)
   }
 
-  claim every other: CaseNumber {
-    if other != reopening.number { @accepted_in(other) == old @accepted_in(other) }
+  claim every other: CaseKey {
+    if other != reopening.key { @accepted_in(other) == old @accepted_in(other) }
   }
 
-  if @accepted_in(reopening.number) != reopening.after { return false }
-  @put(reopening.number, reopening.before)
+  if @accepted_in(reopening.key) != reopening.after { return false }
+  @put(reopening.key, reopening.before)
   true
 }
 
 // A slip on Reopen costs her nothing, in this case or any other.
-pub proof fn undo_takes_back_a_reopen(saved: Saved, number: CaseNumber, suspect: Suspect) {
-  claim every any_case: CaseNumber {
-    after_slip(saved, number, suspect).accepted_in(any_case) == saved.accepted_in(any_case)
+pub proof fn undo_takes_back_a_reopen(saved: Saved, key: CaseKey, suspect: Suspect) {
+  claim every any_case: CaseKey {
+    after_slip(saved, key, suspect).accepted_in(any_case) == saved.accepted_in(any_case)
   }
 }
 
-fn after_slip(before: Saved, number: CaseNumber, suspect: Suspect) -> Saved {
+fn after_slip(before: Saved, key: CaseKey, suspect: Suspect) -> Saved {
   var saved = before
-  if saved.reopen(number, suspect) is some(reopening) { _ = saved.undo(reopening) }
+  if saved.reopen(key, suspect) is some(reopening) { _ = saved.undo(reopening) }
   saved
 }
 
@@ -129,15 +143,15 @@ pub live is_unreadable =
 
 pub live started_cases = @slot.value.accepted.keys()
 
-pub fn accepted_in(number: CaseNumber) -> List<Suspect> { @slot.value.accepted_in(number) }
+pub fn accepted_in(key: CaseKey) -> List<Suspect> { @slot.value.accepted_in(key) }
 
 // The suspect is judged against the newest saved list, to which another tab may have added.
 pub fn accept(case: Case, suspect: Suspect) -> Bool {
   @slot.change(saved => saved.accept(case, suspect))
 }
 
-pub fn reopen(number: CaseNumber, suspect: Suspect) -> Reopening? {
-  @slot.change(saved => saved.reopen(number, suspect))
+pub fn reopen(key: CaseKey, suspect: Suspect) -> Reopening? {
+  @slot.change(saved => saved.reopen(key, suspect))
 }
 
 pub fn undo(reopening: Reopening) -> Bool { @slot.change(saved => saved.undo(reopening)) }
