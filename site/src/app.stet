@@ -7,23 +7,29 @@ import ./views/dossier { Dossier }
 import ./views/filters { Filters }
 import ./views/lead_table { LeadTable }
 import ./views/masthead { Masthead }
+import ./views/opener { AskForFile, OpeningNotice }
 import ./views/popularity { Popularity }
 import ./views/statement { StatementDialog }
 
 view Page() {
   <Masthead/>
   <main>
-    <Briefing/>
-    <Filters/>
-    <div class="workspace">
-      <LeadTable/>
-      if desk.open_lead is some(lead) and desk.open_score is some(score) {
-        <Dossier lead={lead} score={score}/>
-        <Popularity open={score.suspect}/>
-      }
-    </div>
+    <OpeningNotice/>
+    if desk.needs_file { <AskForFile/> } else { <Workspace/> }
   </main>
   <StatementDialog/>
   <toasts.ToastList/>
   <tooltips.Tooltips/>
+}
+
+view Workspace() {
+  <Briefing/>
+  <Filters/>
+  <div class="workspace">
+    <LeadTable/>
+    if desk.open_lead is some(lead) and desk.open_score is some(score) {
+      <Dossier lead={lead} score={score}/>
+      <Popularity open={score.suspect}/>
+    }
+  </div>
 }

@@ -23,7 +23,8 @@ pub fn file_of(rows: [Text]) -> Text { "{heading}\n{rows.join("\n")}\n" }
 
 pub fn bank() -> Text { file_of(bank_rows) }
 
-// Returns bank.csv with each of these changes, which gives a line, some text in it and its new text.
+// Returns bank.csv with each of these changes, which gives a line, some text in it and its new
+// text.
 pub fn bank_with(changes: [(Int, Str, Str)]) -> Text {
   var rows = bank_rows
   for (line, text, changed) in changes {

@@ -31,6 +31,18 @@ pub type Case {
 // Where the details really leaked. package.stet lets only the answer ask.
 pub fn Case.true_sources(self) -> [Suspect] { @sources }
 
+// How the names of its downloads begin.
+pub fn Case.file_stem(self) -> Text {
+  if @key is :made_up(number) { return "case-{number}" }
+  name = @file?.name else ""
+  name[..name.find_last('.') else name.size]
+}
+
+// A made-up card is known by its last four digits.
+pub fn Case.card_label(self, number: Str) -> Text {
+  if @key is :made_up(_) { "•• {number}" } else { number }
+}
+
 // The first few cases are written by hand, and the rest are drawn at random.
 pub table Story | title: Str        | brief: Str {
   autumn_wave   | "The autumn wave" | "Accept the suspect that you believe in, and see who’s left."
@@ -92,9 +104,17 @@ pub fn open_file(name: Str, contents: [u8]) -> Case {
   }
 }
 
+// Stands in for her file after a reload, until she opens it again.
+pub const unopened = Case { key: :file(digest: ""), setting: town_setting, cards: [] }
+
 fn simulate(number: CaseNumber, stray_rate: F64, leaks: List<Leak>) -> Case {
   cards = simulation.make_cards(number, Plot { leaks, stray_rate })
-  Case { key: :made_up(number), setting: town_setting, cards, sources: leaks.map(leak => leak.source) }
+  Case {
+    key: :made_up(number),
+    setting: town_setting,
+    cards,
+    sources: leaks.map(leak => leak.source),
+  }
 }
 
 fn leak(shop: Shop, first: Week, last: Week, misuse_rate: F64, terminal: Terminal? = none) -> Leak {

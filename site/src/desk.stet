@@ -2,7 +2,7 @@
 import router
 import widgets/toasts
 import ./cards { Suspect }
-import ./cases { CaseNumber }
+import ./cases { Case, CaseNumber }
 import ./chance { Strength }
 import ./findings
 import ./notebook { Reopening }
@@ -21,9 +21,30 @@ data Pick { shop: ShopIndex, window: DateWindow? }
 // What Undo would take back.
 type Decision = accepted(Score) | reopened(ShopIndex, Reopening)
 
-// The case's number is in the address, so that a link or a reload gives the same cards.
-pub live number = cases.read_number(router.query("case") else "") else 1
-pub live case = cases.open(@number)
+// The file that she opened last, which is kept nowhere but here.
+pub var her_case: Case? = none
+
+// A made-up case's number is in the address, so that a link or a reload gives the same cards. Her
+// own case has only this word there, since an address is sent to the site.
+pub const her_address = "file"
+
+live address = router.query("case") else ""
+
+pub live number: CaseNumber? = if @address == her_address {
+  none
+} else {
+  cases.read_number(@address) else 1
+}
+
+pub live needs_file = @number is none and @her_case is none
+
+pub live case = if @number is some(number) {
+  cases.open(number)
+} else {
+  @her_case else cases.unopened
+}
+
+pub live key = @case.key
 pub live calendar = @case.setting.calendar
 pub live merchants = @case.setting.merchants
 
@@ -33,7 +54,11 @@ var pick: Pick? = none
 pub live affected_count = @case.cards.count(card => card.is_affected())
 pub live unaffected_count = @case.cards.size - @affected_count
 
-pub live accepted = notebook.accepted_in(@case.key)
+// Only an edit by hand could give her file a finding at a merchant that it doesn't have.
+live saved = notebook.accepted_in(@key)
+pub live accepted = @saved.filter(suspect => suspect.shop < @merchants.size)
+pub live has_lost_findings = notebook.is_unreadable or @accepted.size < @saved.size
+
 pub live found = findings.findings(@case.cards, @accepted)
 pub live remaining = findings.remaining(@case.cards, @accepted)
 pub live unexplained_count = @remaining.count(card => card.is_affected())
@@ -70,7 +95,7 @@ pub live open_lead: Lead? = if @allowed_pick is some(picked) {
 pub live open_score: Score? = @open_lead.map(lead => lead.score_in(@allowed_pick?.window))
 
 task start_each_case_afresh {
-  restart on @number
+  restart on @key
 
   clear_filter()
   @pick = none
@@ -78,6 +103,13 @@ task start_each_case_afresh {
 }
 
 pub fn open_case(number: CaseNumber) { router.push("?case={number}") }
+
+pub fn return_to_her_case() { router.push("?case={her_address}") }
+
+pub fn open_her_case(take opened: Case) {
+  @her_case = opened
+  if @number is not none { return_to_her_case() }
+}
 
 pub fn open_random_case() { open_case(cases.draw_number()) }
 
@@ -112,7 +144,7 @@ pub action reopen(suspect: Suspect) {
   skip if running
 
   offer_undo.stop()
-  if notebook.reopen(@case.key, suspect) is some(reopening) {
+  if notebook.reopen(@key, suspect) is some(reopening) {
     offer_undo(:reopened(suspect.shop, reopening))
   }
 
@@ -125,7 +157,7 @@ action offer_undo(decision: Decision) {
 
   if not await toasts.show_with_button(decision.notice(), "Undo") { return }
   match decision {
-    :accepted(score) => _ = notebook.reopen(@case.key, score.suspect)
+    :accepted(score) => _ = notebook.reopen(@key, score.suspect)
     :reopened(_, reopening) => if not notebook.undo(reopening) {
       toasts.show(
         "Another tab has changed this case’s findings, so nothing was undone.",

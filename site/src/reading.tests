@@ -8,6 +8,12 @@ import ./town
 // The cards of this case are written out in practice.stet.
 pub fn open_eighteen_cards() -> BrowserTab { open_tab("/?case=5") }
 
+pub fn open_file(tab: BrowserTab, name: Str, contents: [u8]) {
+  tab.add_file(name, "text/csv", contents)
+  tab.type(css("input[type=file]"), name)
+  wait(1s)
+}
+
 pub fn merchants(tab: BrowserTab) -> List<Text> { tab.texts(css(".leads .merchant")) }
 
 // Returns a line for each row of the list, with its merchant, its weeks, both shares and its gap.

@@ -9,7 +9,8 @@ import ./words
 data Row { number: Text, is_misused: Bool, under: Int?, also_at: List<Suspect> }
 
 pub fn as_csv(cards: [Card], accepted: [Suspect], setting: Setting) -> Text {
-  var sheet = csv.Writer.for_people(',')
+  // A card such as 007 is marked, so that a spreadsheet keeps all its digits.
+  var sheet = csv.Writer.for_people(',', [:words])
   sheet.write_row(["Card", "Status", "Merchant", "From", "To", "Terminal", "Also at"])
   for row in rows(cards, accepted) { sheet.write_row(row.cells(accepted, setting)) }
 

@@ -49,7 +49,4 @@ pub fn name(suspect: Suspect, setting: Setting) -> Text {
   "{setting.merchants[suspect.shop].label}, {scope(suspect, setting.calendar)}"
 }
 
-// A card is known by its last four digits.
-pub fn card(number: Str) -> Text { "•• {number}" }
-
 pub fn dollars(cents: Int) -> Text { "${(cents / 100).with_commas()}.{(cents % 100).zero_pad(2)}" }

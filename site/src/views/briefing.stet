@@ -5,24 +5,39 @@ import ./findings_bar { FindingsBar }
 import ./wave_chart { WaveChart }
 
 pub view Briefing() {
+  unaffected = desk.unaffected_count.with_noun("unaffected card", "unaffected cards")
+
   <section class="briefing" aria-label="The case">
     <div class="story">
-      <h2>"{desk.affected_count} cards were misused. " <em>{question()}</em></h2>
-      <p>
-        "The bank has 13 weeks of made-up purchases for them, and for "
-        "{desk.unaffected_count.with_commas()} unaffected cards. {cases.brief(desk.number)}"
-      </p>
+      <h2>
+        "{desk.affected_count.with_noun("card was", "cards were")} misused. " <em>{question()}</em>
+      </h2>
+      if desk.number is some(number) {
+        <p>
+          "The bank has 13 weeks of made-up purchases for them, and for {unaffected}. {cases.brief(number)}"
+        </p>
+      }
+      if desk.case.file is some(file) {
+        <p>
+          <strong>{file.name}</strong>
+          " also has {unaffected}. Its 13 weeks are {desk.calendar.span()}, with "
+          "{file.used.with_noun("row", "rows")} used and {file.left_out.with_commas()} left out."
+        </p>
+      }
     </div>
     <WaveChart/>
-    <FindingsBar key={desk.number}/>
+    <FindingsBar key={desk.key}/>
   </section>
 }
 
 fn question() -> Text {
-  if desk.accepted.is_empty() { return "Where did they leak?" }
+  if desk.accepted.is_empty() {
+    return "Where did {if desk.affected_count == 1 { "it" } else { "they" }} leak?"
+  }
+
   match desk.unexplained_count {
     0 => "All are explained."
     1 => "1 is still unexplained."
-    else => "{desk.unexplained_count} are still unexplained."
+    else => "{desk.unexplained_count.with_commas()} are still unexplained."
   }
 }

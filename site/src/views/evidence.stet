@@ -6,7 +6,6 @@ import ../audit
 import ../cards { Card, Suspect }
 import ../desk
 import ../quarter { Minute, minutes_a_week }
-import ../words
 import ./statement
 
 // The table would put card "9" before "10", so it sorts by each card's `position` in text order.
@@ -33,7 +32,7 @@ pub view Evidence(suspect: Suspect) {
         <span><i class="mark too_late"></i>"Too late"</span>
         <span><i class="mark fraud"></i>"First fraud"</span>
       </p>
-      <CardTable key={words.name(suspect, desk.case.setting)} cards={@used} suspect={suspect}/>
+      <CardTable key={(desk.key, suspect)} cards={@used} suspect={suspect}/>
     }
   </div>
 }
@@ -68,7 +67,7 @@ view CardTable(cards: List<Card>, suspect: Suspect) {
           aria-label="Card {card.number}"
           on.click={statement.open(card.number)}
         >
-          {words.card(card.number)}
+          {desk.case.card_label(card.number)}
         </button>
         "visits" => <Timeline card={card} suspect={suspect}/>
         else => if card.first_fraud is some(at) { {desk.calendar.day_label(at)} }

@@ -3,7 +3,6 @@ import browser
 import icons { Icon }
 import ../desk
 import ../findings { Finding }
-import ../notebook
 import ../report
 import ../words
 import ./answer { Answer }
@@ -12,7 +11,7 @@ pub view FindingsBar() {
   var shows_answer = false
 
   <div class="bar" tabindex="-1">
-    if notebook.is_unreadable {
+    if desk.has_lost_findings {
       <p class="alert warning" role="alert">
         "Your saved findings can’t be read, so they’ve been left out."
       </p>
@@ -30,19 +29,17 @@ pub view FindingsBar() {
       <button disabled={desk.found.is_empty()} on.click={download()}>
         <Icon name={icons.download}/>"Download cards"
       </button>
-      <button on.click={@shows_answer = true}><Icon name={icons.eye}/>"Reveal the answer"</button>
+      if desk.number is not none {
+        <button on.click={@shows_answer = true}><Icon name={icons.eye}/>"Reveal the answer"</button>
+      }
     </div>
     if @shows_answer { <Answer on.close={@shows_answer = false}/> }
   </div>
 }
 
 fn download() {
-  Files.download(
-    File(
-      [report.as_csv(desk.case.cards, desk.accepted, desk.case.setting)],
-      "case-{desk.number}-cards.csv",
-    )
-  )
+  sheet = report.as_csv(desk.case.cards, desk.accepted, desk.case.setting)
+  Files.download(File([sheet], "{desk.case.file_stem()}-cards.csv"))
 }
 
 view FindingCard(at: Int, finding: Finding) {

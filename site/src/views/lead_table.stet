@@ -49,7 +49,7 @@ pub view LeadTable() {
 
   // A search or a sort would hide how the list has reordered.
   task return_to_the_ranking {
-    restart on desk.number, desk.accepted
+    restart on desk.key, desk.accepted
 
     @query = data_table.Query { page_size: @query.page_size }
   }

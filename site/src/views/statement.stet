@@ -11,7 +11,7 @@ import ../words
 var card_number: Text? = none
 
 task close_with_its_case {
-  restart on desk.number
+  restart on desk.key
 
   @card_number = none
 }
@@ -25,7 +25,7 @@ pub view StatementDialog() {
     <header>
       <hgroup>
         <h2>
-          "Card {words.card(card.number)}, with {card.purchases.size.with_noun("purchase", "purchases")}"
+          "Card {desk.case.card_label(card.number)}, with {card.purchases.size.with_noun("purchase", "purchases")}"
         </h2>
         <p class="standing">{describe(card, desk.accepted)}</p>
       </hgroup>
