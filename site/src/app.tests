@@ -109,7 +109,7 @@ test "sorting by another column keeps each row's figures together" {
 test "the help opens and closes" {
   tab = open_eighteen_cards()
   tab.click("How it works")
-  expect tab.is_visible("Working a case")
+  expect tab.is_visible("Working a case") and tab.is_visible("Opening your own purchases")
   tab.click("Close")
   expect not tab.is_visible("Working a case")
 }

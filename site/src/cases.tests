@@ -1,4 +1,7 @@
+import csv
+import ./chance
 import ./ranking { Filter, rank }
+import ./words
 
 test "a case is the same each time, and differs from the next" {
   expect open(77) == open(77)
@@ -33,4 +36,29 @@ test "the eighteen cards rank as they do by hand" {
     "suds Oct 19 – Oct 25 41.7",       // 3 of 6, against 1 of 12
     "boathouse Nov 16 – Nov 29 25.0",  // 2 of 6, against 1 of 12
   ]
+}
+
+// Returns each listed merchant's weeks, counts and label, in order of name.
+fn standings(case: Case, terminal: Terminal?) -> List<Text> {
+  merchants = case.setting.merchants
+  rank(case.cards, merchants, Filter { terminal })
+    .map(lead => {
+      (suspect, tally) = (lead.best.suspect, lead.best.tally)
+      counts = "{words.fraction(tally.affected)}, {words.fraction(tally.unaffected)}"
+      "{words.name(suspect, case.setting)}: {counts}, {chance.strength(tally, merchants.size).label}"
+    })
+    .sorted()
+}
+
+test "a case's purchases go by card and time, and as a file give each merchant the same standing" {
+  set_time_limit(120s)
+  case = open(each(1, 2))
+  sample = purchase_file.write(case.cards, case.setting)
+  expect csv.rows(sample, ',')[1..].is_sorted_by(cells => (cells[0][..], cells[1][..]))
+  reopened = open_file("sample.csv", sample)
+  expect purchase_file.write(reopened.cards, reopened.setting).lines().sorted()
+    == sample.lines().sorted()
+  for terminal in [none, some(Terminal.kiosk)] {
+    expect standings(reopened, terminal) == standings(case, terminal)
+  }
 }

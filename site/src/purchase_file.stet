@@ -2,8 +2,9 @@
 import csv
 import time
 import unicode
+import ./cards { Card }
 import ./quarter { WallTime, wall_time }
-import ./setting { Terminal }
+import ./setting { Setting, Terminal }
 
 const max_rows = 200_000
 const max_merchants = 500
@@ -185,4 +186,27 @@ fn check_limit(count: Int, limit: Int, things: Str) {
       reason: "It has more than {limit.with_commas()} {things}, which is the most that the page takes.",
     }
   }
+}
+
+// Writes a case's purchases as such a file, by card and then time.
+pub fn write(cards: [Card], setting: Setting) -> Text {
+  var sheet = csv.Writer.for_people(',')
+  sheet.write_row(Column.all.map(column => Text(column.heading)))
+  for card in cards.sorted_by(card => card.number[..]) {
+    for purchase in card.purchases.sorted_by(purchase => purchase.at) {
+      merchant = setting.merchants[purchase.shop]
+      sheet.write_row([
+        card.number,
+        setting.calendar.format("%F %R", purchase.at),
+        merchant.label,
+        merchant.region,
+        purchase.terminal.label,
+        "{purchase.cents / 100}.{(purchase.cents % 100).zero_pad(2)}",
+        if purchase.is_fraud { "Yes" } else { "No" },
+      ])
+    }
+  }
+
+  // Without this mark, Excel garbles a name such as Otter Café.
+  "\u{feff}{sheet.take_text()}"
 }

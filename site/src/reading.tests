@@ -70,12 +70,14 @@ pub fn findings_shown(tab: BrowserTab) -> List<Text> {
 }
 
 // A browser starts only ten downloads in a second or so, and the rest wait their turn.
-pub fn download_cards(tab: BrowserTab) -> Text {
+pub fn download(tab: BrowserTab, button: Str) -> Text {
   earlier = tab.downloads().size
-  tab.click("Download cards")
+  tab.click(button)
   expect becomes_true(2s, () => tab.downloads().size > earlier)
   tab.downloads()[earlier].body.utf8_lossy()
 }
+
+pub fn download_cards(tab: BrowserTab) -> Text { download(tab, "Download cards") }
 
 // Returns the download's cells, without its heading.
 pub fn download_rows(tab: BrowserTab) -> List<List<Text>> {

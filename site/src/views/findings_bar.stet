@@ -3,6 +3,7 @@ import browser
 import icons { Icon }
 import ../desk
 import ../findings { Finding }
+import ../purchase_file
 import ../report
 import ../words
 import ./answer { Answer }
@@ -26,10 +27,11 @@ pub view FindingsBar() {
       </ol>
     }
     <div class="actions">
-      <button disabled={desk.found.is_empty()} on.click={download()}>
+      <button disabled={desk.found.is_empty()} on.click={offer_cards()}>
         <Icon name={icons.download}/>"Download cards"
       </button>
       if desk.number is not none {
+        <button on.click={offer_purchases()}><Icon name={icons.sheet}/>"Download purchases"</button>
         <button on.click={@shows_answer = true}><Icon name={icons.eye}/>"Reveal the answer"</button>
       }
     </div>
@@ -37,9 +39,14 @@ pub view FindingsBar() {
   </div>
 }
 
-fn download() {
+fn offer_cards() {
   sheet = report.as_csv(desk.case.cards, desk.accepted, desk.case.setting)
   Files.download(File([sheet], "{desk.case.file_stem()}-cards.csv"))
+}
+
+fn offer_purchases() {
+  sheet = purchase_file.write(desk.case.cards, desk.case.setting)
+  Files.download(File([sheet], "{desk.case.file_stem()}-purchases.csv"))
 }
 
 view FindingCard(at: Int, finding: Finding) {

@@ -37,6 +37,28 @@ pub view Help(on.close) {
       "Some merchant always comes first, even if nothing leaked. Stop when those that are left are "
       "marked Chance. A strong gap is a reason to investigate, and isn’t proof."
     </p>
+    <h3>"Opening your own purchases"</h3>
+    <p>
+      "“Open purchases” makes a case of a CSV file in UTF-8, with a heading row and a purchase on "
+      "each row. For a sample, press “Download purchases” in a practice case. The file needs these "
+      "columns, in any order, and others are ignored."
+    </p>
+    <ul>
+      <li><strong>"Card, Merchant and Region: "</strong> "any text but empty. A merchant has one region."</li>
+      <li><strong>"Time: "</strong> "like 2025-03-04 10:00, with no time zone. Seconds may follow, and are dropped."</li>
+      <li><strong>"Terminal: "</strong> "Counter, Kiosk, Fuel pump, ATM or Web."</li>
+      <li><strong>"Amount: "</strong> "dollars, like 45 or 45.00."</li>
+      <li><strong>"Fraud: "</strong> "Yes or No."</li>
+    </ul>
+    <p>
+      "The case covers the 13 weeks that end with the latest row’s week. Earlier rows are left out, "
+      "and so is any card that was first misused before those weeks. A file can have up to 200,000 "
+      "rows, and 500 merchants in 30 regions. If any row is bad, the file isn’t opened."
+    </p>
+    <p>
+      "Your purchases are never saved or sent anywhere. Your findings are saved in this browser, and "
+      "come back when you open a file with exactly the same contents."
+    </p>
     <footer><button class="primary" on.click={on.close()}>"Close"</button></footer>
   </dialog.Dialog>
 }

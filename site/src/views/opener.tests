@@ -1,7 +1,9 @@
 import csv
 import test_tabs { BrowserTab, css, open_tab }
 import ../bank { bank, bank_rows, bank_with, early_rows, file_of }
-import ../reading { accept, download_cards, findings_shown, open_eighteen_cards, open_file, rows }
+import ../reading {
+  accept, download, download_cards, findings_shown, open_eighteen_cards, open_file, rows,
+}
 
 with test_tabs
 
@@ -112,4 +114,47 @@ test "the labels allow for her two merchants, and not for the town's 44" {
   expect rows(tab) == ["Kwik Gas | Mar 3 – Mar 9 | 100.0% | 0.0% | +100.0"]
   expect tab.texts(css(".strength")) == [label, label]
   expect tab.count(css(".dot.strong")) == Int(label == "Strong")
+}
+
+test "the eighteen cards' purchases can be downloaded, and opened as a file" {
+  tab = open_eighteen_cards()
+  sample = download(tab, "Download purchases")
+  expect tab.downloads()[0].name == "case-5-purchases.csv" and sample.lines().size == 1 + 47
+  expect sample.lines()[..2] == [
+    "Card,Time,Merchant,Region,Terminal,Amount,Fraud",
+    "1001,2026-10-17 12:00,Colossal Superstore,Ring Road,Counter,42.00,No",
+  ]
+  expect tab.is_visible("Reveal the answer") and tab.has_text(css("body"), "made-up")
+
+  open_file(tab, "sample.csv", sample)
+  expect tab.has_text(css(".story"), "Sep 28, 2026 to Dec 27, 2026")
+  expect rows(tab) == [
+    "Gull Point Fuel | Oct 19 – Nov 1 | 66.7% | 16.7% | +50.0",
+    "Suds Car Wash | Oct 19 – Oct 25 | 50.0% | 8.3% | +41.7",
+    "Boathouse Grill | Nov 16 – Nov 29 | 33.3% | 8.3% | +25.0",
+  ]
+  tab.click("How it works")
+  expect tab.texts(css(".actions button")) == ["Download cards"]
+  expect not tab.has_text(css("body"), "made-up")
+}
+
+test "a finding in the first case's file is apart from that case's own" {
+  set_time_limit(120s)
+  tab = open_tab("/")
+  tab.click("Boathouse Grill")
+  accept(tab)
+  own = findings_shown(tab)
+  open_file(tab, "sample.csv", download(tab, "Download purchases"))
+  expect tab.has_text(css(".story"), "37,624 rows used and 0 left out")
+  expect tab.texts(css(".dossier h2, .dossier .scope, .sum small"))[..4] == [
+    "Gull Point Fuel",
+    "Harbor · Oct 19 – Nov 8",
+    "79 of 110 affected",
+    "94 of 1,090 unaffected",
+  ]
+  accept(tab)
+  expect findings_shown(tab)
+    == ["Gull Point Fuel", "Oct 19 – Nov 8", "79 set aside", "94 more at risk"]
+  tab.type("Case", "The autumn wave")
+  expect findings_shown(tab) == own and own[0] == "Boathouse Grill"
 }
