@@ -2,7 +2,7 @@
 import ./cards { Card, Suspect }
 import ./quarter { DateWindow }
 import ./setting { Merchant, ShopIndex, Terminal }
-import ./tally { Score, scan, tally }
+import ./tally { Score, scan, scores, tally }
 
 // A region narrows the shops, and a terminal narrows the purchases too. Neither takes a card out of
 // its group.
@@ -44,9 +44,8 @@ pub fn Lead.scores_of_length(self, weeks: Int) -> List<Score> {
   @scores.filter(score => score.suspect.window.length() == weeks)
 }
 
-// The earliest of the widest gaps wins, so a window is no longer than it has to be.
 pub fn lead_for(cards: [Card], shop: ShopIndex, terminal: Terminal?) -> Lead {
-  claim result.scores == scan(cards, shop, terminal)
+  claim result.scores == scores(cards, shop, terminal)
   claim result.best.suspect.shop == shop and result.best.suspect.terminal == terminal
   claim result.best.tally == tally(cards, result.best.suspect)
   claim every window: DateWindow {
@@ -60,9 +59,13 @@ pub fn lead_for(cards: [Card], shop: ShopIndex, terminal: Terminal?) -> Lead {
   }
 
   proof quarter.every_window_is_listed_in_order()
-  scores = scan(cards, shop, terminal)
-  best = scores.max_by(score => score.tally.gap()) else panic("there's always a window")
-  Lead { best, scores }
+  Lead(scan(cards, [shop], terminal)[0])
+}
+
+// The earliest of the widest gaps wins, so a window is no longer than it has to be.
+fn Lead.new(take by_window: List<Score>) -> Lead {
+  best = by_window.max_by(score => score.tally.gap()) else panic("there's always a window")
+  Lead { best, scores: by_window }
 }
 
 pub fn rank(cards: [Card], merchants: [Merchant], filter: Filter) -> List<Lead> {
@@ -90,7 +93,7 @@ pub fn rank(cards: [Card], merchants: [Merchant], filter: Filter) -> List<Lead> 
   }
 
   claim every lead in result {
-    lead.scores == scan(cards, lead.best.suspect.shop, filter.terminal)
+    lead.scores == scores(cards, lead.best.suspect.shop, filter.terminal)
   }
 
   // However large a shop is, it's listed only if a greater share of affected cards went there.
@@ -122,20 +125,10 @@ pub fn rank(cards: [Card], merchants: [Merchant], filter: Filter) -> List<Lead> 
     if above.tally.gap() == below.tally.gap() { above.suspect.shop < below.suspect.shop }
   }
 
-  var leads = List<Lead>()
-  for shop, merchant in merchants {
-    invariant every lead in leads { lead.best.suspect.shop < shop }
-    invariant every j in 0..leads.size {
-      every i in 0..j { leads[i].best.suspect.shop < leads[j].best.suspect.shop }
-    }
-
-    if not filter.allows(merchant) { continue }
-    lead = lead_for(cards, shop, filter.terminal)
-    if lead.best.tally.gap() > 0 { leads.push(lead) }
-  }
-
-  leads.sort_by(lead => -lead.best.tally.gap())
-  leads
+  scan(cards, allowed_shops(merchants, filter), filter.terminal)
+    .map(by_window => Lead(by_window))
+    .filter(lead => lead.best.tally.gap() > 0)
+    .sorted_by(lead => -lead.best.tally.gap())
 }
 
 // The dossier's figures, and so what Accept would take, are those of the window that she chose.
@@ -161,8 +154,6 @@ pub fn survey(
       and score.tally == tally(cards, score.suspect)
   }
 
-  allowed_shops(merchants, filter).map(shop => {
-    suspect = Suspect { shop, window, terminal: filter.terminal }
-    Score { suspect, tally: tally(cards, suspect) }
-  })
+  scan(cards, allowed_shops(merchants, filter), filter.terminal)
+    .map(by_window => Lead(by_window).score_in(window))
 }

@@ -1,6 +1,6 @@
 // Counting the cards that point to a suspect, and comparing the two groups.
 import ./cards { Card, Suspect }
-import ./quarter { DateWindow, Minute }
+import ./quarter { Minute }
 import ./setting { ShopIndex, Terminal }
 
 // Of a group's `cards`, how many point to a suspect.
@@ -77,58 +77,63 @@ pub proof fn a_card_counts_once(cards: [Card], card: Card, more: [Card], suspect
   }
 }
 
-// Scores a shop in every window. It reads each card's purchases once, and not once for each window.
-pub fn scan(cards: [Card], shop: ShopIndex, terminal: Terminal?) -> List<Score> {
-  claim result.size == quarter.windows.size
-  claim every i, score in result {
-    score.suspect == Suspect { shop, window: quarter.windows[i], terminal }
-      and score.tally == tally(cards, score.suspect)
-  }
+// Scores each of these shops in every window. It reads each purchase once, and not once for each
+// shop, since a bank's file may have 500 of them.
+pub fn scan(cards: [Card], shops: [ShopIndex], terminal: Terminal?) -> List<List<Score>> {
+  claim result.size == shops.size
+  claim every at, shop in shops { result[at] == scores(cards, shop, terminal) }
 
-  affected = trails(cards, shop, terminal, is_affected: true)
-  unaffected = trails(cards, shop, terminal, is_affected: false)
+  affected = count_group(cards, shops, terminal, is_affected: true)
+  unaffected = count_group(cards, shops, terminal, is_affected: false)
+  shops.map(shop => List.filled_by(quarter.windows.size, i => Score {
+    suspect: Suspect { shop, window: quarter.windows[i], terminal },
+    tally: Tally { affected: affected.share(shop, i), unaffected: unaffected.share(shop, i) },
+  }))
+}
 
-  // The two groups' trails give the same counts as the plain tally.
-  prove every window: DateWindow {
-    counted = tally(cards, Suspect { shop, window, terminal })
-    affected.share(window) == counted.affected and unaffected.share(window) == counted.unaffected
-  }
-
+// A shop's plain tally in every window.
+pub spec fn scores(cards: [Card], shop: ShopIndex, terminal: Terminal?) -> [Score] {
   quarter.windows.map(window => Score {
     suspect: Suspect { shop, window, terminal },
-    tally: Tally { affected: affected.share(window), unaffected: unaffected.share(window) },
+    tally: tally(cards, Suspect { shop, window, terminal }),
   })
 }
 
-// For each of a group's cards that has any evidence at a shop, the times of that evidence.
-type Trails { times: List<List<Minute>>, cards: Size } where times.size <= cards
+// The cards that have been counted for one shop and window. `latest` says which was the last of
+// them, counting from 1, and that keeps a repeat from counting again.
+data Visitors { count: Size = 0, latest: Size = 0 }
 
-fn trails(cards: [Card], shop: ShopIndex, terminal: Terminal?, is_affected: Bool) -> Trails {
-  claim result.cards == cards.count(card => card.is_affected() == is_affected)
-  claim every window: DateWindow {
-    result.share(window).visitors == cards.count(
-      card => card.is_affected() == is_affected
-        and card.points_to(Suspect { shop, window, terminal })
-    )
-  }
+// How many cards a group has, and each shop's visitors among them in each window.
+data Group { cards: Size, visitors: Map<ShopIndex, List<Visitors>> }
 
-  var times = List<List<Minute>>(), count = 0
+fn Group.share(self, shop: ShopIndex, window_at: Int) -> Share {
+  Share { visitors: @visitors[shop][window_at].count, cards: @cards }
+}
+
+fn count_group(cards: [Card], shops: [ShopIndex], terminal: Terminal?, is_affected: Bool) -> Group {
+  var group = Group { cards: 0, visitors: Map() }
+  for shop in shops { group.visitors[shop] = List.filled(quarter.windows.size, Visitors {}) }
   for card in cards {
-    if card.is_affected() != is_affected { continue }
-    count += 1
-    found = evidence_times(card, shop, terminal)
-    if not found.is_empty() { times.push(found) }
+    if card.is_affected() == is_affected { group.add(card, terminal) }
   }
 
-  Trails { times, cards: count }
+  group
 }
 
-fn evidence_times(card: Card, shop: ShopIndex, terminal: Terminal?) -> List<Minute> {
-  card.purchases
-    .filter(purchase => purchase.is_at(shop, terminal) and card.is_evidence(purchase))
-    .map(purchase => purchase.at)
+fn Group.add(edit self, card: Card, terminal: Terminal?) {
+  @cards += 1
+  for purchase in card.purchases {
+    if not purchase.is_at(purchase.shop, terminal) or not card.is_evidence(purchase) { continue }
+    if edit @visitors.get(purchase.shop) is some(by_window) {
+      add_visit(edit by_window, @cards, purchase.at)
+    }
+  }
 }
 
-fn Trails.share(self, window: DateWindow) -> Share {
-  Share { visitors: @times.count(times => times.any(at => window.has(at))), cards: @cards }
+fn add_visit(edit by_window: List<Visitors>, card: Size, at: Minute) {
+  for i, window in quarter.windows {
+    if window.has(at) and by_window[i].latest != card {
+      by_window[i] = Visitors { count: by_window[i].count + 1, latest: card }
+    }
+  }
 }
