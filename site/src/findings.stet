@@ -24,6 +24,7 @@ pub fn explained_by(accepted: [Suspect], card: Card) -> Int? {
       and every i in 0..at { not explains(accepted[i], card) }
   }
 
+  if not card.is_affected() { return none }
   accepted.find_where(suspect => explains(suspect, card))
 }
 
@@ -114,9 +115,14 @@ pub fn findings(cards: [Card], accepted: [Suspect]) -> List<Finding> {
         .map(card => card.number)
   }
 
+  var explained = List.filled(accepted.size, List<Text>())
+  for card in cards {
+    if explained_by(accepted, card) is some(at) { explained[at].push(card.number) }
+  }
+
   List.filled_by(accepted.size, at => Finding {
     suspect: accepted[at],
-    explained: numbers(cards, card => explained_by(accepted, card) == some(at)),
+    explained: explained[at],
     exposed: numbers(cards, card => not card.is_affected() and card.points_to(accepted[at])),
   })
 }

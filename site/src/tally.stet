@@ -112,7 +112,10 @@ fn Group.share(self, shop: ShopIndex, window_at: Int) -> Share {
 
 fn count_group(cards: [Card], shops: [ShopIndex], terminal: Terminal?, is_affected: Bool) -> Group {
   var group = Group { cards: 0, visitors: Map() }
-  for shop in shops { group.visitors[shop] = List.filled(quarter.windows.size, Visitors {}) }
+  for shop in shops {
+    group.visitors[shop] = List.filled(quarter.windows.size, Visitors {})
+  }
+
   for card in cards {
     if card.is_affected() == is_affected { group.add(card, terminal) }
   }

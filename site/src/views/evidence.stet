@@ -2,7 +2,7 @@
 import fields
 import extra/data_table
 import extra/data_table/pagination { Pagination }
-import ../audit
+import ../audit { Role }
 import ../cards { Card, Suspect }
 import ../desk
 import ../quarter { Minute, minutes_a_week }
@@ -85,7 +85,6 @@ view CardTable(cards: List<Card>, suspect: Suspect) {
 }
 
 view Timeline(card: Card, suspect: Suspect) {
-  roles = audit.roles(card, suspect)
   start = position(suspect.window.start())
 
   <span
@@ -98,11 +97,25 @@ view Timeline(card: Card, suspect: Suspect) {
       style.left="{start}%"
       style.width="{position(suspect.window.length() * minutes_a_week)}%"
     ></span>
-    for i, purchase in card.purchases if purchase.shop == suspect.shop key i {
-      <i class="mark {roles[i].name}" style.left="{position(purchase.at)}%"></i>
+    for i, mark in marks(card, suspect) key i {
+      <i class="mark {mark.role.name}" style.left="{position(mark.at)}%"></i>
     }
     if card.first_fraud is some(at) { <i class="mark fraud" style.left="{position(at)}%"></i> }
   </span>
+}
+
+data Mark { role: Role, at: Minute }
+
+// A card may have thousands of purchases at a shop, so those of a kind share a mark for each hour.
+fn marks(card: Card, suspect: Suspect) -> List<Mark> {
+  var found = Map<(Role, Int), Mark>()
+  for i, role in audit.roles(card, suspect) {
+    purchase = card.purchases[i]
+    if purchase.shop != suspect.shop { continue }
+    _ = found.get_or_insert((role, purchase.at / 60), Mark { role, at: purchase.at })
+  }
+
+  found.values()
 }
 
 // How far through the quarter a minute is, in percent.

@@ -44,8 +44,14 @@ pub view Help(on.close) {
       "columns, in any order, and others are ignored."
     </p>
     <ul>
-      <li><strong>"Card, Merchant and Region: "</strong> "any text but empty. A merchant has one region."</li>
-      <li><strong>"Time: "</strong> "like 2025-03-04 10:00, with no time zone. Seconds may follow, and are dropped."</li>
+      <li>
+        <strong>"Card, Merchant and Region: "</strong>
+        "any text but empty. A merchant has one region."
+      </li>
+      <li>
+        <strong>"Time: "</strong>
+        "like 2025-03-04 10:00, with no time zone. Seconds may follow, and are dropped."
+      </li>
       <li><strong>"Terminal: "</strong> "Counter, Kiosk, Fuel pump, ATM or Web."</li>
       <li><strong>"Amount: "</strong> "dollars, like 45 or 45.00."</li>
       <li><strong>"Fraud: "</strong> "Yes or No."</li>
