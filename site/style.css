@@ -18,9 +18,13 @@ html, body { background: light-dark(#f6f3ee, #141312); }
 .masthead, main { max-width: 88rem; margin-inline: auto; padding-inline: clamp(0.75rem, 2vw, 1.75rem); }
 .masthead { display: flex; flex-wrap: wrap; align-items: center; gap: 0.5rem; padding-block: 0.75rem 1.1rem; }
 .masthead h1 { display: flex; align-items: center; gap: 0.5rem; margin: 0 auto 0 0; font-size: 1.2rem; }
+.masthead select { max-width: 16rem; text-overflow: ellipsis; }
 .masthead h1 svg { color: var(--affected); }
 
 main { display: grid; grid-template-columns: minmax(0, 1fr); gap: 0.9rem; padding-bottom: 3rem; }
+
+/* Her file's names can be of any length, with no spaces to wrap at. */
+hgroup, .story, .finding, .alert, .toast { overflow-wrap: anywhere; }
 
 .workspace {
   display: grid;
@@ -79,8 +83,8 @@ main { display: grid; grid-template-columns: minmax(0, 1fr); gap: 0.9rem; paddin
   .panel { padding-inline: 0.75rem; }
   .masthead { gap: 0.5rem 0; }
   .masthead h1 { width: 100%; }
-  .masthead select { flex: 1; }
-  .masthead button { padding-inline: 0.5rem; font-size: 0.85rem; }
+  .masthead select { width: 100%; max-width: none; }
+  .masthead button { flex: auto; padding-inline: 0.5rem; font-size: 0.85rem; }
   .masthead button svg { display: none; }
 }
 

@@ -1,5 +1,6 @@
 .evidence { margin-bottom: 0.5rem; font-size: 0.85rem; }
 .evidence :global(td) { height: auto; padding-block: 0.25rem; }
+.row-link { width: max-content; max-width: 8.2rem; margin-inline-start: auto; text-align: end; white-space: normal; overflow-wrap: anywhere; }
 .audit strong { color: var(--foreground); }
 .legend span { display: inline-flex; align-items: center; gap: 0.3rem; }
 
@@ -20,3 +21,6 @@
 .elsewhere { scale: 0.6; background: var(--input); }
 .too_late { border: 1.5px solid var(--muted-foreground); }
 .fraud { width: 3px; height: 13px; border-radius: 1px; background: var(--foreground); }
+
+/* This leaves room for a card of sixteen digits, even on a phone. */
+.long-cards :global(:is(th, td):nth-child(n)) { padding-inline: 0.25rem; white-space: normal; }

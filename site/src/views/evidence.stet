@@ -38,8 +38,9 @@ pub view Evidence(suspect: Suspect) {
 }
 
 view CardTable(cards: List<Card>, suspect: Suspect) {
+  live has_long_cards = cards.any(card => card.number.char_count() > 6)
   live columns = [
-    data_table.column("position", "Card", width: 80),
+    data_table.column("position", "Card", width: if @has_long_cards { 140 } else { 80 }),
     data_table.column("visits", "Visits to this shop", has_data: false),
     data_table.column("first_fraud", "First fraud", width: 116),
   ]
@@ -58,7 +59,13 @@ view CardTable(cards: List<Card>, suspect: Suspect) {
     on.query: @query = value,
   )
 
-  <data_table.Table table={@table} label="Cards used here" cards={false} class="evidence">
+  <data_table.Table
+    table={@table}
+    label="Cards used here"
+    cards={false}
+    class="evidence"
+    class.long-cards={@has_long_cards}
+  >
     view cell(row, field) {
       card = cards.get(row.position) else return
       match field {

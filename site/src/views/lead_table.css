@@ -7,6 +7,7 @@ small { display: block; color: var(--muted-foreground); }
 .move { font-size: 0.72rem; white-space: nowrap; }
 .move.up { color: var(--affected); font-weight: 600; }
 .merchant { width: auto; font-weight: 600; }
+.merchant, .merchant + small { white-space: normal; overflow-wrap: anywhere; }
 .weeks { display: block; font-size: 0.85rem; }
 .gap { display: block; font-size: 1.05rem; line-height: 1.2; }
 .strength { font-size: 0.75rem; }
@@ -48,7 +49,7 @@ small { display: block; color: var(--muted-foreground); }
 
   .leads :global(tbody tr) {
     display: grid;
-    grid-template: "rank merchant merchant gap" "rank weeks shares shares" / 2rem auto 1fr auto;
+    grid-template: "rank merchant merchant gap" "rank weeks shares shares" / 2rem min-content 1fr auto;
     padding: 0.35rem 0.25rem;
     border-bottom: 1px solid var(--border);
     background: var(--row-background);

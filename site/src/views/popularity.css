@@ -5,6 +5,7 @@
 
 .plot {
   position: relative;
+  container-type: inline-size;
   height: 19rem;
   margin: 0.6rem 1rem 1.5rem 2.6rem;
   border: solid var(--input);
@@ -49,6 +50,9 @@ path { fill: none; vector-effect: non-scaling-stroke; }
   background: color-mix(in oklab, var(--card) 80%, transparent);
   font-size: 0.8rem;
   font-weight: 600;
+  max-width: calc(var(--room) * 1cqw + 1rem);
+  overflow: hidden;
+  text-overflow: ellipsis;
   white-space: nowrap;
   pointer-events: none;
 }

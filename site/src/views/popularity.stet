@@ -51,6 +51,7 @@ view Dot(score: Score, top: Int, is_open: Bool, is_busiest: Bool) {
   (suspect, tally) = (score.suspect, score.tally)
   (x, y) = (scale.extent(tally.unaffected, top), scale.extent(tally.affected, top))
   label = "{desk.label(suspect.shop)}: {words.shares(tally)}"
+  is_flipped = x > 60.0
 
   if is_open {
     <i
@@ -71,7 +72,13 @@ view Dot(score: Score, top: Int, is_open: Bool, is_busiest: Bool) {
     on.click={desk.look_at(suspect.shop, window: suspect.window)}
   >
     if is_open or is_busiest {
-      <span class="name" class.flipped={x > 60.0}>{desk.label(suspect.shop)}</span>
+      <span
+        class="name"
+        class.flipped={is_flipped}
+        style.--room="{if is_flipped { x } else { 100.0 - x }}"
+      >
+        {desk.label(suspect.shop)}
+      </span>
     }
   </button>
 }

@@ -1,5 +1,6 @@
 .wave { display: flex; flex-direction: column; gap: 0.4rem; margin: 0; }
 figcaption > :first-child { margin-inline-end: auto; }
+figcaption .key { white-space: normal; overflow-wrap: anywhere; }
 .unexplained { --group: light-dark(#cfc8bd, #4d4944); }
 
 .days {
@@ -31,6 +32,20 @@ figcaption > :first-child { margin-inline-end: auto; }
   border-radius: 2.5px;
   background: linear-gradient(transparent 22%, #0003 0 40%, transparent 0) var(--group);
   transition: background-color 0.5s;
+}
+
+.long .days { gap: 1px; }
+.crowded .day { flex-flow: row wrap-reverse; align-content: flex-start; }
+
+.crowded .tile {
+  width: calc(100% / var(--across));
+  min-width: 0;
+  height: calc(100% / var(--tallest));
+  margin: 0;
+  border: 0;
+  border-radius: 25%;
+  background: var(--group);
+  transition: none;
 }
 
 .tile:hover { outline: 2px solid var(--foreground); }

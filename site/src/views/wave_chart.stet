@@ -4,9 +4,17 @@ import ../desk
 import ../wave { Tile }
 import ./statement
 
+// A day with more tiles than this has them side by side, or they'd be too thin to see.
+const tallest_stack = 28
+
+// With more weeks than this, only every other one has room for its date on a phone.
+const most_dated_weeks = 6
+
 pub view WaveChart() {
   live days = wave.by_day(desk.case.cards, desk.accepted, desk.open_score?.suspect)
   live tallest = @days.map(day => day.tiles.size).max() else 0
+  live across = tiles_across(@tallest, @days.size)
+  live days_a_date = if @days.size > 7 * most_dated_weeks { 14 } else { 7 }
   live numbers = @days.flat_map(day => day.tiles.map(tile => tile.number))
 
   // There are too many tiles to tab through, so Tab stops at one, and the arrow keys go on from it.
@@ -22,7 +30,13 @@ pub view WaveChart() {
     Window.focus_match(".wave .tile", next)
   }
 
-  <figure class="wave" style.--tallest="{max(@tallest, 1)}">
+  <figure
+    class="wave"
+    class.crowded={@tallest > tallest_stack}
+    class.long={@days_a_date > 7}
+    style.--across="{@across}"
+    style.--tallest="{max(@tallest.ceil_div(@across), 1)}"
+  >
     <figcaption class="legend">
       <span>"Each misused card, on the day of its first fraud"</span>
       if desk.open_score is some(score) {
@@ -40,11 +54,19 @@ pub view WaveChart() {
               on.focus={@last_focused = tile.number}
             />
           }
-          if i % 7 == 0 { <small>{desk.calendar.day_label(day.start)}</small> }
+          if i % @days_a_date == 0 and i + @days_a_date <= @days.size {
+            <small>{desk.calendar.day_label(day.start)}</small>
+          }
         </div>
       }
     </div>
   </figure>
+}
+
+// The chart is about six times as wide as it's tall, so this makes the tiles roughly square.
+fn tiles_across(tallest: Int, day_count: Int) -> Int {
+  if tallest <= tallest_stack { return 1 }
+  (6.0 * F64(tallest) / F64(day_count)).sqrt().ceil().to_int_clamped(1, tallest)
 }
 
 view CardTile(tile: Tile, is_tab_stop: Bool, on.focus) {

@@ -1,0 +1,55 @@
+// Her file may have far more regions and misused cards than a made-up case, and far longer names.
+import test_tabs { BrowserTab, css }
+import time
+import ./bank { file_of }
+import ./reading { accept, merchants, open_eighteen_cards, open_file }
+
+with test_tabs
+
+const long = "A_NAME_THAT_GOES_ON_AND_ON_WITH_NO_SPACE_AT_WHICH_TO_WRAP_IT"
+
+// Half of the 300 misused cards are first misused on one day, and the rest over all 13 weeks.
+fn open_crowded_file(region_count: Int) -> BrowserTab {
+  var rows: List<Text> = ["spared,2025-04-06 10:00,Gift Hub,{long}0,Web,1,No"]
+  for card in 0..300 {
+    day = time.Date.of(2025, 1, 6)?.plus_days(if card < 150 { 90 } else { card % 91 })
+    rows.push(
+      "{long}{card},2025-01-06 10:00,{long}{card % 30},{long}{card % 30 % region_count},Web,1,No"
+    )
+    rows.push("{long}{card},{day else panic("it's a date")} 11:00,Gift Hub,{long}0,Web,1,Yes")
+  }
+
+  tab = open_eighteen_cards()
+  open_file(tab, "{long}.csv", file_of(rows))
+  tab
+}
+
+test "thirty regions are in a menu, which filters the list" {
+  tab = open_crowded_file(30)
+  expect tab.texts(css(".filters option"))[..4] == ["All regions", "{long}0", "{long}1", "{long}10"]
+  tab.type("Choose a region", "{long}17")
+  expect merchants(tab) == ["{long}17"]
+  tab.type("Choose a region", "All regions")
+  expect merchants(tab).size == 10
+}
+
+test "nothing is cut off or piled up, from a phone to a wide screen" {
+  set_time_limit(120s)
+  tab = open_crowded_file(each(3, 30))
+  accept(tab)
+  for width in [360, 720, 1100, 1500] {
+    tab.resize(width, 800)
+    expect not tab.overflows_horizontally(css("html"))
+    for (table, panel) in [(".leads table", ".leads > header"), (".evidence table", ".sum")] {
+      expect tab.bounding_box(css(table)).width <= tab.bounding_box(css(panel)).width + 20.0
+    }
+
+    expect not tab.overflows_horizontally(css(".evidence tbody tr:first-child td:first-child"))
+    chart = tab.bounding_box(css(".days"))
+    tiles = tab.bounding_boxes(css(".tile"))
+    expect tiles.size == 300 and tiles.all(tile => tile.height >= 2.0 and tile.y >= chart.y - 1.0)
+    dates = tab.bounding_boxes(css(".day small"))
+    expect dates.size == 6
+    for i in 1..dates.size { expect not dates[i - 1].overlaps(dates[i]) }
+  }
+}
