@@ -7,4 +7,10 @@ limits site
   // The ranking has to find a leak from the purchases alone.
   only site/src/views/answer may use site/src/cases.Case.true_sources
 
+  // Her purchases are never saved or sent. The notebook saves findings, and the desk names the case
+  // in the address.
+  nobody may use Http, Dom.load, Dom.link
+  only site/src/notebook may use Storage
+  only site/src/desk may use Nav
+
 ui site/

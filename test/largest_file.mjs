@@ -98,12 +98,18 @@ function click(selector, text = "") {
 async function work(card_count) {
   const file = path.join(folder, `${card_count}.csv`)
   fs.writeFileSync(file, make_file(card_count))
+  await evaluate(`window.showed_notice = false
+    ;(function watch() {
+      showed_notice = !!document.querySelector(".opening .spinner")
+      if (!showed_notice) requestAnimationFrame(watch)
+    })()`)
   await timed(`Open ${card_count} cards`, seconds_to_open, async () => {
     const { objectId } = await evaluate(`document.querySelector("input[type=file]")`)
     await send("DOM.setFileInputFiles", { objectId, files: [file] })
     await wait_for(`${(card_count - 2000).toLocaleString("en")} unaffected card`)
   })
 
+  if (!(await evaluate("showed_notice")).value) throw new Error("No frame showed it working.")
   await wait_for("200,000 rows used and 0 left out")
   await click(".leads tbody tr:nth-child(2) .merchant")
   await click(".windows label:nth-of-type(9) input")

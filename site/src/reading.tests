@@ -1,6 +1,7 @@
 // Ways for the page tests to read the page back.
 import csv
 import test_tabs { BrowserTab, becomes_true, css, open_tab, wait }
+import ./bank { bank }
 import ./model
 import ./quarter { DateWindow }
 import ./town
@@ -12,6 +13,12 @@ pub fn open_file(tab: BrowserTab, name: Str, contents: [u8]) {
   tab.add_file(name, "text/csv", contents)
   tab.type(css("input[type=file]"), name)
   wait(1s)
+}
+
+pub fn open_bank(contents: Str = bank()) -> BrowserTab {
+  tab = open_eighteen_cards()
+  open_file(tab, "bank.csv", contents)
+  tab
 }
 
 pub fn merchants(tab: BrowserTab) -> List<Text> { tab.texts(css(".leads .merchant")) }

@@ -29,7 +29,8 @@ action open(file: File) {
   }
 
   // A large file holds the page up for seconds, so the notice has to be on the screen first.
-  for _ in 0..2 { _ = await Window.next_frame() }
+  if Window.is_visible() { _ = await Window.next_frame() }
+  await sleep(50ms)
   opened = cases.open_file(name, contents) catch refused {
     @refusal = refused
     return

@@ -2,16 +2,10 @@ import csv
 import test_tabs { BrowserTab, css, open_tab }
 import ../bank { bank, bank_rows, bank_with, early_rows, file_of }
 import ../reading {
-  accept, download, download_cards, findings_shown, open_eighteen_cards, open_file, rows,
+  accept, download, download_cards, findings_shown, open_bank, open_eighteen_cards, open_file, rows,
 }
 
 with test_tabs
-
-fn open_bank(contents: Str = bank()) -> BrowserTab {
-  tab = open_eighteen_cards()
-  open_file(tab, "bank.csv", contents)
-  tab
-}
 
 fn with_columns_moved() -> Text {
   var sheet = csv.Writer.for_programs(',')
