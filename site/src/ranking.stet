@@ -58,14 +58,45 @@ pub fn lead_for(cards: [Card], shop: ShopIndex, terminal: Terminal?) -> Lead {
     }
   }
 
+  // The dossier's figures, and so what Accept would take, are those of the window that she chose.
+  claim result.score_in(none) == result.best
+  claim every window: DateWindow {
+    suspect = Suspect { shop, window, terminal }
+    result.score_in(window) == Score { suspect, tally: tally(cards, suspect) }
+  }
+
   proof quarter.every_window_is_listed_in_order()
-  Lead(scan(cards, [shop], terminal)[0])
+  leads_for(cards, [shop], terminal)[0]
+}
+
+spec fn is_lead_for(lead: Lead, cards: [Card], shop: ShopIndex, terminal: Terminal?) -> Bool {
+  best = lead.best
+  lead.scores == scores(cards, shop, terminal)
+    and best.suspect.shop == shop
+    and best.suspect.terminal == terminal
+    and best.tally == tally(cards, best.suspect)
+    and every window: DateWindow {
+      gap = tally(cards, Suspect { shop, window, terminal }).gap()
+      gap < best.tally.gap()
+        or (gap == best.tally.gap() and quarter.is_preferred(best.suspect.window, window))
+    }
 }
 
 // The earliest of the widest gaps wins, so a window is no longer than it has to be.
-fn Lead.new(take by_window: List<Score>) -> Lead {
-  best = by_window.max_by(score => score.tally.gap()) else panic("there's always a window")
-  Lead { best, scores: by_window }
+fn leads_for(cards: [Card], shops: [ShopIndex], terminal: Terminal?) -> List<Lead> {
+  claim result.size == shops.size
+  claim every at, lead in result { is_lead_for(lead, cards, shops[at], terminal) }
+
+  proof quarter.every_window_is_listed_in_order()
+  var leads = List<Lead>()
+  for at, by_window in scan(cards, shops, terminal) {
+    best = by_window.max_by(score => score.tally.gap()) else panic("there's always a window")
+    lead = Lead { best, scores: by_window }
+    prove is_lead_for(lead, cards, shops[at], terminal)
+    leads.push(lead)
+  }
+
+  leads
 }
 
 pub fn rank(cards: [Card], merchants: [Merchant], filter: Filter) -> List<Lead> {
@@ -125,19 +156,18 @@ pub fn rank(cards: [Card], merchants: [Merchant], filter: Filter) -> List<Lead> 
     if above.tally.gap() == below.tally.gap() { above.suspect.shop < below.suspect.shop }
   }
 
-  scan(cards, allowed_shops(merchants, filter), filter.terminal)
-    .map(by_window => Lead(by_window))
-    .filter(lead => lead.best.tally.gap() > 0)
-    .sorted_by(lead => -lead.best.tally.gap())
+  var leads = leads_for(cards, allowed_shops(merchants, filter), filter.terminal)
+  prove is_in_shop_order(leads)
+  leads.retain(lead => lead.best.tally.gap() > 0)
+  prove is_in_shop_order(leads)
+  leads.sort_by(lead => -lead.best.tally.gap())
+  leads
 }
 
-// The dossier's figures, and so what Accept would take, are those of the window that she chose.
-pub proof fn a_chosen_window_has_its_own_score(cards: [Card], suspect: Suspect) {
-  spec lead = lead_for(cards, suspect.shop, suspect.terminal)
-  claim lead.score_in(suspect.window) == Score { suspect, tally: tally(cards, suspect) }
-  claim lead.score_in(none) == lead.best
-
-  quarter.every_window_is_listed_in_order()
+spec fn is_in_shop_order(leads: [Lead]) -> Bool {
+  every j in 0..leads.size {
+    every i in 0..j { leads[i].best.suspect.shop < leads[j].best.suspect.shop }
+  }
 }
 
 // Scores every shop that the filter allows in one window, whether or not it would be listed.
@@ -154,6 +184,7 @@ pub fn survey(
       and score.tally == tally(cards, score.suspect)
   }
 
-  scan(cards, allowed_shops(merchants, filter), filter.terminal)
-    .map(by_window => Lead(by_window).score_in(window))
+  proof quarter.every_window_is_listed_in_order()
+  at = quarter.windows.find(window) else panic("every window is listed")
+  scan(cards, allowed_shops(merchants, filter), filter.terminal).map(by_window => by_window[at])
 }
