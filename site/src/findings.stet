@@ -145,8 +145,6 @@ proof fn accounted_for_so_far(cards: [Card], accepted: [Suspect], count: Int) {
 
   if count > 0 {
     accounted_for_so_far(cards, accepted, count - 1)
-    prove findings(cards, accepted)[count - 1].explained.size
-      == cards.count(card => is_credited(card, accepted, count - 1))
     prove cards.count(card => is_left(card, accepted, count - 1))
       == cards.count(card => is_left(card, accepted, count))
         + cards.count(card => is_credited(card, accepted, count - 1))

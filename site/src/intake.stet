@@ -88,17 +88,6 @@ proof fn no_fraud_is_lost(card: Card, rows: [Row], merchants: [Merchant], calend
 
   own = rows.filter(row => is_used(row, rows, calendar)).filter(row => row.card == card.number)
   prove own[0].card == card.number and is_used(own[0], rows, calendar)
-  prove every row in rows {
-    if row.card == card.number and row.is_fraud { own.has(row) }
-  }
-
-  prove every i, row in own {
-    if row.is_fraud {
-      card.purchases[i].is_fraud
-        and card.first_fraud is some(first)
-        and calendar.start + first <= row.at
-    }
-  }
 }
 
 spec fn is_ascending(texts: [Text]) -> Bool {

@@ -65,7 +65,6 @@ pub fn lead_for(cards: [Card], shop: ShopIndex, terminal: Terminal?) -> Lead {
     result.score_in(window) == Score { suspect, tally: tally(cards, suspect) }
   }
 
-  proof quarter.every_window_is_listed_in_order()
   leads_for(cards, [shop], terminal)[0]
 }
 
@@ -184,7 +183,6 @@ pub fn survey(
       and score.tally == tally(cards, score.suspect)
   }
 
-  proof quarter.every_window_is_listed_in_order()
   at = quarter.windows.find(window) else panic("every window is listed")
   scan(cards, allowed_shops(merchants, filter), filter.terminal).map(by_window => by_window[at])
 }
