@@ -30,6 +30,23 @@ data Saved {
 Saved is Json
 
 fn Saved.accepted_in(self, key: CaseKey) -> List<Suspect> {
+  claim match key {
+    :made_up(number) => if @accepted.has(number) {
+      result == @accepted[number].map(it => Suspect {
+        shop: Int(it.shop),
+        window: it.window,
+        terminal: it.terminal,
+      })
+    } else {
+      result.is_empty()
+    }
+    :file(digest) => if @accepted_in_files.has(digest) {
+      @accepted_in_files.get(digest) == result
+    } else {
+      result.is_empty()
+    }
+  }
+
   match key {
     :made_up(number) => (@accepted.get(number) else []).map(it => it.suspect())
     :file(digest) => @accepted_in_files.get(digest) else []
