@@ -114,6 +114,14 @@ test "the help opens and closes" {
   expect not tab.is_visible("Working a case")
 }
 
+test "the help opens at its top, though it's taller than the window" {
+  tab = open_eighteen_cards()
+  tab.resize(390, 700)
+  tab.click("How it works")
+  wait(1s)
+  expect tab.bounding_box(css(".help h2")).y > 0.0
+}
+
 test "nothing scrolls sideways, from a phone to a wide screen" {
   tab = open_tab("/?case=3")
   tab.click(css("#accept"))

@@ -1,2 +1,2 @@
 .help { width: 38rem; }
-h2 { font-family: var(--font-heading); font-size: 1.6rem; }
+h2 { font-family: var(--font-heading); font-size: 1.6rem; outline: none; }

@@ -2,7 +2,8 @@ import widgets/dialog
 
 pub view Help(on.close) {
   <dialog.Dialog class="help" aria-label="How it works" on.close={on.close()}>
-    <h2>"How it works"</h2>
+    // Otherwise Close would take the focus, and the help would open at its end.
+    <h2 tabindex="-1" autofocus>"How it works"</h2>
     <p>
       "Take a merchant and a run of one to four weeks. Find the share of affected cards that were "
       "used there, and subtract the share of unaffected cards. That’s the " <strong>"gap"</strong>
