@@ -15,11 +15,17 @@ ones. "Open purchases" makes a case of a file from her own bank. The address nam
 findings are saved in the browser. There's no server.
 
     stet run --watch    # serves it at http://127.0.0.1:8080, and needs Node 22.15 or later
-    stet test           # some tests need Chromium
+    stet test           # some tests need Chromium, and --scripts times the largest file
     stet prove
     stet release        # writes the site to site/dist
 
 It's written in Stet, whose pages are experimental. It has been tried only in Chromium.
+
+## Open questions
+
+- Do the limits of 500 merchants and 30 regions count rows that are left out? They do now, as the
+  limit on rows and the rule of one region do.
+- Should a refund be taken? An Amount such as -45.00 is now a bad row, so it refuses the file.
 
 ## Her own purchases
 
@@ -73,11 +79,15 @@ These are proved for any cards and purchases, in any order.
 | Reopening takes back that one finding, and keeps the others in order, even at the same merchant. Reopening what was just accepted leaves the findings as they were. Neither step changes another case's. | findings.stet, notebook.stet |
 | **Reopen and then Undo leaves the findings exactly as they were,** in every case. That Undo is refused just when the case's findings are no longer as the Reopen left them, and then it changes nothing. It never changes another case's. | notebook.stet |
 | Every misused card is either still unexplained, or listed under just the earliest finding that explains it. A finding's at-risk cards are all the unaffected cards that it took. | findings.stet |
-| **The download has one row** for every misused card, and for every unaffected card that a finding took, and none for any other. A row goes under the earliest finding that the card counts for, and has each later one in order. The rows go finding by finding, misused before at risk, by card number, and the unexplained cards come last. Writing the rows out as text is only tested. | report.stet |
+| **The download has one row** for every misused card, and for every unaffected card that a finding took, and none for any other. A row goes under the earliest finding that the card counts for, and has each later one in order. The rows go finding by finding, misused before at risk, by the card's text, and the unexplained cards come last. Writing the rows out as text is only tested. | report.stet |
 | The purchases behind a count are split exactly into too late, repeats and counted, and leave out other terminals. Each purchase on a card has the role that fits it. | audit.stet |
 | Each misused card has one tile, on the day of its first fraud, marked as set aside, suspected or left over. | wave.stet |
 | The answer marks each leak as found, found at only one terminal, found in other weeks or missed, and each finding that overlaps no leak as wrongly blamed. A plain "Found" means that the findings take every purchase that leaked there. | verdict.stet |
 | **A headline that begins "You found every leak"** means that the findings take every purchase that leaked, on any terminal that the merchant has. She gets one just when there was a leak, none was missed and each is wholly found, and it adds "but blamed too much" just when a merchant was wrongly blamed. If none was missed but one isn't wholly found, it's "You found only part of a leak.", whoever else she blamed. | verdict.stet |
+| **Each row of her file is used or counted as left out.** It's used just when it's in the 13 weeks that end with the latest row's, and its card wasn't misused before them. It's then one purchase on that card, with its merchant, time, terminal, amount and fraud. Reading the rows from the text is only tested. | intake.stet, quarter.stet |
+| Leaving rows out never makes a misused card look unaffected, or puts its first fraud later. | intake.stet |
+| **The order of her rows changes nothing** in the cards, merchants, regions, weeks or counts of rows. Cards, merchants and regions go in order of their text, and a merchant has just the terminals that its used rows show. | intake.stet |
+| Once its rows are read, a file opens just when it leaves a misused card and an unaffected one. | intake.stet |
 | "Random case" never deals a written one. | cases.stet |
 | The labels change at the limits given below. Working out the probability is only tested. | chance.stet |
 
@@ -85,7 +95,9 @@ The proofs stop at the values that these functions return. They don't cover whic
 suspect the page passes in, what it draws from the result, or the browser's storage. Nor do they rule
 out a panic: an index or a sum that the compiler can't prove safe is checked at run time.
 
-The compiler also checks that only the answer asks a case for its true sources (package.stet).
+The compiler also checks that only the answer asks a case for its true sources, that nothing makes a
+request or draws a link or a picture, that only the notebook uses the browser's storage, and that only
+the desk changes the address (package.stet). What those two put there is only tested.
 
 ## What's only tested
 
@@ -95,6 +107,13 @@ The compiler also checks that only the answer asks a case for its true sources (
 - That the controls do what they say. Ten random sessions of forty steps filter, pick, accept, undo,
   reopen and reload, and the page and its download are compared with that model after each step. In
   four more, another tab accepts suspects too, and eight short ones undo a Reopen.
+- Reading her file, each reason to refuse one, and that a refusal changes nothing. Files drawn at
+  random are opened and ranked, and compared with a plain model. "Download purchases" is read back.
+- That only a file's hash and findings are saved, that they come back for just the same contents, and
+  that her case's address holds nothing of hers.
+- Speed. test/largest_file.mjs opens 200,000 rows with 2,000 misused cards in Chromium. Opening took
+  under 2 s here, and a click under 0.7 s. By hand, 99,000 misused cards took 4 s and 1.5 s.
+- That the page fits a phone with thirty regions, crowded tiles and long names.
 - When Undo is offered, what it says, and when the offer ends.
 - That the keyboard reaches every button outside the dialogs, and that no tooltip is for the mouse
   alone. The tiles are one stop for Tab, and the left and right arrows go through them.
@@ -121,7 +140,7 @@ The compiler also checks that only the answer asks a case for its true sources (
 - A region narrows the merchants, and a terminal type narrows the purchases. A suspect that's
   accepted under a terminal filter explains only the cards that were used on that type.
 - A misused card stays in its group's total until a finding explains it. That can hide a leak that
-  began after many cards had been misused, though no made-up case has one so late.
+  began after many cards had been misused. No made-up case has one so late, but her file may.
 - Unaffected cards are never set aside. Following the Strong leads then misses a leak in 94 of the
   9,994 random cases, against 44 in a trial that set them aside.
 - The unaffected cards that an accepted suspect took are called at risk. The findings' at-risk
@@ -144,21 +163,37 @@ The compiler also checks that only the answer asks a case for its true sources (
 - Two tabs that save within a few milliseconds may lose one change, since a browser has no lock on
   its storage. In a trial at 20 ms apart, both were kept.
 
+## Choices about her file
+
+- A line of nothing but commas is blank, since that's how a spreadsheet writes one. A row with more or
+  fewer cells than the heading is bad. Lines are numbered as an editor does, blank ones included.
+- An Amount has at most two decimals, and no sign, "$" or comma. 35.5 is taken as 35.50.
+- The latest row sets the weeks, even if its card is left out.
+- A file is known by the SHA-256 of its bytes, so even other line endings make it another file. Its
+  findings are saved with each merchant's position among the names, and not the name.
+- Her case's address is `?case=file`, whichever file is open.
+- "Download cards" puts a ' before a card that a spreadsheet would change, such as 007 or one of
+  sixteen digits, and before any name that could run as a formula.
+- More than eight regions are in a menu, and a day with more than 28 tiles has them side by side. On a
+  card's timeline, visits of one kind in the same hour share a mark.
+
 ## The code
 
-Everything is in site/src, with each file's tests beside it. The plain model is in model.tests, and
-the random sessions are in session.tests.
+Everything is in site/src, with each file's tests beside it. The plain models are in model.tests
+and file_model.tests, and the random sessions are in session.tests.
 
-- **The rules** have no vars or views: cards, tally, ranking, findings, audit, chance, wave, verdict
-  and report.
-- **The made-up world** is town, quarter, simulation, cases and practice.
+- **The rules** have no vars or views: quarter, setting, cards, tally, ranking, findings, audit,
+  chance, wave, verdict and report.
+- **A case** comes from cases. A made-up one is from town, simulation and practice, and hers is from
+  purchase_file and intake.
 - **The state** is in desk, and what's saved is in notebook. **The views** are in views/.
 
-The page uses Stet's look, data_table, dialog, toasts, tooltips, list_keys and icons. It leaves out
-these parts:
+The page uses Stet's look, data_table, dialog, toasts, tooltips, list_keys, icons and the file button
+of uploads. It leaves out these parts:
 
+- uploads' queue and drop zone, because nothing is sent and she opens one file at a time.
 - widgets/range_slider, because a grid can show every window's gap as well as choose one.
-- widgets/combobox and data_table's filters, because each filter has a few fixed choices, and the
-  terminal changes the counts and not just which rows show.
+- widgets/combobox and data_table's filters, because a filter has at most thirty fixed choices, and
+  the terminal changes the counts and not just which rows show.
 - data_table's cards on a phone, which made each suspect three times as tall.
 - extra/undo, because only the latest step is on offer, and it has to allow for another tab's changes.
