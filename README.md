@@ -96,7 +96,7 @@ suspect the page passes in, what it draws from the result, or the browser's stor
 out a panic: an index or a sum that the compiler can't prove safe is checked at run time.
 
 The compiler also checks that only the answer asks a case for its true sources, that nothing makes a
-request or draws a link or a picture, that only the notebook uses the browser's storage, and that only
+request or a link, that only the notebook uses the browser's storage, and that only
 the desk changes the address (package.stet). What those two put there is only tested.
 
 ## What's only tested

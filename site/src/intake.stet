@@ -27,7 +27,12 @@ pub fn take_in(rows: [Row]) -> Intake {
 }
 
 // The rows are sorted first, so that nothing can depend on their order in the file.
-fn arrange(rows: [Row]) -> Intake? { arrange_sorted(in_row_order(rows)) }
+fn arrange(rows: [Row]) -> Intake? {
+  claim result == arrange_sorted(in_row_order(rows))
+  claim if result is some(intake) { intake.used + intake.left_out == rows.size }
+
+  arrange_sorted(in_row_order(rows))
+}
 
 pub proof fn the_order_of_rows_changes_nothing(rows: [Row], shuffled: [Row]) {
   require is_permutation(rows, shuffled)
@@ -105,12 +110,14 @@ fn arrange_sorted(rows: [Row]) -> Intake? {
     }
   }
 
-  // Each row is one card's purchase, or is counted as left out.
+  // Each row is one card's purchase, or is counted as left out and adds nothing to the case.
   claim if result is some(intake) {
     (merchants, calendar) = (intake.setting.merchants, intake.setting.calendar)
     used = rows.filter(row => is_used(row, rows, calendar))
     intake.used == used.size
       and intake.left_out == rows.size - used.size
+      and merchants == merchants_of(used)
+      and intake.setting.regions == in_order(merchants.map(merchant => merchant.region))
       and (every row in used { intake.cards.any(card => card.number == row.card) })
       and every card in intake.cards { has_its_rows(card, used, merchants, calendar) }
   }
