@@ -23,9 +23,9 @@ It's written in Stet, whose pages are experimental. It has been tried only in Ch
 
 ## Open questions
 
-- Do the limits of 500 merchants and 30 regions count rows that are left out? They do now, as the
-  limit on rows and the rule of one region do.
-- Should a refund be taken? An Amount such as -45.00 is now a bad row, so it refuses the file.
+- Should a purchase on the day of its card's first fraud count, if either has only a date? It doesn't
+  now, since it may have come after the fraud, and the brief says that those never count. Its note is
+  "Too late to count", even where the statement lists it above the fraud.
 
 ## Her own purchases
 
@@ -34,15 +34,15 @@ order. For a sample, press "Download purchases" in a made-up case.
 
     Card,Time,Merchant,Region,Terminal,Amount,Fraud
     A7,2025-03-04 10:00,Kwik Gas,East,Fuel pump,40.00,No
-    A7,2025-03-20 09:00,Gift Hub,Online,Web,300,Yes
+    A7,2025-03-20,Gift Hub,Online,Web,300,Yes
     007,2025-03-13 09:00,"Bean, Inc.",West,Counter,4.50,No
 
 | Column | Holds |
 |-|-|
 | Card, Merchant, Region | Any text but empty. Cards "007" and "7" differ. A merchant has one region. |
-| Time | Like 2025-03-04 10:00, with no time zone. Seconds may follow, and are dropped. |
+| Time | A date like 2025-03-04, or a date and time like 2025-03-04 10:00, with no time zone. Seconds may follow, and are dropped. |
 | Terminal | Counter, Kiosk, Fuel pump, ATM or Web. A merchant has the types that its rows show. |
-| Amount | Dollars, like 45 or 45.00. |
+| Amount | Dollars, like 45 or 45.00. A refund isn't a purchase, and -45.00 is a bad row, so leave refunds out. |
 | Fraud | Yes or No. |
 
 The columns may come in any order, and others are ignored. So are blank lines, spaces around a cell,
@@ -51,10 +51,16 @@ and letter case in headings, Terminal and Fraud.
 - **The weeks** are the 13, Monday to Sunday, that end with the latest row's week. Earlier rows are
   left out, and so are all rows of a card that was first misused before those weeks. The case has
   only the cards, merchants and regions of the rows that are used.
+- **Any row may have only a date,** even on a card whose other rows have times. It sets the weeks, and
+  is used or left out, as any row of that day would be. A statement shows just its date, at the top
+  of that day's rows. The page never shows a time of day that her file didn't give.
+- **A purchase counts only if it's sure to have come before the first fraud.** So if either has only a
+  date, the purchase has to be on an earlier day.
 - **A file opens whole or changes nothing.** It's refused, with the reason, if it can't be read as
   CSV, lacks or repeats a column, has a bad row anywhere, puts a merchant in two regions, or leaves no
   misused card or no unaffected one. So is one with more than 200,000 rows, 500 merchants or 30
-  regions. She's told how many rows are bad, and what's wrong with the first five.
+  regions, counting the rows that are left out. She's told how many rows are bad, and what's wrong
+  with the first five.
 - **Each row is used or counted as left out,** and their order changes no count, rank or download.
 - **She works it as any case,** but it has no answer to reveal. Cards, regions and merchants that tie
   go in order of their text, by Unicode code point.
@@ -169,13 +175,16 @@ the desk changes the address (package.stet). What those two put there is only te
   fewer cells than the heading is bad. Lines are numbered as an editor does, blank ones included.
 - An Amount has at most two decimals, and no sign, "$" or comma. 35.5 is taken as 35.50.
 - The latest row sets the weeks, even if its card is left out.
+- If a card has several frauds on its first day of misuse, and one has only a date, that one may have
+  been the first. So the statement gives no time for the first fraud, and nothing on that day counts.
 - A file is known by the SHA-256 of its bytes, so even other line endings make it another file. Its
   findings are saved with each merchant's position among the names, and not the name.
 - Her case's address is `?case=file`, whichever file is open.
 - "Download cards" puts a ' before a card that a spreadsheet would change, such as 007 or one of
   sixteen digits, and before any name that could run as a formula.
 - More than eight regions are in a menu, and a day with more than 28 tiles has them side by side. On a
-  card's timeline, visits of one kind in the same hour share a mark.
+  card's timeline, visits of one kind in the same hour share a mark, and one with only a date is drawn
+  at the start of its day.
 
 ## The code
 
