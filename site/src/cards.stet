@@ -1,13 +1,29 @@
 // Cards and their purchases, and which of those purchases are evidence against a shop.
-import ./quarter { DateWindow, Minute, minutes_a_week }
+import ./quarter { DateWindow, Minute, minutes_a_day, minutes_a_week }
 import ./setting { ShopIndex, Terminal }
 
+// One with only a date is `at` the start of its day, but may have been made at any minute of it.
 pub data Purchase {
   shop: ShopIndex,
   terminal: Terminal,
   at: Minute,
+  has_time: Bool = true,
   cents: Int,
   is_fraud: Bool = false,
+} where has_time or at % minutes_a_day == 0
+
+// The last minute at which it may have been made.
+fn Purchase.latest(self) -> Minute {
+  if @has_time { @at } else { @at + minutes_a_day - 1 }
+}
+
+// Unless both have a time, nothing shows which of two purchases on one day came first.
+pub spec fn is_surely_before(purchase: Purchase, other: Purchase) -> Bool {
+  if purchase.has_time and other.has_time {
+    purchase.at < other.at
+  } else {
+    purchase.at / minutes_a_day < other.at / minutes_a_day
+  }
 }
 
 // A shop during some weeks. With no `terminal`, every terminal that it has is under suspicion.
@@ -48,10 +64,12 @@ pub fn Card.is_affected(self) -> Bool {
 }
 
 // A purchase in the very minute of the first fraud can't be shown to have come first, so it's out.
+// So is one on the same day, if either has only a date.
 pub fn Card.is_evidence(self, purchase: Purchase) -> Bool {
-  claim result == every other in @purchases { not other.is_fraud or purchase.at < other.at }
+  claim result
+    == every other in @purchases { not other.is_fraud or is_surely_before(purchase, other) }
 
-  is_before(purchase.at, @first_fraud)
+  is_before(purchase.latest(), @first_fraud)
 }
 
 pub fn Purchase.is_at(self, shop: ShopIndex, terminal: Terminal?) -> Bool {
@@ -80,7 +98,7 @@ pub fn Card.points_to(self, suspect: Suspect) -> Bool {
   claim result == any purchase in @purchases {
     purchase.is_at(suspect.shop, suspect.terminal)
       and suspect.window.has(purchase.at)
-      and every other in @purchases { not other.is_fraud or purchase.at < other.at }
+      and every other in @purchases { not other.is_fraud or is_surely_before(purchase, other) }
   }
 
   @purchases.any(purchase => suspect.took(purchase) and @is_evidence(purchase))
@@ -106,4 +124,21 @@ pub proof fn a_late_purchase_changes_nothing(
   require card.purchases.any(purchase => purchase.is_fraud and purchase.at <= late.at)
 
   claim later.points_to(suspect) == card.points_to(suspect)
+}
+
+spec fn may_be_at(purchase: Purchase, minute: Minute) -> Bool {
+  if purchase.has_time { minute == purchase.at } else { minute / 1440 == purchase.at / 1440 }
+}
+
+// Whatever times the bank left out, a shop is never blamed for a purchase that followed a fraud.
+pub proof fn evidence_really_came_first(
+  card: Card,
+  purchase: Purchase,
+  bought_at: Minute,
+  misused_at: Minute,
+) {
+  require may_be_at(purchase, bought_at)
+  require card.purchases.any(fraud => fraud.is_fraud and may_be_at(fraud, misused_at))
+
+  claim if card.is_evidence(purchase) { bought_at < misused_at }
 }

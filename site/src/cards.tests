@@ -26,6 +26,33 @@ test "a purchase counts a minute before the first fraud, but not in the same min
   expect card([Purchase { ..tied, at: tied.at - 1 }, fraud(6)]).points_to(suspect(:crumb, 6, 6))
 }
 
+// `day` counts from the first Monday. With no `minute`, the purchase has only a date.
+fn on_day(day: Int, minute: Int?) -> Purchase {
+  Purchase { ..bought(:crumb, 0), at: day * 1440 + (minute else 0), has_time: minute is not none }
+}
+
+test "if a purchase or the fraud has only a date, the purchase counts just on an earlier day" {
+  any_time: Int? = each(none, some(0), some(1), some(1439))
+  (bought_at, misused_at) = each<(Int?, Int?)>((any_time, none), (none, any_time))
+  misuse = Purchase { ..on_day(3, misused_at), is_fraud: true }
+  day = each(2, 3, 4)
+  expect card([on_day(day, bought_at), misuse]).points_to(suspect(:crumb, 0, 0)) == (day == 2)
+}
+
+test "a fraud with only a date may have come before one with a time" {
+  (timed, dated) = (on_day(3, 600), on_day(3, none))
+  purchases = [on_day(3, 540), Purchase { ..timed, is_fraud: true }]
+  expect card(purchases).points_to(suspect(:crumb, 0, 0))
+  expect not card(purchases + [Purchase { ..dated, is_fraud: true }])
+    .points_to(suspect(:crumb, 0, 0))
+}
+
+test "a purchase with only a date is in that day's week, up to the last Sunday" {
+  expect card([on_day(6, none)]).points_to(suspect(:crumb, 0, 0))
+  expect not card([on_day(6, none)]).points_to(suspect(:crumb, 1, 1))
+  expect card([on_day(90, none)]).points_to(suspect(:crumb, 12, 12))
+}
+
 test "a card with no purchases is unaffected, and points nowhere" {
   expect not card([]).is_affected() and not card([]).points_to(suspect(:crumb, 0, 3))
 }

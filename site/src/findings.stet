@@ -1,5 +1,5 @@
 // The suspects that have been accepted, and the cards that those set aside.
-import ./cards { Card, Suspect }
+import ./cards { Card, Suspect, is_surely_before }
 import ./tally { Score, tally }
 
 // A suspect explains an affected card that points to it. There's nothing to explain about the rest.
@@ -8,7 +8,7 @@ pub fn explains(suspect: Suspect, card: Card) -> Bool {
     == (card.purchases.any(purchase => purchase.is_fraud) and any purchase in card.purchases {
       purchase.is_at(suspect.shop, suspect.terminal)
         and suspect.window.has(purchase.at)
-        and every other in card.purchases { not other.is_fraud or purchase.at < other.at }
+        and every other in card.purchases { not other.is_fraud or is_surely_before(purchase, other) }
     })
 
   card.is_affected() and card.points_to(suspect)
