@@ -1,4 +1,4 @@
-// The ticket's bank.csv, and ways to change it.
+// The tickets' bank.csv and days.csv, and ways to change them.
 
 pub const heading = "Card,Time,Merchant,Region,Terminal,Amount,Fraud"
 
@@ -23,16 +23,17 @@ pub fn file_of(rows: [Text]) -> Text { "{heading}\n{rows.join("\n")}\n" }
 
 pub fn bank() -> Text { file_of(bank_rows) }
 
-// Returns bank.csv with each of these changes, which gives a line, some text in it and its new
-// text.
-pub fn bank_with(changes: [(Int, Str, Str)]) -> Text {
-  var rows = bank_rows
+pub fn bank_with(changes: [(Int, Str, Str)]) -> Text { file_of(rows_with(bank_rows, changes)) }
+
+// Makes each of these changes, which gives a line of the file, some text in it and its new text.
+pub fn rows_with(original: [Text], changes: [(Int, Str, Str)]) -> List<Text> {
+  var rows: List<Text> = original
   for (line, text, changed) in changes {
     expect rows[line - 2].contains(text)
     rows[line - 2] = rows[line - 2].replace(text, changed)
   }
 
-  file_of(rows)
+  rows
 }
 
 // None of these is used. D1 was first misused before the 13 weeks.
@@ -40,4 +41,17 @@ pub const early_rows: List<Text> = [
   "C4,2024-12-22 23:59,Old Shop,North,Counter,5,No",
   "D1,2024-12-01 10:00,Gift Hub,Online,Web,80,Yes",
   "D1,2025-03-12 10:00,Deli 9,West,Counter,9,No",
+]
+
+pub const days_rows: List<Text> = [
+  "A7,2025-03-04,Kwik Gas,East,Fuel pump,40.00,No",
+  "A7,2025-03-06,Kwik Gas,East,Fuel pump,35.50,No",
+  "A7,2025-03-20,Gift Hub,Online,Web,300,Yes",
+  "A7,2025-03-21,Deli 9,West,Counter,4.50,No",
+  "B2,2025-03-09,Kwik Gas,East,Fuel pump,20,No",
+  "B2,2025-03-23,Gift Hub,Online,Web,99.99,Yes",
+  "C1,2025-03-10,Kwik Gas,East,Fuel pump,30,No",
+  "C2,2025-03-13,Deli 9,West,Counter,12,No",
+  "C3,2024-12-23,Gift Hub,Online,Web,25,No",
+  "C4,2024-12-22,Old Shop,North,Counter,5,No",
 ]

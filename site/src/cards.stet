@@ -63,6 +63,18 @@ pub fn Card.is_affected(self) -> Bool {
   @first_fraud is not none
 }
 
+// A fraud with only a date may have been the first, even if another on that day has a time.
+pub fn Card.has_first_fraud_time(self) -> Bool {
+  claim result == any first in @purchases {
+    first.is_fraud and first.has_time and @first_fraud == first.at and every other in @purchases {
+      not other.is_fraud or other.has_time or is_surely_before(first, other)
+    }
+  }
+
+  first = @first_fraud else return false
+  @purchases.all(purchase => not purchase.is_fraud or purchase.has_time or purchase.at > first)
+}
+
 // A purchase in the very minute of the first fraud can't be shown to have come first, so it's out.
 // So is one on the same day, if either has only a date.
 pub fn Card.is_evidence(self, purchase: Purchase) -> Bool {

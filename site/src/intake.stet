@@ -54,9 +54,19 @@ fn in_row_order(rows: [Row]) -> List<Row> {
   rows.sorted_by(row => sort_key(row))
 }
 
-// This has every field, so only rows that are the same can tie.
-fn sort_key(row: Row) -> (Str, Int, Bool, Str, Str, Int, Int) {
-  (row.card, row.at, row.is_fraud, row.merchant, row.region, Int(row.terminal), row.cents)
+// This has every field, so only rows that are the same can tie. A row with only a date goes at the
+// top of its day, above even one at 00:00.
+fn sort_key(row: Row) -> (Str, Int, Bool, Bool, Str, Str, Int, Int) {
+  (
+    row.card,
+    row.at,
+    row.has_time,
+    row.is_fraud,
+    row.merchant,
+    row.region,
+    Int(row.terminal),
+    row.cents,
+  )
 }
 
 spec fn is_misused_early(card: Str, rows: [Row], calendar: Calendar) -> Bool {
@@ -73,6 +83,7 @@ spec fn has_its_rows(card: Card, rows: [Row], merchants: [Merchant], calendar: C
   not own.is_empty() and card.purchases.size == own.size and every i, purchase in card.purchases {
     merchants.get(purchase.shop)?.label == own[i].merchant
       and calendar.start + purchase.at == own[i].at
+      and purchase.has_time == own[i].has_time
       and (purchase.terminal, purchase.cents, purchase.is_fraud)
         == (own[i].terminal, own[i].cents, own[i].is_fraud)
   }
@@ -213,6 +224,7 @@ fn cards_of(rows: [Row], merchants: [Merchant], calendar: Calendar) -> List<Card
     shop: shops[row.merchant],
     terminal: row.terminal,
     at: row.at - calendar.start,
+    has_time: row.has_time,
     cents: row.cents,
     is_fraud: row.is_fraud,
   })))

@@ -21,9 +21,11 @@ table Column | heading: Str {
   fraud      | "Fraud"
 }
 
+// A row with only a date is `at` the start of its day.
 pub data Row {
   card: Text,
   at: WallTime,
+  has_time: Bool,
   merchant: Text,
   region: Text,
   terminal: Terminal,
@@ -120,6 +122,7 @@ fn parse_row(values: [Str]) -> Row? {
   Row {
     card,
     at: try parse_time(at),
+    has_time: at.has(':'),
     merchant,
     region,
     terminal: try parse_terminal(terminal),
@@ -131,7 +134,8 @@ fn parse_row(values: [Str]) -> Row? {
 fn Column.fault(self, value: Str) -> Text? {
   if value.is_empty() { return "{@heading} is empty." }
   wanted = match self {
-    :time if parse_time(value) is none => "a real date and time like 2025-03-04 10:00"
+    :time if parse_time(value) is none =>
+      "a real date like 2025-03-04, or date and time like 2025-03-04 10:00"
     :terminal if parse_terminal(value) is none => "Counter, Kiosk, Fuel pump, ATM or Web"
     :amount if parse_cents(value) is none => "dollars like 45 or 45.00"
     :fraud if parse_fraud(value) is none => "Yes or No"
@@ -143,7 +147,7 @@ fn Column.fault(self, value: Str) -> Text? {
 }
 
 fn parse_time(text: Str) -> WallTime? {
-  (date, some(clock)) = text.cut(' ') else return none
+  (date, some(clock)) = text.cut(' ') else return wall_time(try time.Date.parse(text))
   if clock.has('.') { return none }
   of_day = try time.TimeOfDay.parse(clock)
   wall_time(try time.Date.parse(date), minute_of_day: Int(of_day.hour) * 60 + of_day.minute)
@@ -188,7 +192,7 @@ fn check_limit(count: Int, limit: Int, things: Str) {
   }
 }
 
-// Writes a case's purchases as such a file, by card and then time.
+// Writes a made-up case's purchases, which all have times, as such a file, by card and then time.
 pub fn write(cards: [Card], setting: Setting) -> Text {
   var sheet = csv.Writer.for_people(',')
   sheet.write_row(Column.all.map(column => Text(column.heading)))

@@ -16,12 +16,24 @@ test "a row keeps its card's text, and drops its seconds" {
   expect rows[5] == Row {
     card: "007",
     at: march_22 + 8 * 60 + 15,
+    has_time: true,
     merchant: "Gift Hub",
     region: "Online",
     terminal: :web,
     cents: 25_000,
     is_fraud: true,
   }
+}
+
+test "a date alone has no time, even with spaces around it, but midnight is one" {
+  (cell, has_time) = each(
+    ("2025-03-22", false),
+    (`" 2025-03-22 "`, false),
+    ("2025-03-22 00:00", true),
+    ("2025-03-22 00:00:00", true),
+  )
+  row = read(file_of(["A7,{cell},Kwik Gas,East,Web,4,{each("Yes", "No")}"]))[0]
+  expect (row.at, row.has_time) == (march_22, has_time)
 }
 
 test "other columns, blank lines, spaces, case and the kind of line break change nothing" {
@@ -68,14 +80,23 @@ test parse_time {
   "2025-03-22 10:00:00.5"  => none
   "2025-03-22 10:00Z"      => none
   "2025-03-22 10:00+01:00" => none
-  "2025-03-22"             => none
+  "2025-03-22"             => 29_043_360
+  "2025-02-29"             => none
+  "2025-3-22"              => none
+  "20250322"               => none
+  "2025-03-22Z"            => none
+  "2025-03-22T"            => none
+  "2025-03-22T10:00"       => none
+  "2025-03-22 10"          => none
+  "2025-03-22 1000"        => none
+  "10:00"                  => none
   "3/22/2025 10:00"        => none
 }
 
 test "bad rows are counted, and each one's line and faults are given" {
   expect refusal(bank_with([(3, "03-04", "02-30"), (9, "Counter", "Phone")])) == [
     "It has 2 bad rows.",
-    "Line 3: Time “2025-02-30 10:00” isn’t a real date and time like 2025-03-04 10:00.",
+    "Line 3: Time “2025-02-30 10:00” isn’t a real date like 2025-03-04, or date and time like 2025-03-04 10:00.",
     "Line 9: Terminal “Phone” isn’t Counter, Kiosk, Fuel pump, ATM or Web.",
   ]
   expect refusal(file_of([" ,2025-03-04 10:00,,,Web,lots,Maybe"])) == [

@@ -6,6 +6,7 @@ import ../audit { Role }
 import ../cards { Card, Purchase, Suspect }
 import ../desk
 import ../findings
+import ../quarter { Minute }
 import ../words
 
 var card_number: Text? = none
@@ -48,7 +49,11 @@ fn describe(card: Card, accepted: [Suspect]) -> Text {
     none => "Still unexplained."
   }
 
-  "First misused on {desk.calendar.time_label(first_fraud)}. {ending}"
+  "First misused on {when_label(first_fraud, card.has_first_fraud_time())}. {ending}"
+}
+
+fn when_label(at: Minute, has_time: Bool) -> Text {
+  if has_time { desk.calendar.time_label(at) } else { desk.calendar.day_label(at) }
 }
 
 data PurchaseRow { position: Int, merchant: Text, terminal: Text, cents: Int }
@@ -85,10 +90,11 @@ view Purchases(card: Card, suspect: Suspect?) {
 
   <data_table.Table table={@table} label="Purchases" class="purchases">
     view cell(row, field) {
+      purchase = card.purchases[row.position]
       match field {
-        "position" => "{desk.calendar.time_label(card.purchases[row.position].at)}"
+        "position" => "{when_label(purchase.at, purchase.has_time)}"
         "cents" => "{words.dollars(row.cents)}"
-        "note" => <Note purchase={card.purchases[row.position]} role={@roles[row.position]}/>
+        "note" => <Note purchase={purchase} role={@roles[row.position]}/>
         else => "{@table.cell_text(row, field)}"
       }
     }
