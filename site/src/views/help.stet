@@ -51,12 +51,20 @@ pub view Help(on.close) {
       </li>
       <li>
         <strong>"Time: "</strong>
-        "like 2025-03-04 10:00, with no time zone. Seconds may follow, and are dropped."
+        "a date like 2025-03-04, or a date and time like 2025-03-04 10:00, with no time zone. "
+        "Seconds may follow, and are dropped. A file may mix the two forms."
       </li>
       <li><strong>"Terminal: "</strong> "Counter, Kiosk, Fuel pump, ATM or Web."</li>
-      <li><strong>"Amount: "</strong> "dollars, like 45 or 45.00."</li>
+      <li>
+        <strong>"Amount: "</strong>
+        "dollars, like 45 or 45.00. Leave refunds out, since they aren’t purchases."
+      </li>
       <li><strong>"Fraud: "</strong> "Yes or No."</li>
     </ul>
+    <p>
+      "A purchase on the day of its card’s first fraud doesn’t count if either has only a date, since "
+      "it may have come after the fraud."
+    </p>
     <p>
       "The case covers the 13 weeks that end with the latest row’s week. Earlier rows are left out, "
       "and so is any card that was first misused before those weeks. A file can have up to 200,000 "
