@@ -53,6 +53,11 @@ fn Saved.accepted_in(self, key: CaseKey) -> List<Suspect> {
   }
 }
 
+// Only the town's shops have a name to be saved under.
+spec fn can_be_saved(key: CaseKey, accepted: [Suspect]) -> Bool {
+  key is :file(_) or accepted.all(suspect => suspect.shop < Shop.all.size)
+}
+
 fn Saved.put(edit self, key: CaseKey, accepted: List<Suspect>) {
   claim @accepted_in(key) == accepted
   claim every other: CaseKey {
@@ -93,9 +98,12 @@ fn Saved.accept(edit self, case: Case, suspect: Suspect) -> Bool {
 // A case's findings on either side of a Reopen. Undo can't just accept the suspect again, since a
 // later finding may have taken over its cards.
 pub type Reopening { key: CaseKey, before: List<Suspect>, after: List<Suspect> }
+  claim can_be_saved(@key, @before)
 
 // Returns none if the suspect wasn't a finding.
 fn Saved.reopen(edit self, key: CaseKey, suspect: Suspect) -> Reopening? {
+  claim never panics
+  claim terminates
   claim result
     == if (old @accepted_in(key)).has(suspect) {
       some(Reopening { key, before: old @accepted_in(key), after: @accepted_in(key) })
@@ -120,6 +128,8 @@ fn Saved.reopen(edit self, key: CaseKey, suspect: Suspect) -> Reopening? {
 
 // It's refused unless the findings are as the Reopen left them, so no other tab's change is lost.
 fn Saved.undo(edit self, reopening: Reopening) -> Bool {
+  claim never panics
+  claim terminates
   claim result == (old @accepted_in(reopening.key) == reopening.after)
   claim if result {
     @accepted_in(reopening.key) == reopening.before
