@@ -8,7 +8,9 @@ pub fn explains(suspect: Suspect, card: Card) -> Bool {
     == (card.purchases.any(purchase => purchase.is_fraud) and any purchase in card.purchases {
       purchase.is_at(suspect.shop, suspect.terminal)
         and suspect.window.has(purchase.at)
-        and every other in card.purchases { not other.is_fraud or is_surely_before(purchase, other) }
+        and every other in card.purchases {
+          not other.is_fraud or is_surely_before(purchase, other)
+        }
     })
 
   card.is_affected() and card.points_to(suspect)

@@ -68,6 +68,14 @@ pub proof fn found_leaves_nothing_out(sources: [Suspect], accepted: [Suspect], l
 }
 
 fn outcome_for(source: Suspect, accepted: [Suspect]) -> Outcome {
+  claim if result is :found | :one_terminal {
+    (result == :found) == every terminal: Terminal {
+      if has_terminal(source.shop, terminal) and source.covers(terminal) {
+        accepted.any(suspect => overlaps(suspect, source) and suspect.covers(terminal))
+      }
+    }
+  }
+
   matches = accepted.filter(suspect => overlaps(suspect, source))
   if matches.is_empty() { return :missed }
   if matches.any(suspect => suspect.window != source.window) { return :other_weeks }
