@@ -30,6 +30,7 @@ pub fn take_in(rows: [Row]) -> Intake {
 fn arrange(rows: [Row]) -> Intake? {
   claim result == arrange_sorted(in_row_order(rows))
   claim if result is some(intake) { intake.used + intake.left_out == rows.size }
+  claim if result is some(intake) { intake.cards.all(card => is_in_statement_order(card)) }
 
   arrange_sorted(in_row_order(rows))
 }
@@ -50,6 +51,7 @@ pub proof fn the_order_of_rows_changes_nothing(rows: [Row], shuffled: [Row]) {
 
 fn in_row_order(rows: [Row]) -> List<Row> {
   claim is_permutation(result, rows)
+  claim is_in_time_order(result)
 
   rows.sorted_by(row => sort_key(row))
 }
@@ -67,6 +69,23 @@ fn sort_key(row: Row) -> (Str, Int, Bool, Bool, Str, Str, Int, Int) {
     Int(row.terminal),
     row.cents,
   )
+}
+
+// The purchases go by time, and those with only a date are at the top of their day.
+spec fn is_in_statement_order(card: Card) -> Bool {
+  every i in 1..card.purchases.size {
+    (above, below) = (card.purchases[i - 1], card.purchases[i])
+    above.at <= below.at
+      and if above.has_time and not below.has_time { above.at / 1440 < below.at / 1440 }
+  }
+}
+
+spec fn is_in_time_order(rows: [Row]) -> Bool {
+  every j, below in rows {
+    every i in 0..j {
+      if rows[i].card == below.card { (rows[i].at, rows[i].has_time) <= (below.at, below.has_time) }
+    }
+  }
 }
 
 spec fn is_misused_early(card: Str, rows: [Row], calendar: Calendar) -> Bool {
@@ -106,6 +125,16 @@ proof fn no_fraud_is_lost(card: Card, rows: [Row], merchants: [Merchant], calend
   prove own[0].card == card.number and is_used(own[0], rows, calendar)
 }
 
+proof fn order_is_kept(card: Card, rows: [Row], merchants: [Merchant], calendar: Calendar) {
+  require has_its_rows(card, rows, merchants, calendar)
+
+  claim if is_in_time_order(rows) { is_in_statement_order(card) }
+
+  prove if is_in_time_order(rows) {
+    is_in_time_order(rows.filter(row => row.card == card.number))
+  }
+}
+
 spec fn is_ascending(texts: [Text]) -> Bool {
   every i in 1..texts.size { texts[i - 1] < texts[i] }
 }
@@ -133,6 +162,10 @@ fn arrange_sorted(rows: [Row]) -> Intake? {
       and every card in intake.cards { has_its_rows(card, used, merchants, calendar) }
   }
 
+  claim if result is some(intake) and is_in_time_order(rows) {
+    intake.cards.all(card => is_in_statement_order(card))
+  }
+
   // Leaving rows out never makes a misused card look unaffected, or puts its first fraud later.
   claim if result is some(intake) {
     every card in intake.cards { keeps_its_first_fraud(card, rows, intake.setting.calendar) }
@@ -151,6 +184,13 @@ fn arrange_sorted(rows: [Row]) -> Intake? {
   found = cards_of(used, merchants, calendar)
   prove every card in found { keeps_its_first_fraud(card, rows, calendar) } by {
     no_fraud_is_lost(card, rows, merchants, calendar)
+  }
+
+  prove if is_in_time_order(rows) { is_in_time_order(used) }
+  prove every card in found {
+    if is_in_time_order(used) { is_in_statement_order(card) }
+  } by {
+    order_is_kept(card, used, merchants, calendar)
   }
 
   Intake {
