@@ -151,8 +151,6 @@ proof fn counts_its_group(
   spec share = if is_affected { counted.affected } else { counted.unaffected }
   claim group.cards == share.cards and group.visitors[suspect.shop][at].count == share.visitors
 
-  prove suspect
-    == Suspect { shop: suspect.shop, window: quarter.windows[at], terminal: suspect.terminal }
   prove group.visitors[suspect.shop][at].count
     == cards.count(card => card.is_affected() == is_affected and card.points_to(suspect))
 }
