@@ -14,13 +14,14 @@ const terminals = ["Counter", "Kiosk", "Fuel pump", "ATM", "Web"]
 
 // There are 200,000 rows at 500 merchants in 30 regions, and the first 2,000 cards are misused.
 // Twenty merchants each leak 100 of them, in the first week.
-function make_file(card_count) {
+function make_file(card_count, has_bare_dates) {
   let seed = 1
   const below = n => (seed = (seed * 48271) % 2147483647) % n
   const lines = ["Card,Time,Merchant,Region,Terminal,Amount,Fraud"]
   function add(card, day, shop, fraud) {
     const time = new Date(Date.UTC(2025, 0, 6 + day, 0, below(1440))).toISOString()
-    const cells = [4e15 + card * 7919, time.slice(0, 16).replace("T", " "), `"Café ${shop}, Inc."`]
+    const when = time.slice(0, has_bare_dates && below(2) ? 10 : 16).replace("T", " ")
+    const cells = [4e15 + card * 7919, when, `"Café ${shop}, Inc."`]
     lines.push([...cells, `Region ${shop % 30}`, terminals[below(5)], "12.50", fraud].join())
   }
 
@@ -95,9 +96,9 @@ function click(selector, text = "") {
   return timed(`${selector} ${text}`, seconds_for_a_click, () => evaluate(`${target}.click()`))
 }
 
-async function work(card_count) {
+async function work(card_count, has_bare_dates = false) {
   const file = path.join(folder, `${card_count}.csv`)
-  fs.writeFileSync(file, make_file(card_count))
+  fs.writeFileSync(file, make_file(card_count, has_bare_dates))
   await evaluate(`window.showed_notice = false
     ;(function watch() {
       showed_notice = !!document.querySelector(".opening .spinner")
@@ -142,6 +143,9 @@ async function main() {
   // The rows are on as few cards as can be, on a likely number, and on as many as can be.
   const earlier = requests.length
   for (const card_count of [2001, 20_000, 198_000]) await work(card_count)
+
+  // Half of these rows have only a date.
+  await work(10_000, true)
   const sent = requests.slice(earlier).filter(request => request !== "GET /favicon.ico")
   if (sent.length > 0) throw new Error(`The page sent ${sent}.`)
 }
