@@ -55,6 +55,17 @@ test "a file that leaves either group empty is refused" {
   expect refusal(early_rows + [bank_rows[3]]) == "{weeks} no misused card to explain."
 }
 
+// bank.csv has five merchants in three regions.
+test "the limits on merchants and regions count rows that are left out" {
+  (room, things) = each((495, "500 merchants"), (27, "30 regions"))
+  early = List.filled_by(room + 1, i => {
+    "C1,2024-12-22,M{i},{if room == 27 { "R{i}" } else { "West" }},Web,1,No"
+  })
+
+  expect opened(bank_rows + early[1..]).left_out == room
+  expect refusal(bank_rows + early).starts_with("It has more than {things}")
+}
+
 test "dates at either end of the calendar can be opened" {
   day = each("0000-01-01", "1969-12-31", "9999-12-31")
   expect opened(["1,{day} 00:00,M,R,Web,1,Yes", "2,{day} 23:59,M,R,Web,1,No"]).used == 2
