@@ -76,21 +76,22 @@ These are proved for any cards and purchases, in any order.
 | Rule | Where |
 |-|-|
 | **A card counts once** for a merchant and window, however often it shopped there. | cards.stet, tally.stet |
-| **A purchase after a card's first fraud never counts.** One counts only if it's earlier than every fraud on the card, and adding a later one changes nothing that the card points to. | cards.stet |
+| **A purchase after a card's first fraud never counts.** One counts just when it's earlier than every fraud on the card, and on an earlier day if either has only a date. So it came first, whatever times the bank left out. Adding a later one changes nothing that the card points to. | cards.stet |
 | **Size gains nothing.** A merchant is listed only if a greater share of affected cards went there. Adding the same share of each group to its visitors leaves its gap as it was. | ranking.stet, tally.stet |
 | Every merchant that fits the filter and has a gap above zero in any window of one to four weeks is listed once, with the right counts, in a window with its widest gap. The widest comes first, and ties are broken as described below. | ranking.stet, quarter.stet |
 | A window that she chooses has its own counts. The plot has every merchant that fits the filter, with its counts on that terminal. | ranking.stet |
 | Accepting a suspect sets aside just the affected cards that count for it, and no unaffected card. | findings.stet |
 | A suspect can be accepted just when its gap among the remaining cards is above zero, and it then has no affected cards left. | findings.stet |
 | Reopening takes back that one finding, and keeps the others in order, even at the same merchant. Reopening what was just accepted leaves the findings as they were. Neither step changes another case's. | findings.stet, notebook.stet |
-| **Reopen and then Undo leaves the findings exactly as they were,** in every case. That Undo is refused just when the case's findings are no longer as the Reopen left them, and then it changes nothing. It never changes another case's. | notebook.stet |
+| **Reopen and then Undo leaves the findings exactly as they were,** in every case, and both steps always finish. That Undo is refused just when the case's findings are no longer as the Reopen left them, and then it changes nothing. It never changes another case's. | notebook.stet |
 | Every misused card is either still unexplained, or listed under just the earliest finding that explains it. A finding's at-risk cards are all the unaffected cards that it took. | findings.stet |
 | **The download has one row** for every misused card, and for every unaffected card that a finding took, and none for any other. A row goes under the earliest finding that the card counts for, and has each later one in order. The rows go finding by finding, misused before at risk, by the card's text, and the unexplained cards come last. Writing the rows out as text is only tested. | report.stet |
 | The purchases behind a count are split exactly into too late, repeats and counted, and leave out other terminals. Each purchase on a card has the role that fits it. | audit.stet |
 | Each misused card has one tile, on the day of its first fraud, marked as set aside, suspected or left over. | wave.stet |
 | The answer marks each leak as found, found at only one terminal, found in other weeks or missed, and each finding that overlaps no leak as wrongly blamed. A plain "Found" means that the findings take every purchase that leaked there. | verdict.stet |
 | **A headline that begins "You found every leak"** means that the findings take every purchase that leaked, on any terminal that the merchant has. She gets one just when there was a leak, none was missed and each is wholly found, and it adds "but blamed too much" just when a merchant was wrongly blamed. If none was missed but one isn't wholly found, it's "You found only part of a leak.", whoever else she blamed. | verdict.stet |
-| **Each row of her file is used or counted as left out.** It's used just when it's in the 13 weeks that end with the latest row's, and its card wasn't misused before them. It's then one purchase on that card, with its merchant, time, terminal, amount and fraud. Reading the rows from the text is only tested. | intake.stet, quarter.stet |
+| **Each row of her file is used or counted as left out.** It's used just when it's in the 13 weeks that end with the latest row's, and its card wasn't misused before them. It's then one purchase on that card, with its merchant, date, time if it has one, terminal, amount and fraud. Reading the rows from the text is only tested. | intake.stet, quarter.stet |
+| Her cards' purchases go by time, with those that have only a date at the top of their day. A first fraud has a time just when a fraud's row gave that time, and no fraud on that day has only a date. Writing them in the statement is only tested. | intake.stet, cards.stet |
 | Leaving rows out never makes a misused card look unaffected, or puts its first fraud later. | intake.stet |
 | **The order of her rows changes nothing** in the cards, merchants, regions, weeks or counts of rows. Cards, merchants and regions go in order of their text, and a merchant has just the terminals that its used rows show. | intake.stet |
 | Once its rows are read, a file opens just when it leaves a misused card and an unaffected one. | intake.stet |
@@ -98,8 +99,9 @@ These are proved for any cards and purchases, in any order.
 | The labels change at the limits given below. Working out the probability is only tested. | chance.stet |
 
 The proofs stop at the values that these functions return. They don't cover which cards, filter or
-suspect the page passes in, what it draws from the result, or the browser's storage. Nor do they rule
-out a panic: an index or a sum that the compiler can't prove safe is checked at run time.
+suspect the page passes in, what it draws from the result, or the browser's storage. Outside Reopen
+and its Undo, they don't rule out a panic: an index or a sum that the compiler can't prove safe is
+checked at run time.
 
 The compiler also checks that only the answer asks a case for its true sources, that nothing makes a
 request or a link, that only the notebook uses the browser's storage, and that only
@@ -114,7 +116,9 @@ the desk changes the address (package.stet). What those two put there is only te
   reopen and reload, and the page and its download are compared with that model after each step. In
   four more, another tab accepts suspects too, and eight short ones undo a Reopen.
 - Reading her file, each reason to refuse one, and that a refusal changes nothing. Files drawn at
-  random are opened and ranked, and compared with a plain model. "Download purchases" is read back.
+  random, with times on all, some or none of their rows, are opened and ranked, and compared with a
+  plain model. "Download purchases" is read back.
+- That the page shows no time of day that her file didn't give.
 - That only a file's hash and findings are saved, that they come back for just the same contents, and
   that her case's address holds nothing of hers.
 - Speed. test/largest_file.mjs opens 200,000 rows with 2,000 misused cards in Chromium. Opening took
