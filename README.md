@@ -71,37 +71,55 @@ and letter case in headings, Terminal and Fraud.
 
 ## The rules, and what's proved
 
-These are proved for any cards and purchases, in any order.
+These are proved for any cards and purchases, in any order, with the gaps that follow the tables. A
+**suspect** is a merchant in a window of weeks, perhaps at one type of terminal, and a **finding** is
+a suspect that she has accepted. A card **counts for** a suspect if it was used there before any fraud
+on it. "Affected" and "misused" mean the same.
 
-| Rule | Where |
+| Counting and ranking | Where |
 |-|-|
 | **A card counts once** for a merchant and window, however often it shopped there. | cards.stet, tally.stet |
-| **A purchase after a card's first fraud never counts.** One counts just when it's earlier than every fraud on the card, and on an earlier day if either has only a date. So it came first, whatever times the bank left out. Adding a later one changes nothing that the card points to. | cards.stet |
+| **A purchase after a card's first fraud never counts.** One counts just when it's earlier than every fraud on the card, and on an earlier day if either has only a date. So it came first, whatever times the bank left out. Adding a purchase after the first fraud never changes which suspects the card counts for. | cards.stet |
 | **Size gains nothing.** A merchant is listed only if a greater share of affected cards went there. Adding the same share of each group to its visitors leaves its gap as it was. | ranking.stet, tally.stet |
 | Every merchant that fits the filter and has a gap above zero in any window of one to four weeks is listed once, with the right counts, in a window with its widest gap. The widest comes first, and ties are broken as described below. | ranking.stet, quarter.stet |
-| A window that she chooses has its own counts. The plot has every merchant that fits the filter, with its counts on that terminal. | ranking.stet |
+| A window that she chooses has the right counts too. So has the plot, which has every merchant that fits the filter. | ranking.stet |
+| The purchases behind a count are split exactly into too late, repeats and counted, and leave out other terminals. In a card's statement, the right purchases are marked as counted, repeats or too late. | audit.stet |
+| The labels Strong, Possible and Chance change at the limits given below. A label judges one window, so a merchant that's listed as Chance may be Strong in another. Working out the probability is only tested. | chance.stet |
+
+| Findings | Where |
+|-|-|
 | Accepting a suspect sets aside just the affected cards that count for it, and no unaffected card. | findings.stet |
 | A suspect can be accepted just when its gap among the remaining cards is above zero, and it then has no affected cards left. | findings.stet |
-| Reopening takes back that one finding, and keeps the others in order, even at the same merchant. Reopening what was just accepted leaves the findings as they were. Neither step changes another case's. | findings.stet, notebook.stet |
-| **Reopen and then Undo leaves the findings exactly as they were,** in every case, and both steps always finish. That Undo is refused just when the case's findings are no longer as the Reopen left them, and then it changes nothing. It never changes another case's. | notebook.stet |
-| Every misused card is either still unexplained, or listed under just the earliest finding that explains it. A finding's at-risk cards are all the unaffected cards that it took. | findings.stet |
-| **The download has one row** for every misused card, and for every unaffected card that a finding took, and none for any other. A row goes under the earliest finding that the card counts for, and has each later one in order. The rows go finding by finding, misused before at risk, by the card's text, and the unexplained cards come last. Writing the rows out as text is only tested. | report.stet |
-| The purchases behind a count are split exactly into too late, repeats and counted, and leave out other terminals. Each purchase on a card has the role that fits it. | audit.stet |
-| Each misused card has one tile, on the day of its first fraud, marked as set aside, suspected or left over. | wave.stet |
-| The answer marks each leak as found, found at only one terminal, found in other weeks or missed, and each finding that overlaps no leak as wrongly blamed. A plain "Found" means that the findings take every purchase that leaked there. | verdict.stet |
-| **A headline that begins "You found every leak"** means that the findings take every purchase that leaked, on any terminal that the merchant has. She gets one just when there was a leak, none was missed and each is wholly found, and it adds "but blamed too much" just when a merchant was wrongly blamed. If none was missed but one isn't wholly found, it's "You found only part of a leak.", whoever else she blamed. | verdict.stet |
-| **Each row of her file is used or counted as left out.** It's used just when it's in the 13 weeks that end with the latest row's, and its card wasn't misused before them. It's then one purchase on that card, with its merchant, date, time if it has one, terminal, amount and fraud. Reading the rows from the text is only tested. | intake.stet, quarter.stet |
-| Her cards' purchases go by time, with those that have only a date at the top of their day. A first fraud has a time just when a fraud's row gave that time, and no fraud on that day has only a date. Writing them in the statement is only tested. | intake.stet, cards.stet |
+| Reopening takes back that one finding, and keeps the others in order, even at the same merchant. Reopening what was just accepted leaves the findings as they were. | findings.stet, notebook.stet |
+| **Reopen and then Undo leaves the findings exactly as they were,** and both steps always finish. That Undo is refused just when the case's findings are no longer as the Reopen left them, and then it changes nothing. | notebook.stet |
+| Accept, Reopen and Undo never change another case's findings. | notebook.stet |
+| Every misused card is either still unexplained, or listed under just the earliest finding that explains it. A finding's at-risk cards are all the unaffected cards that count for it. | findings.stet |
+| **The download has one row** for every misused card in the case, and for every at-risk card, and none for any other. A card that was left out of her case has no row, even if it was misused. A row goes under the earliest finding that the card counts for, and names each later one in order. The rows go finding by finding, misused before at risk, by the card's text, and the unexplained cards come last. | report.stet |
+| Each misused card has one tile, on the day of its first fraud, marked as set aside, explained by the open suspect, or left over. | wave.stet |
+
+| Made-up cases | Where |
+|-|-|
+| The answer marks each leak as found, found at only one terminal, found in other weeks or missed, and each finding that overlaps no leak as wrongly blamed. A plain "Found" means that the findings cover every purchase that leaked there. | verdict.stet |
+| **A headline begins "You found every leak"** just when there was a leak, none was missed, and the findings cover every purchase that leaked. It adds "but blamed too much" just when a merchant was wrongly blamed. If none was missed but one is only partly covered, it's "You found only part of a leak.", whoever else she blamed. | verdict.stet |
+| "Random case" never deals a written one. | cases.stet |
+
+| Her file | Where |
+|-|-|
+| **Each row is used or counted as left out.** It's used just when it's in the 13 weeks that end with the latest row's week, and its card wasn't misused before them. It's then one purchase on that card, with its merchant, date, time if it has one, terminal, amount and fraud. | intake.stet, quarter.stet |
+| A card's purchases go by time, with those that have only a date at the top of their day. Its first fraud has a time just when every fraud on that day has one. | intake.stet, cards.stet |
 | Leaving rows out never makes a misused card look unaffected, or puts its first fraud later. | intake.stet |
 | **The order of her rows changes nothing** in the cards, merchants, regions, weeks or counts of rows. Cards, merchants and regions go in order of their text, and a merchant has just the terminals that its used rows show. | intake.stet |
-| Once its rows are read, a file opens just when it leaves a misused card and an unaffected one. | intake.stet |
-| "Random case" never deals a written one. | cases.stet |
-| The labels change at the limits given below. Working out the probability is only tested. | chance.stet |
+| A file is refused if it leaves no misused card or no unaffected one. The other reasons to refuse one are only tested, including the limits on size and a merchant in two regions. If none of them applies, it opens. | intake.stet |
 
-The proofs stop at the values that these functions return. They don't cover which cards, filter or
-suspect the page passes in, what it draws from the result, or the browser's storage. Outside Reopen
-and its Undo, they don't rule out a panic: an index or a sum that the compiler can't prove safe is
-checked at run time.
+The proofs cover the working, and not what goes in or comes out. These are only tested:
+
+- Reading her file's text into rows, and writing out dates, percentages and the download's cells.
+- Which cards, filter or suspect the page passes in, and what it draws from the result.
+- The browser's storage. Two tabs that save at the same moment can lose a finding, even in different
+  cases.
+
+Outside Reopen and its Undo, the proofs don't rule out a panic, where a step stops with "Something
+went wrong." An index or a sum that the compiler can't prove safe is checked at run time.
 
 The compiler also checks that only the answer asks a case for its true sources, that nothing makes a
 request or a link, that only the notebook uses the browser's storage, and that only
