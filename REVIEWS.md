@@ -8,7 +8,7 @@ One small bug was found. No count, rank or download row was wrong.
 
 All of this was on the built site, in Chromium.
 
-- 66 random files with odd names, many ties and both forms of Time, each worked for 14 steps of
+- 65 random files with odd names, many ties and both forms of Time, each worked for 14 steps of
   filtering, choosing a window, accepting, reopening, undoing and reloading. The list, dossier,
   statements, findings and download matched a model written for this review, in 5,871 comparisons.
 - Odd Times and Amounts, years from 0000 to 9999, each kind of line ending, quotes, a byte-order mark,
