@@ -66,3 +66,61 @@ Each of these was seen, and could hurt an analyst, though it may be what's wante
    accepted this before.
 9. **The download doesn't mark every cell that a spreadsheet may change.** The card MAR12 and the
    merchant 7-11 get no ', and a spreadsheet may take either for a date. None was at hand to try.
+
+## 2027-01-09, a second review, at 31a528d
+
+No new bug was found. The code is as it was for the review above, so its bug and gaps still stand.
+
+### What was tried
+
+All of this was on the release build, in Chromium, and it goes where the review above didn't.
+
+- The charts and labels. 45 random files were each worked for 25 steps, by mouse and keyboard, at
+  three widths. The tiles, bars, grid of windows, plot, timelines, arrows and labels matched a new
+  model, with Fisher's test in whole numbers, in 10,505 comparisons.
+- The answer. Following the Strong leads in made-up cases 6 to 305 ended with "You found every leak."
+  in 256, and each time the download had every card that was used at a leak.
+- Things that overlap: two files chosen at once, a file that opens under a statement, Back and Forward
+  under a dialog, Undo after another tab's finding, and a held Enter on Accept and Reopen.
+- The browser: killed just after Accept or Reopen, storage blocked, a frozen tab, plain HTTP, five
+  time zones and languages, and odd addresses. No card, merchant or file name that was looked for
+  afterwards was in its profile.
+- 34 odd files, such as two exports joined, one cut short, cells of several lines, stray quotes, names
+  like `__proto__`, and the page's own download of cards.
+- 200,000 rows on one card, with long names, or all bad, and a million blank rows. The slowest was
+  199,998 cards misused on one day, which took 5 s to open and up to 3 s for a click.
+
+### For the owner to decide
+
+Each of these was seen, and follows from a rule or a choice that may be what's wanted. Worst first.
+
+1. **Accepting a real leak can make an innocent merchant a Strong second source.** On 2025-02-04,
+   1,000 cards buy at East Mart and 1,000 others at West Mart. On 2025-03-20, 30 of each are misused
+   for no shop's fault, and so are 100 more of East Mart's. Only East Mart is listed, which is right.
+   Accept it, and West Mart comes first, at +47.3 (30 of 30, and 970 of 1,840) and Strong. Accept that
+   too, and its 970 unaffected cards are called at risk. East Mart's misused customers were set aside
+   and its unaffected ones weren't, so a shop with other customers looks guilty. README.md gives that
+   choice, but the only cost that it names is a missed leak.
+2. **Cards that are seldom used make a big shop Strong, with no leak.** Of 100 misused cards and 1,000
+   unaffected ones, 80% of each buy at Superstore and 10% of each at Deli, on 2025-02-04. Nothing is
+   listed. Add 1,000 unaffected cards that only pay one bill, on 2025-03-20. Superstore is now at +40.0
+   and Strong, and Deli at +5.0 and Chance. So size does pay if misused cards are the busier ones, and
+   the help doesn't tell her to choose unaffected cards that are used as much.
+3. **A leak of more than four weeks can leave exposed cards off the download.** Cafe leaks for six
+   weeks from 2025-01-20. Its 20 misused cards buy there every week, and 120 of 1,000 unaffected cards
+   buy there once, 20 in each week. The list offers only Jan 20–26. She can choose Jan 20 – Feb 16,
+   which puts 80 cards at risk. The last two weeks then have no misused card left, so they can't be
+   accepted, and their 40 cards get no row.
+4. **Two stray quotes in an ignored column swallow the rows between them.** Add a Memo column to
+   days.csv, empty but for `"gift` on line 2 and `TV 42"` on line 6. That's valid CSV, with one cell of
+   five lines. It opens with "5 rows used and 1 left out" of her ten, A7 is unaffected, and the list is
+   empty. Nothing says that a row ran over several lines.
+5. **A filter outlasts Accept, and can hide the second source.** In "The autumn wave", choose Fuel pump
+   and accept Gull Point Fuel. The list says "Nothing in this list stands out from luck", and the help
+   says to stop. Under All types, Boathouse Grill is at +49.7 and Strong.
+6. **A refusal can quote a cell that looks right.** With a no-break space in Fuel pump, she reads
+   "Terminal “Fuel pump” isn’t Counter, Kiosk, Fuel pump, ATM or Web." A Time with two spaces before its
+   hour is shown with one, just like the example that follows it.
+7. **In a high-contrast theme (forced colors), the charts lose their marks.** "Week by week" is blank,
+   the tiles all look alike, and the timelines show no purchase that counts and no first fraud. The
+   figures can still be read.
