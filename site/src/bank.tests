@@ -1,4 +1,4 @@
-// The tickets' bank.csv and days.csv, and ways to change them.
+// The tickets' files, such as bank.csv, and ways to change them.
 
 pub const heading = "Card,Time,Merchant,Region,Terminal,Amount,Fraud"
 
@@ -55,3 +55,25 @@ pub const days_rows: List<Text> = [
   "C3,2024-12-23,Gift Hub,Online,Web,25,No",
   "C4,2024-12-22,Old Shop,North,Counter,5,No",
 ]
+
+// Gives each card, such as E0 to E999, a row that ends in these cells.
+fn rows_for(letter: Str, first: Int, last: Int, cells: Str) -> List<Text> {
+  List.filled_by(last - first + 1, i => "{letter}{first + i},{cells}")
+}
+
+pub fn buy(letter: Str, first: Int, last: Int, merchant: Str, date: Str) -> List<Text> {
+  region = if merchant == "West Mart" { "West" } else { "East" }
+  rows_for(letter, first, last, "{date},{merchant},{region},Counter,10,No")
+}
+
+pub fn misuse(letter: Str, first: Int, last: Int) -> List<Text> {
+  rows_for(letter, first, last, "2025-03-20,Gift Hub,Online,Web,10,Yes")
+}
+
+// Each town has 30 cards that were misused for no shop's fault, and East Mart leaked 100 more.
+pub fn towns_rows() -> List<Text> {
+  buy("E", 0, 999, "East Mart", "2025-02-04")
+    + buy("W", 0, 999, "West Mart", "2025-02-04")
+    + misuse("E", 0, 129)
+    + misuse("W", 0, 29)
+}

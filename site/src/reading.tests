@@ -90,3 +90,10 @@ pub fn download_cards(tab: BrowserTab) -> Text { download(tab, "Download cards")
 pub fn download_rows(tab: BrowserTab) -> List<List<Text>> {
   csv.rows(download_cards(tab), ',')[1..]
 }
+
+// Returns the open suspect's counts, its gap and any label.
+pub fn figures(tab: BrowserTab) -> List<Text> {
+  tab.texts(
+    css(".sum :is(.affected, .unaffected) small, .sum p:last-child strong, .advice .strength")
+  )
+}

@@ -1,0 +1,45 @@
+// What's compared once a finding has taken its cards.
+import test_tabs { css }
+import ./bank { buy, file_of, towns_rows }
+import ./reading { accept, download_rows, figures, findings_shown, merchants, open_bank, rows }
+
+with test_tabs
+
+test "accepting one town's leak doesn't make the other town's shop a suspect" {
+  tab = open_bank(contents: file_of(towns_rows()))
+  first_list = rows(tab)
+  expect first_list == ["East Mart | Feb 3 – Feb 9 | 81.3% | 47.3% | +34.0"]
+  expect figures(tab) == ["130 of 160 affected", "870 of 1,840 unaffected", "+34.0", "Strong"]
+
+  accept(tab)
+  expect findings_shown(tab) == ["East Mart", "Feb 3 – Feb 9", "130 set aside", "870 more at risk"]
+  expect tab.is_visible("30 are still unexplained.")
+  expect rows(tab) == []
+
+  tab.click("Undo")
+  expect rows(tab) == first_list
+}
+
+test "a real second source still rises, and a card stays out while any finding has it" {
+  cafe = buy("W", 10, 79, "Cafe", "2025-02-18") + buy("E", 200, 239, "Cafe", "2025-02-18")
+  tab = open_bank(contents: file_of(towns_rows() + cafe))
+  expect rows(tab)[1] == "Cafe | Feb 17 – Feb 23 | 12.5% | 4.9% | +7.6"
+  tab.click(css(".merchant", text: "Cafe"))
+  expect figures(tab) == ["20 of 160 affected", "90 of 1,840 unaffected", "+7.6", "Possible"]
+
+  tab.click(css(".merchant", text: "East Mart"))
+  accept(tab)
+  expect rows(tab) == ["Cafe | Feb 17 – Feb 23 | 66.7% | 5.2% | +61.5"]
+  expect figures(tab) == ["20 of 30 affected", "50 of 970 unaffected", "+61.5", "Strong"]
+
+  accept(tab)
+  expect findings_shown(tab)[4..] == ["Cafe", "Feb 17 – Feb 23", "20 set aside", "90 more at risk"]
+  sheet = download_rows(tab)
+  at_risk = sheet.filter(row => row[1] == "At risk")
+  expect (sheet.count(row => row[1] == "Misused"), at_risk.size) == (160, 920)
+  expect at_risk.count(row => row[6] == "Cafe, Feb 17 – Feb 23") == 40
+
+  tab.click("Reopen East Mart, Feb 3 – Feb 9")
+  expect merchants(tab) == ["East Mart"]
+  expect figures(tab) == ["130 of 140 affected", "830 of 1,750 unaffected", "+45.4", "Strong"]
+}
