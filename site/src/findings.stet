@@ -40,6 +40,24 @@ pub fn remaining(cards: [Card], accepted: [Suspect]) -> List<Card> {
   cards.filter(card => explained_by(accepted, card) is none)
 }
 
+// A card that counts for a finding has no part in any gap or label, whether or not it was misused.
+// So a shop can't look guilty just because the leak's customers didn't go there.
+pub proof fn a_findings_card_has_no_part(
+  before: [Card],
+  card: Card,
+  after: [Card],
+  cards: [Card],
+  others: [Card],
+  accepted: [Suspect],
+) {
+  require cards == before + [card] + after and others == before + after
+  require accepted.any(suspect => card.points_to(suspect))
+
+  claim every suspect: Suspect {
+    tally(remaining(cards, accepted), suspect) == tally(remaining(others, accepted), suspect)
+  }
+}
+
 // Once it's accepted, a suspect has no affected cards left, so it can't be ranked or accepted
 // again.
 pub proof fn an_accepted_suspect_is_spent(cards: [Card], accepted: [Suspect], suspect: Suspect) {

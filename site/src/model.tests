@@ -35,10 +35,9 @@ pub fn visited(card: Card, shop: Shop, first: Int, last: Int, terminal: Terminal
   visits(card, shop, first, last, terminal) > 0
 }
 
+// A finding takes every card that counts for it, misused or not.
 pub fn without(cards: [Card], row: Row, terminal: Terminal?) -> List<Card> {
-  cards.filter(
-    card => not (was_misused(card) and visited(card, row.shop, row.first, row.last, terminal))
-  )
+  cards.filter(card => not visited(card, row.shop, row.first, row.last, terminal))
 }
 
 pub fn row_at(cards: [Card], shop: Shop, first: Int, last: Int, terminal: Terminal?) -> Row {

@@ -165,7 +165,8 @@ fn Paper.compare(self, tab: BrowserTab) {
     findings.push(now.shop.label)
     findings.push(scope(now, it.terminal))
     findings.push("{now.hit} set aside")
-    findings.push("{now.spared} more at risk")
+    alone = model.row_at(@cards(0), it.row.shop, it.row.first, it.row.last, it.terminal)
+    findings.push("{alone.spared} more at risk")
   }
 
   expect findings_shown(tab) == findings
@@ -190,6 +191,17 @@ fn Paper.compare(self, tab: BrowserTab) {
   expect tab.count(css(".timeline .counted")) == row.hit
   expect tab.count(css(".tile.affected")) == row.hit
   expect tab.is_disabled(css("#accept")) == (row.gap() <= 0)
+
+  // The plot is drawn from the same cards.
+  left = @cards(@noted.size)
+  for shop in [row.shop, Shop.colossal] {
+    dot = model.row_at(left, shop, row.first, row.last, @terminal)
+    hit = (100.0 * F64(dot.hit) / F64(dot.affected)).to_fixed(1)
+    spared = (100.0 * F64(dot.spared) / F64(dot.unaffected)).to_fixed(1)
+    if shop == row.shop or (@region is none and @terminal is none) {
+      expect tab.is_visible("{shop.label}: {hit}% of affected, {spared}% of unaffected")
+    }
+  }
 
   // Its sum adds up, but for rounding.
   figures = tab.texts(css(".sum strong")).map(text => {
