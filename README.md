@@ -6,8 +6,8 @@ their **gap**: the share of affected cards that were used there, less the share 
 
 1. Read the list, and filter it by region or terminal type.
 2. Open a suspect to see its weeks, try another window, or read the cards behind its count.
-3. Accept it. The cards that it explains are set aside, its innocent neighbors fall, and any second
-   source rises. Reopen the finding to bring them back. Either step can be undone.
+3. Accept it. The cards that it explains or puts at risk are set aside, its innocent neighbors fall,
+   and any second source rises. Reopen the finding to bring them back. Either step can be undone.
 4. When only chance is left, reveal the answer, or download the misused and at-risk cards.
 
 There are five written cases, one of them small enough to check by hand, and thousands of random
@@ -88,8 +88,8 @@ on it. "Affected" and "misused" mean the same.
 
 | Findings | Where |
 |-|-|
-| Accepting a suspect sets aside just the affected cards that count for it, and no unaffected card. | findings.stet |
-| A suspect can be accepted just when its gap among the remaining cards is above zero, and it then has no affected cards left. | findings.stet |
+| **A card that counts for a finding has no part in any gap or label,** whether or not it was misused. The cards that are compared are just those that count for no finding, so a Reopen brings back those that no other finding took. | findings.stet |
+| A suspect can be accepted just when its gap among the remaining cards is above zero, and it then has no cards left. | findings.stet |
 | Reopening takes back that one finding, and keeps the others in order, even at the same merchant. Reopening what was just accepted leaves the findings as they were. | findings.stet, notebook.stet |
 | **Reopen and then Undo leaves the findings exactly as they were,** and both steps always finish. That Undo is refused just when the case's findings are no longer as the Reopen left them, and then it changes nothing. | notebook.stet |
 | Accept, Reopen and Undo never change another case's findings. | notebook.stet |
@@ -153,7 +153,7 @@ the desk changes the address (package.stet). What those two put there is only te
 - The answer's other headlines, and the order of tiles within a day.
 - The made-up cases, and that no two of a case's cards share a number. Following the Strong leads
   finds just the planted merchants in the four large written cases and in twenty random ones. In one
-  trial of all 9,994 random cases, it blamed an innocent merchant in 7 and missed a leak in 94.
+  trial of all 9,994 random cases, it blamed an innocent merchant in 6 and missed a leak in 44.
 
 ## Choices that the brief left open
 
@@ -169,10 +169,11 @@ the desk changes the address (package.stet). What those two put there is only te
   accepted under a terminal filter explains only the cards that were used on that type.
 - A misused card stays in its group's total until a finding explains it. That can hide a leak that
   began after many cards had been misused. No made-up case has one so late, but her file may.
-- Unaffected cards are never set aside. Following the Strong leads then misses a leak in 94 of the
-  9,994 random cases, against 44 in a trial that set them aside.
 - The unaffected cards that an accepted suspect took are called at risk. The findings' at-risk
-  counts on the page can add up to more than the download's at-risk rows.
+  counts on the page can add up to more than the download's at-risk rows. Above the list, the page
+  says how many are set aside, counting each once, and how many unaffected cards that leaves.
+- Findings that an earlier version saved may leave misused cards but no unaffected one. They're kept,
+  no dossier opens, and the empty list says why.
 - A misused card that two findings explain is credited to the earlier.
 - The download needs a finding. Its last column, "Also at", names a card's later findings as the page
   does, joined by "; ". A misused card that no finding explains has only its number and status.

@@ -62,6 +62,7 @@ pub live has_lost_findings = notebook.is_unreadable or @accepted.size < @saved.s
 pub live found = findings.findings(@case.cards, @accepted)
 pub live remaining = findings.remaining(@case.cards, @accepted)
 pub live unexplained_count = @remaining.count(card => card.is_affected())
+pub live not_at_risk_count = @remaining.size - @unexplained_count
 pub live leads = ranking.rank(@remaining, @merchants, @filter)
 
 // The list as it would be without the latest finding, to show what that has changed.
@@ -76,11 +77,12 @@ live earlier_leads = if @accepted.is_empty() {
 }
 
 // The shop that's open is the one that she picked, if the filter allows it, or else the top one.
-// Another tab may have explained every card, and then there's nothing to compare.
+// The findings may have taken all of a group, and then there's nothing to compare.
 live allowed_pick = if @pick is some(pick)
     and @merchants.get(pick.shop) is some(merchant)
     and @filter.allows(merchant)
-    and @unexplained_count > 0 {
+    and @unexplained_count > 0
+    and @not_at_risk_count > 0 {
   some(pick)
 } else {
   none

@@ -21,7 +21,7 @@ test "accepting a suspect drops its neighbor, and reveals the second source" {
   tab.click("Accept and set aside 4 cards")
   expect findings_shown(tab) == gull_point
   expect tab.is_visible("2 are still unexplained.")
-  expect rows(tab) == ["Boathouse Grill | Nov 16 – Nov 29 | 100.0% | 8.3% | +91.7"]
+  expect rows(tab) == ["Boathouse Grill | Nov 16 – Nov 29 | 100.0% | 10.0% | +90.0"]
   expect tab.texts(css(".move")) == ["▲2"]
 
   wait(1s)
@@ -38,7 +38,7 @@ test "what's accepted is the window and the terminal that were showing" {
   tab.click("All types")
   expect findings_shown(tab)
     == ["Gull Point Fuel", "Oct 19 – Oct 25 · Fuel pump only", "2 set aside", "1 more at risk"]
-  expect rows(tab)[0] == "Gull Point Fuel | Oct 26 – Nov 1 | 50.0% | 8.3% | +41.7"
+  expect rows(tab)[0] == "Gull Point Fuel | Oct 26 – Nov 1 | 50.0% | 9.1% | +40.9"
 }
 
 test "a window with no gap can't be accepted" {
@@ -427,5 +427,5 @@ test "cards that were set aside are gone from the dossier, its evidence and the 
   expect dossier(tab)[1..4] == ["Fuel · Harbor · Oct 26 – Nov 1", "33.3%", "1 of 3 affected"]
   expect tab.texts(css(".audit strong")) == ["1 card"]
   expect tab.texts(css(".evidence tbody td:first-child")) == ["•• 1004"]
-  expect tab.is_visible("Gull Point Fuel: 33.3% of affected, 8.3% of unaffected")
+  expect tab.is_visible("Gull Point Fuel: 33.3% of affected, 9.1% of unaffected")
 }

@@ -16,6 +16,10 @@ pub fn explains(suspect: Suspect, card: Card) -> Bool {
   card.is_affected() and card.points_to(suspect)
 }
 
+spec fn is_at_risk(suspect: Suspect, card: Card) -> Bool {
+  not card.is_affected() and card.points_to(suspect)
+}
+
 // Returns the position of the accepted suspect that set the card aside, which is the first to
 // explain it. So no card is credited to two.
 pub fn explained_by(accepted: [Suspect], card: Card) -> Int? {
@@ -30,14 +34,17 @@ pub fn explained_by(accepted: [Suspect], card: Card) -> Int? {
   accepted.find_where(suspect => explains(suspect, card))
 }
 
-// Returns the cards that are still compared.
+// Returns the cards that are still compared. A finding's at-risk cards leave with its misused ones,
+// or every shop that they didn't use would seem to have too many of the misused cards.
 pub fn remaining(cards: [Card], accepted: [Suspect]) -> List<Card> {
-  claim result == cards.filter(card => not accepted.any(suspect => explains(suspect, card)))
+  // The misused cards that stay are the unexplained ones, and the others are those not at risk.
+  claim result == cards.filter(card => if card.is_affected() {
+    not accepted.any(suspect => explains(suspect, card))
+  } else {
+    not accepted.any(suspect => is_at_risk(suspect, card))
+  })
 
-  // The comparison group is never touched.
-  claim result.count(card => not card.is_affected()) == cards.count(card => not card.is_affected())
-
-  cards.filter(card => explained_by(accepted, card) is none)
+  cards.filter(card => not accepted.any(suspect => card.points_to(suspect)))
 }
 
 // A card that counts for a finding has no part in any gap or label, whether or not it was misused.
@@ -58,12 +65,12 @@ pub proof fn a_findings_card_has_no_part(
   }
 }
 
-// Once it's accepted, a suspect has no affected cards left, so it can't be ranked or accepted
-// again.
+// Once it's accepted, a suspect has no cards left, so it can't be ranked or accepted again.
 pub proof fn an_accepted_suspect_is_spent(cards: [Card], accepted: [Suspect], suspect: Suspect) {
   require accepted.has(suspect)
 
   claim tally(remaining(cards, accepted), suspect).affected.visitors == 0
+  claim tally(remaining(cards, accepted), suspect).unaffected.visitors == 0
 }
 
 // Adds the suspect, unless the remaining cards give no reason to.
@@ -129,10 +136,7 @@ pub fn findings(cards: [Card], accepted: [Suspect]) -> List<Finding> {
 
   // An unaffected card is at risk under every finding that took it, whatever the others took.
   claim every at, finding in result {
-    finding.exposed
-      == cards
-        .filter(card => not card.is_affected() and card.points_to(accepted[at]))
-        .map(card => card.number)
+    finding.exposed == cards.filter(card => is_at_risk(accepted[at], card)).map(card => card.number)
   }
 
   var explained = List.filled(accepted.size, List<Text>())

@@ -14,8 +14,8 @@ fn six_cards() -> List<Card> {
   ]
 }
 
-test "only the affected cards that were there before their fraud are set aside" {
-  expect remaining(six_cards(), [bakery]).map(card => card.number) == ["3", "4", "5", "6"]
+test "only the cards that were there before any fraud on them are set aside" {
+  expect remaining(six_cards(), [bakery]).map(card => card.number) == ["3", "4", "6"]
 }
 
 test "a card that two suspects explain goes to the earlier, and to the other if that's reopened" {

@@ -1,7 +1,12 @@
 // What's compared once a finding has taken its cards.
-import test_tabs { css }
-import ./bank { buy, file_of, towns_rows }
-import ./reading { accept, download_rows, figures, findings_shown, merchants, open_bank, rows }
+import codec
+import sha256
+import test_tabs { css, wait }
+import ./bank { buy, file_of, misuse, towns_rows }
+import ./reading {
+  accept, dossier, download_rows, figures, findings_shown, merchants, open_bank,
+  open_eighteen_cards, open_with_suds_and_gull_point, rows,
+}
 
 with test_tabs
 
@@ -42,4 +47,44 @@ test "a real second source still rises, and a card stays out while any finding h
   tab.click("Reopen East Mart, Feb 3 – Feb 9")
   expect merchants(tab) == ["East Mart"]
   expect figures(tab) == ["130 of 140 affected", "830 of 1,750 unaffected", "+45.4", "Strong"]
+}
+
+test "the page says why the unaffected total fell, and counts a card that two findings took once" {
+  notes = css(".set-aside, .totals")
+  tab = open_eighteen_cards()
+  expect tab.count(notes) == 0
+  accept(tab)
+  expect figures(tab) == ["2 of 2 affected", "1 of 10 unaffected", "+90.0", "Chance"]
+  said: List<Text> = [
+    "2 cards at risk are set aside too, which leaves 10 of the 12 unaffected cards to compare.",
+    "These totals leave out your findings’ cards, both misused and at risk.",
+  ]
+  expect tab.texts(notes) == said
+  tab.click("Undo")
+  expect tab.count(notes) == 0 and open_with_suds_and_gull_point().texts(notes) == said
+}
+
+// An earlier version of the page let her accept both towns' shops.
+test "saved findings that leave no unaffected card are kept, and the empty list says why" {
+  file = file_of(towns_rows() + misuse("X", 0, 4) + buy("X", 0, 4, "Cafe", "2025-02-18"))
+  tab = open_bank(contents: file)
+  tab.click(css(".merchant", text: "Cafe"))
+  week = `"window":{"first":6,"last":6}`
+  both = `[{"shop":1,` + week + `},{"shop":3,` + week + "}]"
+  digest = codec.hex(sha256.sha256(file))
+  tab.store(:unsent, "findings", `{"accepted_in_files":{"` + digest + `":` + both + "}}")
+  wait(1s)
+  expect findings_shown(tab) == [
+    "East Mart", "Feb 3 – Feb 9", "130 set aside", "870 more at risk",
+    "West Mart", "Feb 3 – Feb 9", "30 set aside", "970 more at risk",
+  ]
+  expect tab.is_visible("5 are still unexplained.") and download_rows(tab).size == 2005
+  tab.click(each("All types", "Counter"))
+  expect rows(tab).is_empty()
+    and dossier(tab).is_empty()
+    and not tab.is_visible("Clear the filters")
+  expect tab.has_text(css(".leads .empty"), "so none is left to compare with.")
+
+  tab.click("Reopen West Mart, Feb 3 – Feb 9")
+  expect rows(tab) == ["Cafe | Feb 17 – Feb 23 | 14.3% | 0.0% | +14.3"]
 }

@@ -17,6 +17,7 @@ hgroup { flex: 1 1 11rem; }
 .sum strong { display: block; color: var(--group, inherit); font-size: clamp(1.25rem, 5vw, 1.7rem); line-height: 1.15; }
 .sum small { display: block; color: var(--muted-foreground); font-size: 0.8rem; }
 .sign { color: var(--muted-foreground); font-size: 1.4rem; }
+.totals { color: var(--muted-foreground); font-size: 0.8rem; }
 .advice { font-size: 0.88rem; }
 
 /* Under the list, scrolling to the heading has to bring the figures into view too. */

@@ -34,6 +34,9 @@ pub view Dossier(lead: Lead, score: Score) {
       <span class="sign">{words.equals_sign(tally)}</span>
       <p><strong>{words.gap(tally)}</strong> <small>"point gap"</small></p>
     </div>
+    if not desk.accepted.is_empty() {
+      <p class="totals">"These totals leave out your findings’ cards, both misused and at risk."</p>
+    }
     <p class="advice">
       if tally.gap() > 0 {
         <StrengthBadge tally={tally}/> " {desk.strength(tally).meaning}"

@@ -30,9 +30,10 @@ pub view Help(on.close) {
     </p>
     <p>
       "A finding names a merchant and its weeks. Unaffected cards that were used there in the same "
-      "weeks are " <strong>"at risk"</strong> ", since their details may have leaked too. In the "
-      "list, an arrow shows how far the latest finding moved a merchant, and “new” means that it "
-      "wasn’t listed before."
+      "weeks are " <strong>"at risk"</strong> ", since their details may have leaked too. They’re "
+      "set aside as well, so the unaffected total falls. Otherwise a shop with other customers "
+      "would look guilty. In the list, an arrow shows how far the latest finding moved a merchant, "
+      "and “new” means that it wasn’t listed before."
     </p>
     <p>
       "Some merchant always comes first, even if nothing leaked. Stop when those that are left are "

@@ -2,6 +2,8 @@
 .leads :global(td) { padding-block: 0.4rem; }
 .leads :global(:is(td, th):not(:first-child, :last-child)) { padding-inline: 0.6rem; }
 
+.set-aside { font-size: 0.85rem; color: var(--muted-foreground); }
+
 small { display: block; color: var(--muted-foreground); }
 .rank { color: var(--muted-foreground); }
 .move { font-size: 0.72rem; white-space: nowrap; }

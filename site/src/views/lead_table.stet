@@ -65,6 +65,7 @@ pub view LeadTable() {
       </hgroup>
       <data_table.Search table={@table} label="Find a merchant" class="search"/>
     </header>
+    <SetAside/>
     // The table's own message would offer to clear filters that it knows nothing about.
     if @table.total == 0 {
       <NoLeads/>
@@ -84,10 +85,26 @@ pub view LeadTable() {
   </section>
 }
 
+view SetAside() {
+  at_risk = desk.unaffected_count - desk.not_at_risk_count
+
+  if at_risk > 0 {
+    <p class="set-aside">
+      "{at_risk.with_noun("card at risk is", "cards at risk are")} set aside too, which leaves "
+      "{desk.not_at_risk_count.with_commas()} of the {desk.unaffected_count.with_noun("unaffected card", "unaffected cards")} to compare."
+    </p>
+  }
+}
+
 view NoLeads() {
   <div class="empty">
     if desk.unexplained_count == 0 {
       <p>"Every misused card has been explained."</p>
+    } else if desk.not_at_risk_count == 0 {
+      <p>
+        "Every unaffected card is at risk under a finding, so none is left to compare with. "
+        "Reopen a finding to bring its cards back."
+      </p>
     } else {
       if desk.leads.is_empty() {
         <p>"The purchases that count give no reason to suspect any merchant here."</p>

@@ -54,7 +54,7 @@ test "the rumor's giant is only chance, and a kiosk's leak sharpens under its fi
 
 test "one Possible lead, even below a Chance one, keeps the list from being called luck" {
   quiet = "Nothing in this list stands out from luck."
-  tab = open_tab("/?case=101")
+  tab = open_tab("/?case=107")
   tab.click("Counter")
   accept(tab)
   tab.click("All types")
