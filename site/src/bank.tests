@@ -77,3 +77,18 @@ pub fn towns_rows() -> List<Text> {
     + misuse("E", 0, 129)
     + misuse("W", 0, 29)
 }
+
+pub fn pay_bills(first: Int, last: Int) -> List<Text> {
+  rows_for("U", first, last, "2025-03-20,Water Co,Online,Web,10,No")
+}
+
+// A few misused cards are alone at Mart in one week, and the next week is busy.
+pub fn mart(early_cards: Int) -> Text {
+  file_of(
+    misuse("M", 0, 99)
+      + pay_bills(0, 999)
+      + buy("M", 0, early_cards - 1, "Mart", "2025-02-04")
+      + buy("M", early_cards, 50, "Mart", "2025-02-11")
+      + buy("U", 0, 399, "Mart", "2025-02-11")
+  )
+}
