@@ -8,7 +8,7 @@ their **gap**: the share of affected cards that were used there, less the share 
 2. Open a suspect to see its weeks, try another window, or read the cards behind its count.
 3. Accept it. The cards that it explains or puts at risk are set aside, its innocent neighbors fall,
    and any second source rises. Reopen the finding to bring them back. Either step can be undone.
-4. When only chance is left, reveal the answer, or download the misused and at-risk cards.
+4. When every window is Chance, reveal the answer, or download the misused and at-risk cards.
 
 There are five written cases, one of them small enough to check by hand, and thousands of random
 ones. "Open purchases" makes a case of a file from her own bank. The address names the case, and
@@ -84,7 +84,9 @@ on it. "Affected" and "misused" mean the same.
 | Every merchant that fits the filter and has a gap above zero in any window of one to four weeks is listed once, with the right counts, in a window with its widest gap. The widest comes first, and ties are broken as described below. | ranking.stet, quarter.stet |
 | A window that she chooses has the right counts too. So has the plot, which has every merchant that fits the filter. | ranking.stet |
 | The purchases behind a count are split exactly into too late, repeats and counted, and leave out other terminals. In a card's statement, the right purchases are marked as counted, repeats or too late. | audit.stet |
-| The labels Strong, Possible and Chance change at the limits given below. A label judges one window, so a merchant that's listed as Chance may be Strong in another. Working out the probability is only tested. | chance.stet |
+| The labels Strong, Possible and Chance change at the limits given below. Working out the probability is only tested. | chance.stet |
+| A row's label judges its own window. It names another just when one has a better label. That's the window with the best label, then the widest gap, with ties broken as for the row. | advice.stet, ranking.stet, quarter.stet |
+| **"Nothing in this list stands out from luck"** is said only when every window of every listed merchant is Chance. | advice.stet |
 
 | Findings | Where |
 |-|-|
@@ -133,6 +135,8 @@ the desk changes the address (package.stet). What those two put there is only te
 - That the controls do what they say. Ten random sessions of forty steps filter, pick, accept, undo,
   reopen and reload, and the page and its download are compared with that model after each step. In
   four more, another tab accepts suspects too, and eight short ones undo a Reopen.
+- The labels and advice that the page shows. Sixteen drawn cases are compared with a plain model,
+  under five filters, before and after an acceptance.
 - Reading her file, each reason to refuse one, and that a refusal changes nothing. Files drawn at
   random, with times on all, some or none of their rows, are opened and ranked, and compared with a
   plain model. "Download purchases" is read back.
@@ -211,11 +215,11 @@ the desk changes the address (package.stet). What those two put there is only te
 
 ## The code
 
-Everything is in site/src, with each file's tests beside it. The plain models are in model.tests
-and file_model.tests, and the random sessions are in session.tests.
+Everything is in site/src, with each file's tests beside it. The plain models are in model.tests,
+file_model.tests and drawn_advice.tests, and the random sessions are in session.tests.
 
 - **The rules** have no vars or views: quarter, setting, cards, tally, ranking, findings, audit,
-  chance, wave, verdict and report.
+  chance, advice, wave, verdict and report.
 - **A case** comes from cases. A made-up one is from town, simulation and practice, and hers is from
   purchase_file and intake.
 - **The state** is in desk, and what's saved is in notebook. **The views** are in views/.

@@ -1,6 +1,7 @@
 // What's on the analyst's desk: the case, her filter, and all that follows from them.
 import router
 import widgets/toasts
+import ./advice
 import ./cards { Suspect }
 import ./cases { Case, CaseNumber }
 import ./chance { Strength }
@@ -64,6 +65,7 @@ pub live remaining = findings.remaining(@case.cards, @accepted)
 pub live unexplained_count = @remaining.count(card => card.is_affected())
 pub live not_at_risk_count = @remaining.size - @unexplained_count
 pub live leads = ranking.rank(@remaining, @merchants, @filter)
+pub live is_only_luck = advice.is_only_luck(@leads, @merchants.size)
 
 // The list as it would be without the latest finding, to show what that has changed.
 live earlier_leads = if @accepted.is_empty() {
@@ -126,6 +128,8 @@ pub fn look_at(shop: ShopIndex, window: DateWindow? = none) { @pick = Pick { sho
 pub fn label(shop: ShopIndex) -> Text { @merchants[shop].label }
 
 pub fn strength(tally: Tally) -> Strength { chance.strength(tally, @merchants.size) }
+
+pub fn stronger_window(lead: Lead) -> Score? { advice.stronger_window(lead, @merchants.size) }
 
 pub fn earlier_rank(shop: ShopIndex) -> Int? {
   (try @earlier_leads.find_where(lead => lead.best.suspect.shop == shop)) + 1

@@ -1,7 +1,7 @@
 // When the page tells her to stop, and what it shows her first.
-import test_tabs { css }
-import ./bank { mart }
-import ./reading { dossier, figures, open_bank, rows }
+import test_tabs { css, wait }
+import ./bank { buy, file_of, mart, misuse, pay_bills }
+import ./reading { dossier, figures, open_bank, open_eighteen_cards, rows }
 
 with test_tabs
 
@@ -19,4 +19,39 @@ test "a row that's listed as Chance names its better window, which one click ope
   expect dossier(tab)[..2] == ["Mart", "East · Feb 3 – Feb 9"]
   expect figures(tab)
     == ["{early_cards} of 100 affected", "0 of 1,000 unaffected", "+{early_cards}.0", label]
+}
+
+test "the best label is named before the widest gap, and then the shortest and earliest window" {
+  // These are Strong, Strong in two weeks that tie, Possible and Chance.
+  narrow = buy("M", 0, 5, "Mart", "2024-12-24")
+  wide = buy("M", 0, 9, "Mart", "2025-01-07") + buy("M", 0, 9, "Mart", "2025-01-14")
+  wider = buy("M", 30, 54, "Mart", "2025-02-11") + buy("U", 0, 99, "Mart", "2025-02-11")
+  widest = buy("M", 0, 65, "Mart", "2025-03-11") + buy("U", 0, 499, "Mart", "2025-03-11")
+  tab = open_bank(
+    contents: file_of(misuse("M", 0, 99) + pay_bills(0, 999) + narrow + wide + wider + widest)
+  )
+  expect rows(tab) == ["Mart | Mar 10 – Mar 16 | 66.0% | 50.0% | +16.0"]
+  expect tab.texts(css(".leads .strength, .stronger")) == ["Jan 6 – Jan 12 is Strong", "Chance"]
+}
+
+// This runs in Chromium, where the merchant's link would take the click if it lay on top.
+test "the better window can be clicked, and fits, from a phone to a wide screen" {
+  tab = open_bank(contents: mart(3))
+  tab.resize(each(360, 1100), 800)
+  expect not tab.overflows_horizontally(css("html"))
+  expect tab.bounding_box(css(".leads table")).width
+    <= tab.bounding_box(css(".leads > header")).width + 20.0
+  tab.click(css(".stronger"))
+  wait(1s)
+  expect dossier(tab)[1] == "East · Feb 3 – Feb 9"
+  expect 0.0 < tab.bounding_box(css(".sum")).y < 800.0
+}
+
+test "the help says to stop only when every window is Chance" {
+  tab = open_eighteen_cards()
+  tab.click("How it works")
+  expect tab.has_text(
+    css(".help"),
+    "Stop only when every window of every listed merchant is Chance.",
+  )
 }

@@ -36,8 +36,13 @@ pub view Help(on.close) {
       "and “new” means that it wasn’t listed before."
     </p>
     <p>
-      "Some merchant always comes first, even if nothing leaked. Stop when those that are left are "
-      "marked Chance. A strong gap is a reason to investigate, and isn’t proof."
+      "A row’s label is for the weeks that it shows. If another of that merchant’s windows has a "
+      "better label, the row names it too, and a click opens it."
+    </p>
+    <p>
+      "Some merchant always comes first, even if nothing leaked. Stop only when every window of "
+      "every listed merchant is Chance. The list then says that nothing stands out from luck. A "
+      "strong gap is a reason to investigate, and isn’t proof."
     </p>
     <h3>"Opening your own purchases"</h3>
     <p>

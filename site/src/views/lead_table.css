@@ -14,6 +14,9 @@ small { display: block; color: var(--muted-foreground); }
 .gap { display: block; font-size: 1.05rem; line-height: 1.2; }
 .strength { font-size: 0.75rem; }
 
+/* The merchant's link covers the whole row, so this has to lie above it. */
+.stronger { position: relative; z-index: 1; width: auto; font-size: 0.75rem; text-decoration: underline; cursor: pointer; }
+
 .strip { display: flex; gap: 2px; margin-block: 0.15rem 0.3rem; }
 
 .strip i {

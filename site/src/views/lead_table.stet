@@ -2,6 +2,7 @@
 import fields
 import extra/data_table
 import ../desk
+import ../quarter { DateWindow }
 import ../ranking { Filter, Lead }
 import ../setting { ShopIndex }
 import ../tally { Share, Tally }
@@ -70,7 +71,7 @@ pub view LeadTable() {
     if @table.total == 0 {
       <NoLeads/>
     } else {
-      if desk.leads.all(lead => desk.strength(lead.best.tally) == :chance) {
+      if desk.is_only_luck {
         <p class="alert">"Nothing in this list stands out from luck."</p>
       }
       <data_table.Table table={@table} label="Ranked suspects" cards={false}>
@@ -139,6 +140,7 @@ view Cell(rank: Int, lead: Lead, field: Str) {
     "weeks" => {
       <span class="weeks">{desk.calendar.label(suspect.window)}</span>
       <WeekStrip lead={lead}/>
+      <StrongerWindow lead={lead}/>
     }
     "shares" => {
       <ShareBar share={tally.affected} group="affected"/>
@@ -161,9 +163,23 @@ view Movement(rank: Int, earlier: Int?) {
   }
 }
 
+view StrongerWindow(lead: Lead) {
+  score = desk.stronger_window(lead) else return
+  (suspect, strength) = (score.suspect, desk.strength(score.tally))
+
+  <button
+    class="plain badge stronger"
+    class.danger={strength == :strong}
+    class.warning={strength == :possible}
+    on.click={open_dossier(suspect.shop, window: suspect.window)}
+  >
+    "{desk.calendar.label(suspect.window)} is {strength.label}"
+  </button>
+}
+
 // The dossier may be out of sight, as it is on a phone, where it's under the list.
-fn open_dossier(shop: ShopIndex) {
-  desk.look_at(shop)
+fn open_dossier(shop: ShopIndex, window: DateWindow? = none) {
+  desk.look_at(shop, window: window)
   Window.scroll_into_view("dossier-top")
 }
 
