@@ -1,11 +1,12 @@
 // When the page tells her to stop, and what it shows her first.
-import test_tabs { css, wait }
+import test_tabs { css, open_tab, wait }
 import ./bank { buy, file_of, mart, misuse, pay_bills }
-import ./reading { dossier, figures, open_bank, open_eighteen_cards, rows }
+import ./reading { accept, dossier, figures, open_bank, open_eighteen_cards, rows }
 
 with test_tabs
 
 const only_luck = "Nothing in this list stands out from luck."
+const strong_outside = "Nothing here is Strong, but something is Strong outside the filter."
 
 test "a row that's listed as Chance names its better window, which one click opens" {
   (early_cards, label) = each((10, "Strong"), (3, "Possible"))
@@ -54,4 +55,21 @@ test "the help says to stop only when every window is Chance" {
     css(".help"),
     "Stop only when every window of every listed merchant is Chance.",
   )
+}
+
+test "when a filter hides the second source, she's told so, and can clear it" {
+  tab = open_tab("/")
+  tab.click("Fuel pump")
+  expect dossier(tab)[..2] == ["Gull Point Fuel", "Fuel · Harbor · Oct 19 – Nov 8 · Fuel pump only"]
+  expect not tab.is_visible(strong_outside)
+  accept(tab)
+  expect tab.texts(css(`.filters [aria-pressed="true"]`)) == ["All regions", "Fuel pump"]
+  expect tab.is_visible(strong_outside) and not tab.is_visible(only_luck)
+
+  tab.click("Clear the filters")
+  expect rows(tab)[0] == "Boathouse Grill | Nov 16 – Nov 29 | 55.9% | 6.1% | +49.8"
+  expect figures(tab) == ["19 of 34 affected", "64 of 1,048 unaffected", "+49.8", "Strong"]
+  accept(tab)
+  tab.click("Fuel pump")
+  expect not tab.is_visible(strong_outside) and not tab.is_visible("Clear the filters")
 }
