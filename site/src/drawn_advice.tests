@@ -104,7 +104,17 @@ fn compare(tab: BrowserTab, cards: [Card], region: Region?, terminal: Terminal?)
     due.push("{label(best)} behind {label(row)}")
   }
 
-  is_only_luck = not listed.is_empty() and labels.all(it => it == "Chance")
+  is_hidden = not labels.has("Strong")
+    and shops.any(shop => label(best_labeled(cards, shop, none)) == "Strong")
+  expect tab.is_visible("Nothing here is Strong, but something is Strong outside the filter.")
+    == is_hidden
+  expect tab.count("Clear the filters")
+    == Int(is_hidden or (listed.is_empty() and (region, terminal) != (none, none)))
+  if is_hidden {
+    due.push(if listed.is_empty() { "hidden by an empty list" } else { "hidden" })
+  }
+
+  is_only_luck = not is_hidden and not listed.is_empty() and labels.all(it => it == "Chance")
   expect tab.is_visible("Nothing in this list stands out from luck.") == is_only_luck
   if is_only_luck { due.push("only luck") }
   due
@@ -134,6 +144,12 @@ test "the page gives the model's labels and advice, under each filter and after 
     tab.close()
   }
 
-  expect due.keys().sorted()
-    == ["Possible behind Chance", "Strong behind Chance", "Strong behind Possible", "only luck"]
+  expect due.keys().sorted() == [
+    "Possible behind Chance",
+    "Strong behind Chance",
+    "Strong behind Possible",
+    "hidden",
+    "hidden by an empty list",
+    "only luck",
+  ]
 }
