@@ -8,7 +8,8 @@ their **gap**: the share of affected cards that were used there, less the share 
 2. Open a suspect to see its weeks, try another window, or read the cards behind its count.
 3. Accept it. The cards that it explains or puts at risk are set aside, its innocent neighbors fall,
    and any second source rises. Reopen the finding to bring them back. Either step can be undone.
-4. When every window is Chance, reveal the answer, or download the misused and at-risk cards.
+4. Clear the filters, and try each terminal type. When every window is Chance, reveal the answer, or
+   download the misused and at-risk cards.
 
 There are five written cases, one of them small enough to check by hand, and thousands of random
 ones. "Open purchases" makes a case of a file from her own bank. The address names the case, and
@@ -86,7 +87,8 @@ on it. "Affected" and "misused" mean the same.
 | The purchases behind a count are split exactly into too late, repeats and counted, and leave out other terminals. In a card's statement, the right purchases are marked as counted, repeats or too late. | audit.stet |
 | The labels Strong, Possible and Chance change at the limits given below. Working out the probability is only tested. | chance.stet |
 | A row's label judges its own window. It names another just when one has a better label. That's the window with the best label, then the widest gap, with ties broken as for the row. | advice.stet, ranking.stet, quarter.stet |
-| **"Nothing in this list stands out from luck"** is said only when every window of every listed merchant is Chance. | advice.stet |
+| **"Nothing in this list stands out from luck"** is said only when every window of every listed merchant is Chance, and the filter hides nothing Strong. | advice.stet |
+| **She's told that something is Strong outside the filter** just when no listed merchant is Strong in any window, and with no filter some listed merchant is. That goes for an empty list too. | advice.stet |
 
 | Findings | Where |
 |-|-|
@@ -171,6 +173,9 @@ the desk changes the address (package.stet). What those two put there is only te
 - A purchase in the same minute as the first fraud doesn't count, and nor does the fraud itself.
 - A region narrows the merchants, and a terminal type narrows the purchases. A suspect that's
   accepted under a terminal filter explains only the cards that were used on that type.
+- The notice that something is Strong outside the filter takes the place of "Nothing in this list
+  stands out from luck". A search by name changes neither. Nothing tells her of a leak that's Strong
+  only under another terminal filter, so the help says to try each.
 - A misused card stays in its group's total until a finding explains it. That can hide a leak that
   began after many cards had been misused. No made-up case has one so late, but her file may.
 - The unaffected cards that an accepted suspect took are called at risk. The findings' at-risk

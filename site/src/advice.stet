@@ -38,27 +38,60 @@ pub fn stronger_window(lead: Lead, merchant_count: Size) -> Score? {
   if is_stronger { best } else { none }
 }
 
-pub fn is_only_luck(leads: [Lead], merchant_count: Size) -> Bool {
-  leads.all(lead => lead.scores.all(score => strength(score.tally, merchant_count) == :chance))
+pub type Advice = read_on | strong_outside_the_filter | only_luck
+
+// Whether a merchant that's listed under the filter has this label in any window.
+spec fn lists(label: Strength, cards: [Card], merchants: [Merchant], filter: Filter) -> Bool {
+  any lead in rank(cards, merchants, filter) { earns(label, lead, cards, merchants.size) }
 }
 
-// She's never told to stop while a listed merchant has a Strong or Possible window.
-pub proof fn nothing_is_passed_over(cards: [Card], merchants: [Merchant], filter: Filter) {
-  spec leads = rank(cards, merchants, filter)
-  claim is_only_luck(leads, merchants.size) == every lead in leads {
-    every window: DateWindow {
-      strength(tally(cards, Suspect { ..lead.best.suspect, window }), merchants.size) == :chance
-    }
+spec fn earns(label: Strength, lead: Lead, cards: [Card], merchant_count: Size) -> Bool {
+  any window: DateWindow {
+    strength(tally(cards, Suspect { ..lead.best.suspect, window }), merchant_count) == label
+  }
+}
+
+pub data Listing { leads: List<Lead>, advice: Advice }
+
+pub fn rank_and_advise(cards: [Card], merchants: [Merchant], filter: Filter) -> Listing {
+  spec has_strong = lists(:strong, cards, merchants, filter)
+  spec has_possible = lists(:possible, cards, merchants, filter)
+  spec has_strong_unfiltered = lists(:strong, cards, merchants, Filter {})
+  claim result.leads == rank(cards, merchants, filter)
+  claim (result.advice == :strong_outside_the_filter) == (not has_strong and has_strong_unfiltered)
+
+  // She's never told to stop while a listed merchant has a Strong or Possible window, or while the
+  // filter hides a Strong one.
+  claim (result.advice == :only_luck) == not (has_strong or has_possible or has_strong_unfiltered)
+
+  proof finds_every_label(cards, merchants, filter, :strong)
+  proof finds_every_label(cards, merchants, filter, :possible)
+  proof finds_every_label(cards, merchants, Filter {}, :strong)
+  leads = rank(cards, merchants, filter)
+  advice: Advice = if has_label(leads, :strong, merchants.size) {
+    :read_on
+  } else if filter != (Filter {}) and has_label(rank(cards, merchants, Filter {}), :strong, merchants.size) {
+    :strong_outside_the_filter
+  } else if has_label(leads, :possible, merchants.size) {
+    :read_on
+  } else {
+    :only_luck
   }
 
+  Listing { leads, advice }
+}
+
+fn has_label(leads: [Lead], label: Strength, merchant_count: Size) -> Bool {
+  leads.any(lead => lead.scores.any(score => strength(score.tally, merchant_count) == label))
+}
+
+proof fn finds_every_label(cards: [Card], merchants: [Merchant], filter: Filter, label: Strength) {
+  spec leads = rank(cards, merchants, filter)
+  claim has_label(leads, label, merchants.size) == lists(label, cards, merchants, filter)
+
   prove every lead in leads {
-    lead.scores.all(score => strength(score.tally, merchants.size) == :chance)
-      == every window: DateWindow {
-        strength(tally(cards, Suspect { ..lead.best.suspect, window }), merchants.size) == :chance
-      }
-  } by {
-    has_every_window(lead, cards)
-  }
+    lead.scores.any(score => strength(score.tally, merchants.size) == label) == earns(label, lead, cards, merchants.size)
+  } by { has_every_window(lead, cards) }
 }
 
 proof fn has_every_window(lead: Lead, cards: [Card]) {

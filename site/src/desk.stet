@@ -64,8 +64,10 @@ pub live found = findings.findings(@case.cards, @accepted)
 pub live remaining = findings.remaining(@case.cards, @accepted)
 pub live unexplained_count = @remaining.count(card => card.is_affected())
 pub live not_at_risk_count = @remaining.size - @unexplained_count
-pub live leads = ranking.rank(@remaining, @merchants, @filter)
-pub live is_only_luck = advice.is_only_luck(@leads, @merchants.size)
+
+live listing = advice.rank_and_advise(@remaining, @merchants, @filter)
+pub live leads = @listing.leads
+pub live advised = @listing.advice
 
 // The list as it would be without the latest finding, to show what that has changed.
 live earlier_leads = if @accepted.is_empty() {

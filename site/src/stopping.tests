@@ -48,12 +48,16 @@ test "the better window can be clicked, and fits, from a phone to a wide screen"
   expect 0.0 < tab.bounding_box(css(".sum")).y < 800.0
 }
 
-test "the help says to stop only when every window is Chance" {
+test "the help says to stop only when every window is Chance, and to try the filters first" {
   tab = open_eighteen_cards()
   tab.click("How it works")
   expect tab.has_text(
     css(".help"),
     "Stop only when every window of every listed merchant is Chance.",
+  )
+  expect tab.has_text(
+    css(".help"),
+    "Before you stop, clear the filters, and then try each terminal type",
   )
 }
 

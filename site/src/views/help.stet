@@ -41,8 +41,9 @@ pub view Help(on.close) {
     </p>
     <p>
       "Some merchant always comes first, even if nothing leaked. Stop only when every window of "
-      "every listed merchant is Chance. The list then says that nothing stands out from luck. A "
-      "strong gap is a reason to investigate, and isn’t proof."
+      "every listed merchant is Chance. The list then says that nothing stands out from luck. "
+      "Before you stop, clear the filters, and then try each terminal type, since a busy shop can "
+      "hide a leak in just one. A strong gap is a reason to investigate, and isn’t proof."
     </p>
     <h3>"Opening your own purchases"</h3>
     <p>

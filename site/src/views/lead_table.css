@@ -2,6 +2,8 @@
 .leads :global(td) { padding-block: 0.4rem; }
 .leads :global(:is(td, th):not(:first-child, :last-child)) { padding-inline: 0.6rem; }
 
+.outside { display: flex; flex-wrap: wrap; align-items: center; justify-content: space-between; gap: 0.5rem 1rem; margin: 0; }
+.outside p { margin: 0; }
 .set-aside { font-size: 0.85rem; color: var(--muted-foreground); }
 
 small { display: block; color: var(--muted-foreground); }

@@ -67,11 +67,17 @@ pub view LeadTable() {
       <data_table.Search table={@table} label="Find a merchant" class="search"/>
     </header>
     <SetAside/>
+    if desk.advised == :strong_outside_the_filter {
+      <div class="alert warning outside">
+        <p>"Nothing here is Strong, but something is Strong outside the filter."</p>
+        <button class="small" on.click={desk.clear_filter()}>"Clear the filters"</button>
+      </div>
+    }
     // The table's own message would offer to clear filters that it knows nothing about.
     if @table.total == 0 {
       <NoLeads/>
     } else {
-      if desk.is_only_luck {
+      if desk.advised == :only_luck {
         <p class="alert">"Nothing in this list stands out from luck."</p>
       }
       <data_table.Table table={@table} label="Ranked suspects" cards={false}>
@@ -112,7 +118,7 @@ view NoLeads() {
       } else {
         <p>"No merchant on this list has that name."</p>
       }
-      if desk.filter != (Filter {}) {
+      if desk.filter != (Filter {}) and desk.advised != :strong_outside_the_filter {
         <button on.click={desk.clear_filter()}>"Clear the filters"</button>
       }
     }
