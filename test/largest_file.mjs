@@ -13,8 +13,8 @@ const seconds_for_a_click = 1.5
 const terminals = ["Counter", "Kiosk", "Fuel pump", "ATM", "Web"]
 
 // There are 200,000 rows at 500 merchants in 30 regions, and the first 2,000 cards are misused.
-// Twenty merchants each leak 100 of them, in the first week.
-function make_file(card_count, has_bare_dates) {
+// Twenty merchants each leak 100 of them, in the first week, unless there's to be no leak.
+function make_file(card_count, { has_bare_dates = false, has_leaks = true }) {
   let seed = 1
   const below = n => (seed = (seed * 48271) % 2147483647) % n
   const lines = ["Card,Time,Merchant,Region,Terminal,Amount,Fraud"]
@@ -26,7 +26,8 @@ function make_file(card_count, has_bare_dates) {
   }
 
   for (let card = 0; card < 2000; card++) {
-    add(card, below(7), card % 20, "No")
+    if (has_leaks) add(card, below(7), card % 20, "No")
+    else add(card, below(70), below(500), "No")
     add(card, 70 + below(21), 499, "Yes")
   }
 
@@ -96,9 +97,9 @@ function click(selector, text = "") {
   return timed(`${selector} ${text}`, seconds_for_a_click, () => evaluate(`${target}.click()`))
 }
 
-async function work(card_count, has_bare_dates = false) {
+async function work(card_count, options = {}) {
   const file = path.join(folder, `${card_count}.csv`)
-  fs.writeFileSync(file, make_file(card_count, has_bare_dates))
+  fs.writeFileSync(file, make_file(card_count, options))
   await evaluate(`window.showed_notice = false
     ;(function watch() {
       showed_notice = !!document.querySelector(".opening .spinner")
@@ -120,6 +121,7 @@ async function work(card_count, has_bare_dates = false) {
   await click(".statement button", "Close")
   await click(".leads .merchant")
   for (let i = 0; i < 5; i++) {
+    if (i === 3) await click(".filters button", "Kiosk")
     await click("#accept")
     await sleep(650)
   }
@@ -145,7 +147,11 @@ async function main() {
   for (const card_count of [2001, 20_000, 198_000]) await work(card_count)
 
   // Half of these rows have only a date.
-  await work(10_000, true)
+  await work(10_000, { has_bare_dates: true })
+
+  // With nothing Strong, every window has to be labeled, both under a filter and without it.
+  await work(5000, { has_leaks: false })
+  await wait_for("Nothing in this list stands out from luck.")
   const sent = requests.slice(earlier).filter(request => request !== "GET /favicon.ico")
   if (sent.length > 0) throw new Error(`The page sent ${sent}.`)
 }

@@ -30,11 +30,18 @@ pub fn strength(tally: Tally, merchant_count: Size) -> Strength {
 fn probability(tally: Tally) -> F64 {
   (affected, unaffected) = (tally.affected, tally.unaffected)
   visitors = affected.visitors + unaffected.visitors
-  all_ways = log_choose(affected.cards + unaffected.cards, visitors)
-  var total = 0.0
-  for hits in affected.visitors..=min(visitors, affected.cards) {
-    ways = log_choose(affected.cards, hits) + log_choose(unaffected.cards, visitors - hits)
-    total += (ways - all_ways).exp()
+  var log_term = log_choose(affected.cards, affected.visitors)
+    + log_choose(unaffected.cards, unaffected.visitors)
+    - log_choose(affected.cards + unaffected.cards, visitors)
+  var total = log_term.exp()
+
+  // A click may label 23,000 windows, so each term is worked out from the one before it.
+  for hits in affected.visitors..min(visitors, affected.cards) {
+    spared = visitors - hits
+    more_ways = F64(affected.cards - hits) / F64(hits + 1)
+    fewer_ways = F64(spared) / F64(unaffected.cards - spared + 1)
+    log_term += (more_ways * fewer_ways).ln()
+    total += log_term.exp()
   }
 
   total

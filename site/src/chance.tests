@@ -29,6 +29,16 @@ test "at full size, the labels change at 0.005 and at 0.2" {
   expect in_town(counts(65, 150, 291, 1050)) == :chance   // 0.20085
 }
 
+// The first of these terms are too small for a float, and the later ones still have to add up.
+test "the probability is right for the largest groups" {
+  expect probability(counts(0, 100_000, 50_000, 100_000)).is_near(1.0, 1e-6)
+
+  // By symmetry, these two tails are the whole.
+  both = probability(counts(50_000, 100_000, 50_000, 100_000))
+    + probability(counts(50_001, 100_000, 49_999, 100_000))
+  expect both.is_near(1.0, 1e-6)
+}
+
 // Pascal's triangle, in which `ways[n][k]` counts the ways to choose k cards from n.
 fn triangle(rows: Int) -> List<List<Int>> {
   var ways = List<List<Int>>()
