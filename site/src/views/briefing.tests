@@ -1,0 +1,29 @@
+import test_tabs { css }
+import ../bank { buy, file_of, misuse, pay_bills }
+import ../reading { figures, merchants, open_bank, open_eighteen_cards }
+
+with test_tabs
+
+const choosing = "Choose unaffected cards that are used about as much as the misused ones, or busy shops will look guilty."
+
+// Any unaffected cards past the first thousand only pay a bill.
+fn idle(unaffected: Int) -> Text {
+  shopping =
+    buy("M", 0, 79, "Superstore", "2025-02-04") + buy("U", 0, 799, "Superstore", "2025-02-04")
+  file_of(misuse("M", 0, 99) + pay_bills(0, unaffected - 1) + shopping)
+}
+
+test "idle cards make a big shop Strong, so her case says how to choose unaffected cards" {
+  tab = open_bank(contents: idle(2000))
+  expect merchants(tab) == ["Superstore"]
+  expect figures(tab) == ["80 of 100 affected", "800 of 2,000 unaffected", "+40.0", "Strong"]
+  expect merchants(open_bank(contents: idle(1000))).is_empty()
+  expect tab.has_text(css(".story"), choosing)
+}
+
+test "the help says so too, and a made-up case, whose cards she can't choose, doesn't" {
+  tab = open_eighteen_cards()
+  expect not tab.has_text(css(".story"), choosing)
+  tab.click("How it works")
+  expect tab.has_text(css(".help"), choosing)
+}
