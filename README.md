@@ -49,6 +49,10 @@ order. For a sample, press "Download purchases" in a made-up case.
 The columns may come in any order, and others are ignored. So are blank lines, spaces around a cell,
 and letter case in headings, Terminal and Fraud.
 
+- **Choose unaffected cards that are used about as much as the misused ones,** or busy shops will look
+  guilty. Cards that are seldom used lower every shop's unaffected share, and can make a big shop
+  Strong with no leak. A file can't settle this, so the page gives this advice, and neither detects
+  it nor corrects for it.
 - **The weeks** are the 13, Monday to Sunday, that end with the latest row's week. Earlier rows are
   left out, and so are all rows of a card that was first misused before those weeks. The case has
   only the cards, merchants and regions of the rows that are used.
@@ -81,7 +85,7 @@ on it. "Affected" and "misused" mean the same.
 |-|-|
 | **A card counts once** for a merchant and window, however often it shopped there. | cards.stet, tally.stet |
 | **A purchase after a card's first fraud never counts.** One counts just when it's earlier than every fraud on the card, and on an earlier day if either has only a date. So it came first, whatever times the bank left out. Adding a purchase after the first fraud never changes which suspects the card counts for. | cards.stet |
-| **Size gains nothing.** A merchant is listed only if a greater share of affected cards went there. Adding the same share of each group to its visitors leaves its gap as it was. | ranking.stet, tally.stet |
+| **Size gains nothing.** A merchant is listed only if a greater share of affected cards went there. Adding the same share of each group to its visitors leaves its gap as it was. That only protects a big shop if both groups are used about as much. | ranking.stet, tally.stet |
 | Every merchant that fits the filter and has a gap above zero in any window of one to four weeks is listed once, with the right counts, in a window with its widest gap. The widest comes first, and ties are broken as described below. | ranking.stet, quarter.stet |
 | A window that she chooses has the right counts too. So has the plot, which has every merchant that fits the filter. | ranking.stet |
 | The purchases behind a count are split exactly into too late, repeats and counted, and leave out other terminals. In a card's statement, the right purchases are marked as counted, repeats or too late. | audit.stet |

@@ -23,6 +23,10 @@ pub view Briefing() {
           " also has {unaffected}. Its 13 weeks are {desk.calendar.span()}, with "
           "{file.used.with_noun("row", "rows")} used and {file.left_out.with_commas()} left out."
         </p>
+        <p>
+          "Choose unaffected cards that are used about as much as the misused ones, or busy shops "
+          "will look guilty."
+        </p>
       }
     </div>
     <WaveChart/>

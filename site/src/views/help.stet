@@ -69,6 +69,11 @@ pub view Help(on.close) {
       <li><strong>"Fraud: "</strong> "Yes or No."</li>
     </ul>
     <p>
+      "Choose unaffected cards that are used about as much as the misused ones, or busy shops will "
+      "look guilty. Cards that are seldom used lower every shop’s unaffected share, which can make "
+      "a big shop Strong with no leak. The page can’t tell that from your file."
+    </p>
+    <p>
       "A purchase on the day of its card’s first fraud doesn’t count if either has only a date, since "
       "it may have come after the fraud."
     </p>

@@ -26,6 +26,7 @@ test "bank.csv reads the same in any order, and with rows that are too early" {
   expect tab.texts(css(".story h2, .story p")) == [
     "3 cards were misused. Where did they leak?",
     "bank.csv also has 4 unaffected cards. Its 13 weeks are Dec 23, 2024 to Mar 23, 2025, with 14 rows used and {left_out} left out.",
+    "Choose unaffected cards that are used about as much as the misused ones, or busy shops will look guilty.",
   ]
   expect tab.texts(css(`[aria-label="Region"] button`)) == ["All regions", "East", "Online", "West"]
   expect rows(tab) == [
