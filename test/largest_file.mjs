@@ -1,12 +1,9 @@
 #!/usr/bin/env node
 // Opens the largest file that the page takes in the built site, works it, and times each step.
 // A step's time is the page's processor time, so that a busy machine doesn't fail it.
-import { spawn } from "node:child_process"
-import { once } from "node:events"
 import fs from "node:fs"
-import http from "node:http"
-import os from "node:os"
 import path from "node:path"
+import { evaluate, folder, frames, requests, run, send, sleep, wait_for } from "./support/page.mjs"
 
 const seconds_to_open = 10
 const seconds_for_a_click = 1.5
@@ -33,51 +30,6 @@ function make_file(card_count, { has_bare_dates = false, has_leaks = true }) {
 
   for (let i = 0; i < 196_000; i++) add((i + 2000) % card_count, below(91), below(500), "No")
   return lines.join("\n")
-}
-
-const folder = fs.mkdtempSync(path.join(os.tmpdir(), "largest-file-"))
-const requests = []
-const server = http.createServer((request, response) => {
-  requests.push(`${request.method} ${request.url}`)
-  const name = request.url.split("?")[0].replace(/\/$/, "/index.html")
-  const file = path.join(process.env.SITE, name)
-  if (!fs.existsSync(file)) return response.writeHead(404).end()
-  const type = { ".html": "text/html", ".css": "text/css" }[path.extname(name)] ?? "text/javascript"
-  response.writeHead(200, { "content-type": type }).end(fs.readFileSync(file))
-})
-await once(server.listen(0, "127.0.0.1"), "listening")
-
-const flags = ["--headless", "--remote-debugging-pipe", `--user-data-dir=${folder}/profile`]
-if (process.getuid() === 0) flags.push("--no-sandbox")
-const browser = spawn(process.env.CHROME_PATH ?? "chromium", flags, {
-  stdio: ["ignore", "ignore", "ignore", "pipe", "pipe"],
-})
-
-const replies = new Map()
-let unread = ""
-let sessionId
-browser.stdio[4].setEncoding("utf8").on("data", text => {
-  const messages = (unread + text).split("\0")
-  unread = messages.pop()
-  for (const message of messages.map(JSON.parse)) replies.get(message.id)?.(message)
-})
-
-async function send(method, params = {}) {
-  const id = replies.size + 1
-  browser.stdio[3].write(JSON.stringify({ id, method, params, sessionId }) + "\0")
-  const { result, error } = await new Promise(resolve => replies.set(id, resolve))
-  if (error || result.exceptionDetails) throw new Error(JSON.stringify(error ?? result))
-  return result
-}
-
-const evaluate = async expression =>
-  (await send("Runtime.evaluate", { expression, awaitPromise: true })).result
-const sleep = ms => new Promise(resolve => setTimeout(resolve, ms))
-const frames = () => evaluate("new Promise(r => requestAnimationFrame(() => setTimeout(r)))")
-
-async function wait_for(text) {
-  const shows = `!!document.querySelector("main")?.textContent.includes(${JSON.stringify(text)})`
-  while (!(await evaluate(shows)).value) await sleep(50)
 }
 
 async function timed(name, limit, step) {
@@ -133,15 +85,7 @@ async function work(card_count, options = {}) {
   if (findings !== 5) throw new Error(`There are ${findings} findings, and not 5.`)
 }
 
-async function main() {
-  const { targetId } = await send("Target.createTarget", { url: "about:blank" })
-  await send("Browser.setDownloadBehavior", { behavior: "allow", downloadPath: folder })
-  sessionId = (await send("Target.attachToTarget", { targetId, flatten: true })).sessionId
-  await send("Performance.enable", { timeDomain: "threadTicks" })
-  await send("Page.navigate", { url: `http://127.0.0.1:${server.address().port}/` })
-  await wait_for("cards were misused")
-  await sleep(1000)
-
+await run(async () => {
   // The rows are on as few cards as can be, on a likely number, and on as many as can be.
   const earlier = requests.length
   for (const card_count of [2001, 20_000, 198_000]) await work(card_count)
@@ -154,19 +98,4 @@ async function main() {
   await wait_for("Nothing in this list stands out from luck.")
   const sent = requests.slice(earlier).filter(request => request !== "GET /favicon.ico")
   if (sent.length > 0) throw new Error(`The page sent ${sent}.`)
-}
-
-let timer
-try {
-  const timeout = new Promise((_, reject) => (timer = setTimeout(reject, 300_000, "Timed out.")))
-  await Promise.race([main(), timeout])
-} catch (error) {
-  console.error(error)
-  process.exitCode = 1
-}
-
-clearTimeout(timer)
-sessionId = undefined
-await Promise.all([send("Browser.close"), once(browser, "exit")])
-fs.rmSync(folder, { recursive: true, force: true, maxRetries: 10 })
-process.exit()
+})
