@@ -6,6 +6,8 @@ import { evaluate, run, sleep, wait_for } from "./support/page.mjs"
 
 const heading = "Card,Time,Merchant,Region,Terminal,Amount,Fraud\n"
 const row = "C2,2025-03-13 10:00,Deli 9,West,Counter,12.00,No\n"
+const most_bytes = 500 * 1024 * 1024
+const too_much = "The browser couldn’t finish reading it. It may be too large."
 const too_many_bytes = "It’s larger than 500 MB (524,288,000 bytes), which is the most that the page takes."
 
 function make_towns() {
@@ -59,4 +61,14 @@ await run(async () => {
   await wait_for("870 more at risk")
 
   await expect_refusal(too_many_bytes, "quarter.csv", heading, row, heading.length + 11e6 * row.length)
+
+  // The limit is exact, and holds past each size at which a browser's text or bytes run out.
+  for (const size of [most_bytes + 1, 2 ** 29, 2 ** 30, 2 ** 31, 2 ** 32, 2 ** 33]) {
+    await expect_refusal(too_many_bytes, `${size}.csv`, heading, row, size)
+  }
+
+  await expect_refusal("It has 1 bad row.", "one-cell.csv", heading, "x", most_bytes)
+
+  // A smaller file can still be too much. This one has more cells in a row than a list can hold.
+  await expect_refusal(too_much, "commas.csv", heading, ",", 150e6)
 })
