@@ -66,6 +66,8 @@ and letter case in headings, Terminal and Fraud.
   misused card or no unaffected one. So is one with more than 200,000 rows, 500 merchants or 30
   regions, counting the rows that are left out. She's told how many rows are bad, and what's wrong
   with the first five.
+- **A file can be up to 500 MB** (524,288,000 bytes). A larger one is refused without being read. One
+  near that size takes about half a minute, and is refused if the browser reports that it has no room.
 - **Each row is used or counted as left out,** and their order changes no count, rank or download.
 - **She works it as any case,** but it has no answer to reveal. Cards, regions and merchants that tie
   go in order of their text, by Unicode code point.
@@ -146,6 +148,7 @@ the desk changes the address (package.stet). What those two put there is only te
 - Reading her file, each reason to refuse one, and that a refusal changes nothing. Files drawn at
   random, with times on all, some or none of their rows, are opened and ranked, and compared with a
   plain model. "Download purchases" is read back.
+- That a file that's too large is refused by name. test/too_large.mjs tries sizes up to 8 GiB.
 - That the page shows no time of day that her file didn't give.
 - That only a file's hash and findings are saved, that they come back for just the same contents, and
   that her case's address holds nothing of hers.

@@ -114,12 +114,12 @@ test "the help opens and closes" {
   expect not tab.is_visible("Working a case")
 }
 
-test "the help gives both forms of a Time, and says to leave refunds out" {
+test "the help gives both forms of a Time and the limit on size, and says to leave refunds out" {
   tab = open_eighteen_cards()
   tab.click("How it works")
   help = css(".help")
   expect tab.has_text(help, "a date like 2025-03-04, or a date and time like 2025-03-04 10:00")
-  expect tab.has_text(help, "Leave refunds out")
+  expect tab.has_text(help, "Leave refunds out") and tab.has_text(help, "up to 500 MB")
 }
 
 test "the help opens at its top, though it's taller than the window" {

@@ -6,6 +6,10 @@ import ./cards { Card }
 import ./quarter { WallTime, wall_time }
 import ./setting { Setting, Terminal }
 
+// Chromium can't hold a text of 512 MiB.
+const max_megabytes = 500
+const max_bytes = max_megabytes * 1024 * 1024
+
 const max_rows = 200_000
 const max_merchants = 500
 const max_regions = 30
@@ -35,6 +39,15 @@ pub data Row {
 
 // Why a file wasn't opened, in words for her.
 pub data Refusal { reason: Text, details: List<Text> = [] }
+
+// This comes before the file is read, since the reading is what a larger one would break.
+pub fn check_size(byte_count: Int) {
+  if byte_count > max_bytes {
+    fail Refusal {
+      reason: "It’s larger than {max_megabytes} MB ({max_bytes.with_commas()} bytes), which is the most that the page takes.",
+    }
+  }
+}
 
 // Returns every row of the file, or none of them.
 pub fn read(bytes: [u8]) -> List<Row> {

@@ -79,8 +79,9 @@ pub view Help(on.close) {
     </p>
     <p>
       "The case covers the 13 weeks that end with the latest row’s week. Earlier rows are left out, "
-      "and so is any card that was first misused before those weeks. A file can have up to 200,000 "
-      "rows, and 500 merchants in 30 regions. If any row is bad, the file isn’t opened."
+      "and so is any card that was first misused before those weeks. A file can be up to 500 MB, "
+      "and have up to 200,000 rows, and 500 merchants in 30 regions. If any row is bad, the file "
+      "isn’t opened."
     </p>
     <p>
       "Your purchases are never saved or sent anywhere. Your findings are saved in this browser, and "

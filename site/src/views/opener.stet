@@ -1,7 +1,8 @@
 // Choosing a file of purchases, and what she's told until it's open.
 import icons { Icon }
+import tasks
 import uploads
-import ../cases
+import ../cases { Case }
 import ../desk
 import ../purchase_file { Refusal }
 
@@ -17,26 +18,30 @@ task forget_refusal {
 action open(file: File) {
   restart if running
 
-  name = Files.name(file)
-  @file_name = name
+  @file_name = Files.name(file)
   @refusal = none
-  contents = await Files.read_bytes(file) else {
-    @refusal = Refusal {
-      reason: "The browser couldn’t read it. It may have been moved or changed.",
-    }
-
-    return
-  }
-
-  // A large file holds the page up for seconds, so the notice has to be on the screen first.
-  if Window.is_visible() { _ = await Window.next_frame() }
-  await sleep(50ms)
-  opened = cases.open_file(name, contents) catch refused {
+  opened = await read_case(file) catch refused {
     @refusal = refused
     return
   }
 
   desk.open_her_case(opened)
+}
+
+fn read_case(file: File) -> Case {
+  purchase_file.check_size(Files.size(file))
+  contents = await Files.read_bytes(file)
+    else fail Refusal { reason: "The browser couldn’t read it. It may have been moved or changed." }
+
+  // A large file holds the page up for seconds, so the notice has to be on the screen first.
+  if Window.is_visible() { _ = await Window.next_frame() }
+  await sleep(50ms)
+
+  // A file within the limit can still be more than this browser has room for, and that's a panic.
+  name = Files.name(file)
+  await tasks.isolated(() => cases.open_file(name, contents)) catch tasks.StopReport(_) {
+    fail Refusal { reason: "The browser couldn’t finish reading it. It may be too large." }
+  }
 }
 
 pub view OpenButton() {
