@@ -86,7 +86,7 @@ fn compare(tab: BrowserTab, cards: [Card], region: Region?, terminal: Terminal?)
     .filter(row => row.gap() > 0)
     .sorted_by(row => -row.gap())
   expect rows(tab) == listed.map(as_shown)
-  expect tab.texts(css(".leads .strength")) == listed.map(row => Text(label(row)))
+  expect tab.texts(css(".gap + .strength")) == listed.map(row => Text(label(row)))
 
   var due = List<Text>(), labels = List<Text>()
   for i, row in listed {

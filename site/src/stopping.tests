@@ -12,7 +12,7 @@ test "a row that's listed as Chance names its better window, which one click ope
   (early_cards, label) = each((10, "Strong"), (3, "Possible"))
   tab = open_bank(contents: mart(early_cards))
   expect rows(tab) == ["Mart | Feb 3 – Feb 16 | 51.0% | 40.0% | +11.0"]
-  expect tab.texts(css(".leads .strength")) == ["Chance"]
+  expect tab.texts(css(".gap + .strength")) == ["Chance"]
   expect not tab.is_visible(only_luck)
 
   expect tab.texts(css(".stronger")) == ["Feb 3 – Feb 9 is {label}"]
@@ -32,7 +32,7 @@ test "the best label is named before the widest gap, and then the shortest and e
     contents: file_of(misuse("M", 0, 99) + pay_bills(0, 999) + narrow + wide + wider + widest)
   )
   expect rows(tab) == ["Mart | Mar 10 – Mar 16 | 66.0% | 50.0% | +16.0"]
-  expect tab.texts(css(".leads .strength, .stronger")) == ["Jan 6 – Jan 12 is Strong", "Chance"]
+  expect tab.texts(css(".gap + .strength, .stronger")) == ["Jan 6 – Jan 12 is Strong", "Chance"]
 }
 
 // This runs in Chromium, where the merchant's link would take the click if it lay on top.

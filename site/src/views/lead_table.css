@@ -17,7 +17,7 @@ small { display: block; color: var(--muted-foreground); }
 .strength { font-size: 0.75rem; }
 
 /* The merchant's link covers the whole row, so this has to lie above it. */
-.stronger { position: relative; z-index: 1; width: auto; font-size: 0.75rem; text-decoration: underline; cursor: pointer; }
+.stronger { position: relative; z-index: 1; width: auto; font-size: 0.8rem; white-space: normal; }
 
 .strip { display: flex; gap: 2px; margin-block: 0.15rem 0.3rem; }
 

@@ -171,15 +171,10 @@ view Movement(rank: Int, earlier: Int?) {
 
 view StrongerWindow(lead: Lead) {
   score = desk.stronger_window(lead) else return
-  (suspect, strength) = (score.suspect, desk.strength(score.tally))
+  suspect = score.suspect
 
-  <button
-    class="plain badge stronger"
-    class.danger={strength == :strong}
-    class.warning={strength == :possible}
-    on.click={open_dossier(suspect.shop, window: suspect.window)}
-  >
-    "{desk.calendar.label(suspect.window)} is {strength.label}"
+  <button class="plain stronger" on.click={open_dossier(suspect.shop, window: suspect.window)}>
+    <u>{desk.calendar.label(suspect.window)}</u> " is " <StrengthBadge tally={score.tally}/>
   </button>
 }
 
