@@ -22,12 +22,6 @@ findings are saved in the browser. There's no server.
 
 It's written in Stet, whose pages are experimental. It has been tried only in Chromium.
 
-## Open questions
-
-- Should a purchase on the day of its card's first fraud count, if either has only a date? It doesn't
-  now, since it may have come after the fraud, and the brief says that those never count. Its note is
-  "Too late to count", even where the statement lists it above the fraud.
-
 ## Her own purchases
 
 "Open purchases" takes a CSV file in UTF-8, with a heading row and a purchase on each row, in any
@@ -60,7 +54,8 @@ and letter case in headings, Terminal and Fraud.
   is used or left out, as any row of that day would be. A statement shows just its date, at the top
   of that day's rows. The page never shows a time of day that her file didn't give.
 - **A purchase counts only if it's sure to have come before the first fraud.** So if either has only a
-  date, the purchase has to be on an earlier day.
+  date, the purchase has to be on an earlier day. One on the same day is marked "Too late to count",
+  even where the statement lists it above the fraud.
 - **A file opens whole or changes nothing.** It's refused, with the reason, if it can't be read as
   CSV, lacks or repeats a column, has a bad row anywhere, puts a merchant in two regions, or leaves no
   misused card or no unaffected one. So is one with more than 200,000 rows, 500 merchants or 30
