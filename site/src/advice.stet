@@ -65,12 +65,11 @@ pub fn rank_and_advise(cards: [Card], merchants: [Merchant], filter: Filter) -> 
   claim (result.advice == :only_luck) == not (has_strong or has_possible or has_strong_unfiltered)
 
   proof finds_every_label(cards, merchants, filter, :strong)
-  proof finds_every_label(cards, merchants, filter, :possible)
-  proof finds_every_label(cards, merchants, Filter {}, :strong)
   leads = rank(cards, merchants, filter)
   advice: Advice = if has_label(leads, :strong, merchants.size) {
     :read_on
-  } else if filter != (Filter {}) and has_label(rank(cards, merchants, Filter {}), :strong, merchants.size) {
+  } else if filter != (Filter {})
+      and has_label(rank(cards, merchants, Filter {}), :strong, merchants.size) {
     :strong_outside_the_filter
   } else if has_label(leads, :possible, merchants.size) {
     :read_on
@@ -90,8 +89,11 @@ proof fn finds_every_label(cards: [Card], merchants: [Merchant], filter: Filter,
   claim has_label(leads, label, merchants.size) == lists(label, cards, merchants, filter)
 
   prove every lead in leads {
-    lead.scores.any(score => strength(score.tally, merchants.size) == label) == earns(label, lead, cards, merchants.size)
-  } by { has_every_window(lead, cards) }
+    lead.scores.any(score => strength(score.tally, merchants.size) == label)
+      == earns(label, lead, cards, merchants.size)
+  } by {
+    has_every_window(lead, cards)
+  }
 }
 
 proof fn has_every_window(lead: Lead, cards: [Card]) {

@@ -190,10 +190,14 @@ pub proof fn a_finding_has_the_cards_that_were_offered(
     == cards.count(card => is_credited(card, accepted, at))
   prove every card in cards {
     is_credited(card, accepted, at)
-      == (not accepted[..at].any(suspect => explains(suspect, card))
+      == (not accepted[..at].any(suspect => card.points_to(suspect))
         and card.is_affected()
         and card.points_to(accepted[at]))
   }
+
+  prove remaining(cards, accepted[..at])
+      .count(card => card.is_affected() and card.points_to(accepted[at]))
+    == cards.count(card => is_credited(card, accepted, at))
 }
 
 fn numbers(cards: [Card], is_wanted: fn(Card) -> Bool) -> List<Text> {
