@@ -148,7 +148,7 @@ the desk changes the address (package.stet). What those two put there is only te
 - That only a file's hash and findings are saved, that they come back for just the same contents, and
   that her case's address holds nothing of hers.
 - Speed. test/largest_file.mjs opens 200,000 rows with 2,000 misused cards in Chromium. Opening took
-  under 2 s here, and a click under 0.7 s. By hand, 99,000 misused cards took 4 s and 1.5 s.
+  under 2 s here, and a click under 0.7 s. By hand, 99,000 misused cards took 4 s and under 2 s.
 - That the page fits a phone with thirty regions, crowded tiles and long names.
 - When Undo is offered, what it says, and when the offer ends.
 - That the keyboard reaches every button outside the dialogs, and that no tooltip is for the mouse
@@ -176,8 +176,9 @@ the desk changes the address (package.stet). What those two put there is only te
 - A region narrows the merchants, and a terminal type narrows the purchases. A suspect that's
   accepted under a terminal filter explains only the cards that were used on that type.
 - The notice that something is Strong outside the filter takes the place of "Nothing in this list
-  stands out from luck". A search by name changes neither. Nothing tells her of a leak that's Strong
-  only under another terminal filter, so the help says to try each.
+  stands out from luck". Both judge the whole list, and not just the names that she searched for.
+  Nothing tells her of a leak that's Strong only under another terminal filter, so the help says to
+  try each.
 - A misused card stays in its group's total until a finding explains it. That can hide a leak that
   began after many cards had been misused. No made-up case has one so late, but her file may.
 - The unaffected cards that an accepted suspect took are called at risk. The findings' at-risk
