@@ -223,8 +223,9 @@ the desk changes the address (package.stet). What those two put there is only te
 
 ## The code
 
-Everything is in site/src, with each file's tests beside it. The plain models are in model.tests,
-file_model.tests and drawn_advice.tests, and the random sessions are in session.tests.
+Everything is in site/src, with each file's tests beside it. Tests that span several files are in
+tests/, and what tests share is in tests/support/. The plain models are in model.tests,
+file_model.tests and advice_model.tests, and the random sessions are in session.tests.
 
 - **The rules** have no vars or views: quarter, setting, cards, tally, ranking, findings, audit,
   chance, advice, wave, verdict and report.

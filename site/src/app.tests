@@ -1,5 +1,5 @@
 import test_tabs { css, open_tab, wait }
-import ./reading { merchants, open_eighteen_cards, rows }
+import ./tests/support/reading { merchants, open_eighteen_cards, rows }
 
 with test_tabs
 

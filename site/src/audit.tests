@@ -1,4 +1,4 @@
-import ./helpers { bought, card, fraud, suspect }
+import ./tests/support/helpers { bought, card, fraud, suspect }
 
 fn regular() -> Card {
   card([

@@ -1,4 +1,4 @@
-import ./helpers { bought, card, fraud, suspect }
+import ./tests/support/helpers { bought, card, fraud, suspect }
 
 test "a card points to the shop and the weeks in which it was used" {
   used = card([bought(:crumb, 3)])

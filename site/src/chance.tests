@@ -1,7 +1,7 @@
 import ./cards
 import ./cases
 import ./findings
-import ./helpers { counts }
+import ./tests/support/helpers { counts }
 import ./ranking { Filter, rank }
 import ./town { Shop }
 

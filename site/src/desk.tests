@@ -1,7 +1,7 @@
 import test_tabs { BrowserTab, css, open_tab, wait }
 import ./cases
-import ./model
-import ./reading {
+import ./tests/support/model
+import ./tests/support/reading {
   accept, accept_for, as_shown, dossier, findings_shown, merchants, open_eighteen_cards,
   open_with_suds_and_gull_point, rows,
 }

@@ -1,4 +1,4 @@
-import ./helpers { bought, fraud, suspect }
+import ./tests/support/helpers { bought, fraud, suspect }
 
 const bakery = suspect(:crumb, 2, 3)
 const bookshop = suspect(:quill, 5, 5)

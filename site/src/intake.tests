@@ -1,5 +1,5 @@
 import random
-import ./bank { bank_rows, early_rows, file_of }
+import ./tests/support/bank { bank_rows, early_rows, file_of }
 
 fn opened(lines: [Text]) -> Intake { take_in(purchase_file.read(file_of(lines))) }
 

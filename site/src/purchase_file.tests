@@ -1,4 +1,4 @@
-import ./bank { bank, bank_rows, bank_with, file_of, heading }
+import ./tests/support/bank { bank, bank_rows, bank_with, file_of, heading }
 
 // Returns the reason, and then its details.
 fn refusal(bytes: [u8]) -> List<Text> {

@@ -1,6 +1,6 @@
 import ./cards { Purchase }
-import ./helpers { bought, card, fraud, suspect }
-import ./model
+import ./tests/support/helpers { bought, card, fraud, suspect }
+import ./tests/support/model
 import ./town { Region, Shop }
 
 fn suspects(cards: [Card], filter: Filter = Filter {}) -> List<Suspect> {

@@ -1,7 +1,7 @@
 import random
 import ./cases
-import ./helpers { bought, fraud, suspect }
-import ./model
+import ./tests/support/helpers { bought, fraud, suspect }
+import ./tests/support/model
 import ./quarter
 import ./town { Shop }
 

@@ -1,4 +1,4 @@
-import ./helpers { bought, card, fraud, suspect }
+import ./tests/support/helpers { bought, card, fraud, suspect }
 
 test "a card counts once, however often it shopped there" {
   regular = card([bought(:crumb, 2), bought(:crumb, 2), bought(:crumb, 3), fraud(9)])

@@ -1,4 +1,4 @@
-import ./helpers { suspect }
+import ./tests/support/helpers { suspect }
 
 const pumps = Suspect { ..suspect(:gull_fuel, 2, 4), terminal: :pump }
 

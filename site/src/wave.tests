@@ -1,4 +1,4 @@
-import ./helpers { bought, fraud, suspect }
+import ./tests/support/helpers { bought, fraud, suspect }
 
 test "a day's stack has the cards that were set aside, then the suspected, and then the rest" {
   cards = [

@@ -1,4 +1,4 @@
-import ./helpers { counts }
+import ./tests/support/helpers { counts }
 
 test "the sum doesn't claim to be exact when its rounded figures disagree" {
   expect equals_sign(counts(4, 6, 2, 12)) == "="  // 66.7 − 16.7 = 50.0

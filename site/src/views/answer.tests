@@ -1,5 +1,5 @@
 import test_tabs { BrowserTab, css, open_tab }
-import ../reading { accept, accept_for, merchants, open_eighteen_cards }
+import ../tests/support/reading { accept, accept_for, merchants, open_eighteen_cards }
 
 with test_tabs
 

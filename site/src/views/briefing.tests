@@ -1,6 +1,6 @@
 import test_tabs { css }
-import ../bank { buy, file_of, misuse, pay_bills }
-import ../reading { figures, merchants, open_bank, open_eighteen_cards }
+import ../tests/support/bank { buy, file_of, misuse, pay_bills }
+import ../tests/support/reading { figures, merchants, open_bank, open_eighteen_cards }
 
 with test_tabs
 

@@ -1,9 +1,9 @@
 import test_tabs { css, open_tab }
-import ../bank { file_of }
+import ../tests/support/bank { file_of }
 import ../cards { Card }
 import ../cases
-import ../model
-import ../reading { open_eighteen_cards, open_file }
+import ../tests/support/model
+import ../tests/support/reading { open_eighteen_cards, open_file }
 
 with test_tabs
 

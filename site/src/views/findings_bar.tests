@@ -1,8 +1,8 @@
 import test_tabs { css, open_tab }
 import ../cases
-import ../helpers { suspect }
-import ../model
-import ../reading {
+import ../tests/support/helpers { suspect }
+import ../tests/support/model
+import ../tests/support/reading {
   accept, accept_for, download_cards, download_rows, findings_shown, open_eighteen_cards,
   open_with_suds_and_gull_point,
 }

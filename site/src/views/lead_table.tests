@@ -1,6 +1,6 @@
 import test_tabs { css, open_tab }
 import ../quarter
-import ../reading { accept, merchants, open_eighteen_cards }
+import ../tests/support/reading { accept, merchants, open_eighteen_cards }
 import ../town
 
 with test_tabs

@@ -1,7 +1,7 @@
 import csv
 import test_tabs { BrowserTab, css, open_tab }
-import ../bank { bank, bank_rows, bank_with, early_rows, file_of }
-import ../reading {
+import ../tests/support/bank { bank, bank_rows, bank_with, early_rows, file_of }
+import ../tests/support/reading {
   accept, download, download_cards, findings_shown, open_bank, open_eighteen_cards, open_file, rows,
 }
 

@@ -1,5 +1,5 @@
 import test_tabs { css, open_tab }
-import ../reading { dossier, merchants, open_eighteen_cards }
+import ../tests/support/reading { dossier, merchants, open_eighteen_cards }
 
 with test_tabs
 

@@ -1,5 +1,5 @@
 import test_tabs { css }
-import ../reading { accept, open_eighteen_cards }
+import ../tests/support/reading { accept, open_eighteen_cards }
 
 with test_tabs
 

@@ -1,6 +1,6 @@
 // Whatever a mouse can do or find out, the keyboard can too.
 import test_tabs { BrowserTab, css, open_tab, wait }
-import ./reading { accept, open_eighteen_cards }
+import ./support/reading { accept, open_eighteen_cards }
 
 with test_tabs
 

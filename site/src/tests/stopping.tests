@@ -1,7 +1,7 @@
 // When the page tells her to stop, and what it shows her first.
 import test_tabs { css, open_tab, wait }
-import ./bank { buy, file_of, mart, misuse, pay_bills }
-import ./reading { accept, dossier, figures, open_bank, open_eighteen_cards, rows }
+import ./support/bank { buy, file_of, mart, misuse, pay_bills }
+import ./support/reading { accept, dossier, figures, open_bank, open_eighteen_cards, rows }
 
 with test_tabs
 

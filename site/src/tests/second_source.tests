@@ -2,8 +2,8 @@
 import codec
 import sha256
 import test_tabs { css, wait }
-import ./bank { buy, file_of, misuse, towns_rows }
-import ./reading {
+import ./support/bank { buy, file_of, misuse, towns_rows }
+import ./support/reading {
   accept, dossier, download_rows, figures, findings_shown, merchants, open_bank,
   open_eighteen_cards, open_with_suds_and_gull_point, rows,
 }

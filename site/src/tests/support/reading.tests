@@ -3,8 +3,8 @@ import csv
 import test_tabs { BrowserTab, becomes_true, css, open_tab, wait }
 import ./bank { bank }
 import ./model
-import ./quarter { DateWindow }
-import ./town
+import ../../quarter { DateWindow }
+import ../../town
 
 // The cards of this case are written out in practice.stet.
 pub fn open_eighteen_cards() -> BrowserTab { open_tab("/?case=5") }

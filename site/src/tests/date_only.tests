@@ -1,7 +1,7 @@
 // Working a file in which some rows have a date and no time of day.
 import test_tabs { BrowserTab, css }
-import ./bank { days_rows, file_of, rows_with }
-import ./reading { accept_for, download_cards, open_eighteen_cards, open_file, rows }
+import ./support/bank { days_rows, file_of, rows_with }
+import ./support/reading { accept_for, download_cards, open_eighteen_cards, open_file, rows }
 
 with test_tabs
 

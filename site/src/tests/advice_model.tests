@@ -1,14 +1,14 @@
 // Draws cases with enough cards for every label, and compares the page's advice with a plain model.
 import random
 import test_tabs { BrowserTab, css }
-import ./cards { Card, Purchase }
-import ./helpers { bought, fraud }
-import ./model { Row }
-import ./purchase_file
-import ./quarter { DateWindow }
-import ./reading { accept, as_shown, dossier, open_bank, rows }
-import ./setting { Terminal }
-import ./town { Region, Shop }
+import ../cards { Card, Purchase }
+import ./support/helpers { bought, fraud }
+import ./support/model { Row }
+import ../purchase_file
+import ../quarter { DateWindow }
+import ./support/reading { accept, as_shown, dossier, open_bank, rows }
+import ../setting { Terminal }
+import ../town { Region, Shop }
 
 with test_tabs
 

@@ -1,8 +1,8 @@
 // Short ways to write cards and tallies by hand.
-import ./cards { Card, Purchase, Suspect }
-import ./quarter { DateWindow, Week }
-import ./tally { Share, Tally }
-import ./town { Shop }
+import ../../cards { Card, Purchase, Suspect }
+import ../../quarter { DateWindow, Week }
+import ../../tally { Share, Tally }
+import ../../town { Shop }
 
 // A purchase on the shop's usual terminal, at noon on the week's Monday.
 pub fn bought(shop: Shop, week: Week) -> Purchase {

@@ -1,9 +1,9 @@
 // A slow, plain ranking and download, which are written from their rules, and call none of the code
 // that they check.
 import time
-import ./cards { Card, Suspect }
-import ./setting { Terminal }
-import ./town { Region, Shop }
+import ../../cards { Card, Suspect }
+import ../../setting { Terminal }
+import ../../town { Region, Shop }
 
 pub data Row {
   shop: Shop,

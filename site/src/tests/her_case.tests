@@ -1,7 +1,7 @@
 // Working a case that came from her file, where that could differ from a made-up one.
 import test_tabs { css, wait }
-import ./bank { bank, bank_with, file_of }
-import ./reading {
+import ./support/bank { bank, bank_with, file_of }
+import ./support/reading {
   accept, download_rows, findings_shown, merchants, open_bank, open_eighteen_cards, open_file,
 }
 

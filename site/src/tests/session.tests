@@ -1,13 +1,15 @@
 // Works the eighteen-card case at random, on the page and on paper, and compares them at each step.
 import random { Rng }
 import test_tabs { BrowserTab, css, wait }
-import ./cards { Card, Suspect }
-import ./model { Row }
-import ./practice
-import ./quarter { DateWindow }
-import ./reading { accept, as_shown, download_rows, findings_shown, open_eighteen_cards, rows }
-import ./setting { Terminal }
-import ./town { Region, Shop }
+import ../cards { Card, Suspect }
+import ./support/model { Row }
+import ../practice
+import ../quarter { DateWindow }
+import ./support/reading {
+  accept, as_shown, download_rows, findings_shown, open_eighteen_cards, rows,
+}
+import ../setting { Terminal }
+import ../town { Region, Shop }
 
 with test_tabs
 

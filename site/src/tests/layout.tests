@@ -1,8 +1,8 @@
 // Her file may have far more regions and misused cards than a made-up case, and far longer names.
 import test_tabs { BrowserTab, css }
 import time
-import ./bank { file_of }
-import ./reading { accept, merchants, open_eighteen_cards, open_file }
+import ./support/bank { file_of }
+import ./support/reading { accept, merchants, open_eighteen_cards, open_file }
 
 with test_tabs
 
