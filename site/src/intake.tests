@@ -1,5 +1,6 @@
 import random
-import ./tests/support/bank { bank_rows, early_rows, file_of }
+import ./tests/support/files { file_of }
+import ./tests/support/samples { bank_rows, early_rows }
 
 fn opened(lines: [Text]) -> Intake { take_in(purchase_file.read(file_of(lines))) }
 

@@ -1,4 +1,4 @@
-import ./tests/support/bank { bank, bank_with }
+import ./tests/support/samples { bank, bank_with }
 
 const kwik_gas = Suspect { shop: 4, window: DateWindow { first: 10, last: 11 } }
 

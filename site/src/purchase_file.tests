@@ -1,4 +1,5 @@
-import ./tests/support/bank { bank, bank_rows, bank_with, file_of, heading }
+import ./tests/support/files { file_of, heading }
+import ./tests/support/samples { bank, bank_with }
 
 // Returns the reason, and then its details.
 fn refusal(bytes: [u8]) -> List<Text> {

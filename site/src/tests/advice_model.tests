@@ -2,13 +2,13 @@
 import random
 import test_tabs { BrowserTab, css }
 import ../cards { Card, Purchase }
-import ./support/helpers { bought, fraud }
-import ./support/model { Row }
 import ../purchase_file
 import ../quarter { DateWindow }
-import ./support/reading { accept, as_shown, dossier, open_bank, rows }
 import ../setting { Terminal }
 import ../town { Region, Shop }
+import ./support/helpers { bought, fraud }
+import ./support/model { Row }
+import ./support/reading { accept, as_shown, dossier, open_tab_with_file, rows }
 
 with test_tabs
 
@@ -129,7 +129,7 @@ test "the page gives the model's labels and advice, under each filter and after 
   var due = Set<Text>()
   for seed in 0..16 {
     var cards = draw_cards(seed)
-    tab = open_bank(contents: purchase_file.write(cards, town.town_setting))
+    tab = open_tab_with_file("drawn.csv", purchase_file.write(cards, town.town_setting))
     for round in 0..2 {
       for (region, terminal) in filters {
         for kind in compare(tab, cards, region, terminal) { due.add(kind) }

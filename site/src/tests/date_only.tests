@@ -1,15 +1,24 @@
 // Working a file in which some rows have a date and no time of day.
 import test_tabs { BrowserTab, css }
-import ./support/bank { days_rows, file_of, rows_with }
-import ./support/reading { accept_for, download_cards, open_eighteen_cards, open_file, rows }
+import ./support/files { file_of, rows_with }
+import ./support/reading { accept_for, download_cards, open_tab_with_file, rows }
 
 with test_tabs
 
-fn open_days(lines: [Text]) -> BrowserTab {
-  tab = open_eighteen_cards()
-  open_file(tab, "days.csv", file_of(lines))
-  tab
-}
+const days_rows: List<Text> = [
+  "A7,2025-03-04,Kwik Gas,East,Fuel pump,40.00,No",
+  "A7,2025-03-06,Kwik Gas,East,Fuel pump,35.50,No",
+  "A7,2025-03-20,Gift Hub,Online,Web,300,Yes",
+  "A7,2025-03-21,Deli 9,West,Counter,4.50,No",
+  "B2,2025-03-09,Kwik Gas,East,Fuel pump,20,No",
+  "B2,2025-03-23,Gift Hub,Online,Web,99.99,Yes",
+  "C1,2025-03-10,Kwik Gas,East,Fuel pump,30,No",
+  "C2,2025-03-13,Deli 9,West,Counter,12,No",
+  "C3,2024-12-23,Gift Hub,Online,Web,25,No",
+  "C4,2024-12-22,Old Shop,North,Counter,5,No",
+]
+
+fn open_days(lines: [Text]) -> BrowserTab { open_tab_with_file("days.csv", file_of(lines)) }
 
 // Returns the statement's first sentences, and then a line for each row.
 fn statement_of(tab: BrowserTab, card: Str) -> List<Text> {

@@ -2,10 +2,10 @@
 // code that it checks.
 import random
 import time
-import ./support/bank { file_of }
 import ../cases
 import ../ranking { Filter, rank }
 import ../setting { Terminal }
+import ./support/files { file_of }
 
 // `day` counts from a Monday. A purchase is at midnight or a minute before it, so many tie, or else
 // it has only a date.

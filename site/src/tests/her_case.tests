@@ -1,9 +1,11 @@
 // Working a case that came from her file, where that could differ from a made-up one.
 import test_tabs { css, wait }
-import ./support/bank { bank, bank_with, file_of }
+import ./support/files { file_of }
 import ./support/reading {
-  accept, download_rows, findings_shown, merchants, open_bank, open_eighteen_cards, open_file,
+  accept, download_rows, findings_shown, merchants, open_eighteen_cards, open_file,
+  open_tab_with_file,
 }
+import ./support/samples { bank, bank_with }
 
 with test_tabs
 
@@ -16,7 +18,7 @@ fn saved_with(shop: Int) -> Text {
 }
 
 test "nothing of her file is saved but its hash, and nothing is in the address" {
-  tab = open_bank()
+  tab = open_tab_with_file("bank.csv", bank())
   accept(tab)
   expect tab.address() == "/?case=file" and tab.title() == "Common Purchase Point Finder"
   expect tab.stored(:unsent, "findings") == saved_with(4)
@@ -26,7 +28,7 @@ test "nothing of her file is saved but its hash, and nothing is in the address" 
 
 test "a saved finding at a merchant that her file lacks is left out, and she's told" {
   shop = each(4, 5)
-  tab = open_bank()
+  tab = open_tab_with_file("bank.csv", bank())
   tab.store(:unsent, "findings", saved_with(shop))
   wait(1s)
   expect tab.count(css(".finding")) == Int(shop == 4) and merchants(tab).size == 2 + Int(shop == 5)
@@ -54,7 +56,7 @@ test "cards, regions and merchants that tie go by code point" {
     }
   }
 
-  tab = open_bank(contents: file_of(rows))
+  tab = open_tab_with_file("ties.csv", file_of(rows))
   expect merchants(tab) == by_code_point
   expect tab.texts(css(`[aria-label="Region"] button`))[1..] == by_code_point
   expect tab.texts(css(".evidence tbody td:first-child")) == by_code_point
@@ -63,7 +65,7 @@ test "cards, regions and merchants that tie go by code point" {
 }
 
 test "the dossier and a statement have her names and dates" {
-  tab = open_bank()
+  tab = open_tab_with_file("bank.csv", bank())
   expect tab.texts(css(".dossier h2, .scope")) == ["Kwik Gas", "East · Mar 3 – Mar 16"]
   expect tab.texts(css(".evidence tbody td:is(:first-child, :last-child)"))
     == ["007", "Mar 22", "A7", "Mar 20"]
@@ -79,7 +81,7 @@ test "the dossier and a statement have her names and dates" {
 }
 
 test "a name in her file can't run as a formula in the download" {
-  tab = open_bank(contents: bank().replace("Kwik Gas", "=1+1").replace("A7", "@A7"))
+  tab = open_tab_with_file("bank.csv", bank().replace("Kwik Gas", "=1+1").replace("A7", "@A7"))
   accept(tab)
   expect download_rows(tab)[1][..3] == ["'@A7", "Misused", "'=1+1"]
 }
@@ -111,7 +113,7 @@ test "a pick, a filter, a statement and an Undo don't follow her to another case
 }
 
 test "after a reload, her file is off the menu, and a refused one leaves the page asking" {
-  tab = open_bank()
+  tab = open_tab_with_file("bank.csv", bank())
   tab.reload()
   open_file(tab, "empty.csv", "")
   expect tab.is_visible("Open your file again") and tab.has_text(css(".refusal"), "It’s empty.")
@@ -120,7 +122,8 @@ test "after a reload, her file is off the menu, and a refused one leaves the pag
 }
 
 test "tabs that have the same file share its findings, and keep every other case's" {
-  (first, second, third) = (open_bank(), open_bank(), open_eighteen_cards())
+  (first, second) = (open_tab_with_file("bank.csv", bank()), open_tab_with_file("bank.csv", bank()))
+  third = open_eighteen_cards()
   second.click("Deli 9")
   for tab in [first, second, third] { tab.click(css("#accept")) }
   wait(1s)
@@ -137,5 +140,5 @@ test "tabs that have the same file share its findings, and keep every other case
 
 test "random clicking in her case breaks nothing" {
   set_time_limit(120s)
-  open_bank().run_random_steps(30)
+  open_tab_with_file("bank.csv", bank()).run_random_steps(30)
 }

@@ -1,15 +1,15 @@
 // Her file may have far more regions and misused cards than a made-up case, and far longer names.
-import test_tabs { BrowserTab, css }
+import test_tabs { css }
 import time
-import ./support/bank { file_of }
-import ./support/reading { accept, merchants, open_eighteen_cards, open_file }
+import ./support/files { file_of }
+import ./support/reading { accept, merchants, open_tab_with_file }
 
 with test_tabs
 
 const long = "A_NAME_THAT_GOES_ON_AND_ON_WITH_NO_SPACE_AT_WHICH_TO_WRAP_IT"
 
 // Half of the 300 misused cards are first misused on one day, and the rest over all 13 weeks.
-fn open_crowded_file(region_count: Int) -> BrowserTab {
+fn crowded(region_count: Int) -> Text {
   var rows: List<Text> = ["spared,2025-04-06 10:00,Gift Hub,{long}0,Web,1,No"]
   for card in 0..300 {
     day = time.Date.of(2025, 1, 6)?.plus_days(if card < 150 { 90 } else { card % 91 })
@@ -19,13 +19,11 @@ fn open_crowded_file(region_count: Int) -> BrowserTab {
     rows.push("{long}{card},{day else panic("it's a date")} 11:00,Gift Hub,{long}0,Web,1,Yes")
   }
 
-  tab = open_eighteen_cards()
-  open_file(tab, "{long}.csv", file_of(rows))
-  tab
+  file_of(rows)
 }
 
 test "thirty regions are in a menu, which filters the list" {
-  tab = open_crowded_file(30)
+  tab = open_tab_with_file("{long}.csv", crowded(30))
   expect tab.texts(css(".filters option"))[..4] == ["All regions", "{long}0", "{long}1", "{long}10"]
   tab.type("Choose a region", "{long}17")
   expect merchants(tab) == ["{long}17"]
@@ -35,7 +33,7 @@ test "thirty regions are in a menu, which filters the list" {
 
 test "nothing is cut off or piled up, from a phone to a wide screen" {
   set_time_limit(120s)
-  tab = open_crowded_file(each(3, 30))
+  tab = open_tab_with_file("{long}.csv", crowded(each(3, 30)))
   accept(tab)
   for width in [360, 720, 1100, 1500] {
     tab.resize(width, 800)

@@ -2,16 +2,17 @@
 import codec
 import sha256
 import test_tabs { css, wait }
-import ./support/bank { buy, file_of, misuse, towns_rows }
+import ./support/files { buy, file_of, misuse }
 import ./support/reading {
-  accept, dossier, download_rows, figures, findings_shown, merchants, open_bank,
-  open_eighteen_cards, open_with_suds_and_gull_point, rows,
+  accept, dossier, download_rows, figures, findings_shown, merchants, open_eighteen_cards,
+  open_tab_with_file, open_with_suds_and_gull_point, rows,
 }
+import ./support/samples { towns_rows }
 
 with test_tabs
 
 test "accepting one town's leak doesn't make the other town's shop a suspect" {
-  tab = open_bank(contents: file_of(towns_rows()))
+  tab = open_tab_with_file("towns.csv", file_of(towns_rows()))
   first_list = rows(tab)
   expect first_list == ["East Mart | Feb 3 – Feb 9 | 81.3% | 47.3% | +34.0"]
   expect figures(tab) == ["130 of 160 affected", "870 of 1,840 unaffected", "+34.0", "Strong"]
@@ -27,7 +28,7 @@ test "accepting one town's leak doesn't make the other town's shop a suspect" {
 
 test "a real second source still rises, and a card stays out while any finding has it" {
   cafe = buy("W", 10, 79, "Cafe", "2025-02-18") + buy("E", 200, 239, "Cafe", "2025-02-18")
-  tab = open_bank(contents: file_of(towns_rows() + cafe))
+  tab = open_tab_with_file("towns.csv", file_of(towns_rows() + cafe))
   expect rows(tab)[1] == "Cafe | Feb 17 – Feb 23 | 12.5% | 4.9% | +7.6"
   tab.click(css(".merchant", text: "Cafe"))
   expect figures(tab) == ["20 of 160 affected", "90 of 1,840 unaffected", "+7.6", "Possible"]
@@ -67,7 +68,7 @@ test "the page says why the unaffected total fell, and counts a card that two fi
 // An earlier version of the page let her accept both towns' shops.
 test "saved findings that leave no unaffected card are kept, and the empty list says why" {
   file = file_of(towns_rows() + misuse("X", 0, 4) + buy("X", 0, 4, "Cafe", "2025-02-18"))
-  tab = open_bank(contents: file)
+  tab = open_tab_with_file("towns.csv", file)
   tab.click(css(".merchant", text: "Cafe"))
   week = `"window":{"first":6,"last":6}`
   both = `[{"shop":1,` + week + `},{"shop":3,` + week + "}]"

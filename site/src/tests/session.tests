@@ -2,14 +2,14 @@
 import random { Rng }
 import test_tabs { BrowserTab, css, wait }
 import ../cards { Card, Suspect }
-import ./support/model { Row }
 import ../practice
 import ../quarter { DateWindow }
+import ../setting { Terminal }
+import ../town { Region, Shop }
+import ./support/model { Row }
 import ./support/reading {
   accept, as_shown, download_rows, findings_shown, open_eighteen_cards, rows,
 }
-import ../setting { Terminal }
-import ../town { Region, Shop }
 
 with test_tabs
 

@@ -1,16 +1,27 @@
 // When the page tells her to stop, and what it shows her first.
 import test_tabs { css, open_tab, wait }
-import ./support/bank { buy, file_of, mart, misuse, pay_bills }
-import ./support/reading { accept, dossier, figures, open_bank, open_eighteen_cards, rows }
+import ./support/files { buy, file_of, misuse, pay_bills }
+import ./support/reading { accept, dossier, figures, open_eighteen_cards, open_tab_with_file, rows }
 
 with test_tabs
 
 const only_luck = "Nothing in this list stands out from luck."
 const strong_outside = "Nothing here is Strong, but something is Strong outside the filter."
 
+// A few misused cards are alone at Mart in one week, and the next week is busy.
+fn mart(early_cards: Int) -> Text {
+  file_of(
+    misuse("M", 0, 99)
+      + pay_bills(0, 999)
+      + buy("M", 0, early_cards - 1, "Mart", "2025-02-04")
+      + buy("M", early_cards, 50, "Mart", "2025-02-11")
+      + buy("U", 0, 399, "Mart", "2025-02-11")
+  )
+}
+
 test "a row that's listed as Chance names its better window, which one click opens" {
   (early_cards, label) = each((10, "Strong"), (3, "Possible"))
-  tab = open_bank(contents: mart(early_cards))
+  tab = open_tab_with_file("mart.csv", mart(early_cards))
   expect rows(tab) == ["Mart | Feb 3 – Feb 16 | 51.0% | 40.0% | +11.0"]
   expect tab.texts(css(".gap + .strength")) == ["Chance"]
   expect not tab.is_visible(only_luck)
@@ -28,8 +39,9 @@ test "the best label is named before the widest gap, and then the shortest and e
   wide = buy("M", 0, 9, "Mart", "2025-01-07") + buy("M", 0, 9, "Mart", "2025-01-14")
   wider = buy("M", 30, 54, "Mart", "2025-02-11") + buy("U", 0, 99, "Mart", "2025-02-11")
   widest = buy("M", 0, 65, "Mart", "2025-03-11") + buy("U", 0, 499, "Mart", "2025-03-11")
-  tab = open_bank(
-    contents: file_of(misuse("M", 0, 99) + pay_bills(0, 999) + narrow + wide + wider + widest)
+  tab = open_tab_with_file(
+    "mart.csv",
+    file_of(misuse("M", 0, 99) + pay_bills(0, 999) + narrow + wide + wider + widest),
   )
   expect rows(tab) == ["Mart | Mar 10 – Mar 16 | 66.0% | 50.0% | +16.0"]
   expect tab.texts(css(".gap + .strength, .stronger")) == ["Jan 6 – Jan 12 is Strong", "Chance"]
@@ -37,7 +49,7 @@ test "the best label is named before the widest gap, and then the shortest and e
 
 // This runs in Chromium, where the merchant's link would take the click if it lay on top.
 test "the better window can be clicked, and fits, from a phone to a wide screen" {
-  tab = open_bank(contents: mart(3))
+  tab = open_tab_with_file("mart.csv", mart(3))
   tab.resize(each(360, 1100), 800)
   expect not tab.overflows_horizontally(css("html"))
   expect tab.bounding_box(css(".leads table")).width

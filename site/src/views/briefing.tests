@@ -1,6 +1,6 @@
 import test_tabs { css }
-import ../tests/support/bank { buy, file_of, misuse, pay_bills }
-import ../tests/support/reading { figures, merchants, open_bank, open_eighteen_cards }
+import ../tests/support/files { buy, file_of, misuse, pay_bills }
+import ../tests/support/reading { figures, merchants, open_eighteen_cards, open_tab_with_file }
 
 with test_tabs
 
@@ -14,10 +14,10 @@ fn idle(unaffected: Int) -> Text {
 }
 
 test "idle cards make a big shop Strong, so her case says how to choose unaffected cards" {
-  tab = open_bank(contents: idle(2000))
+  tab = open_tab_with_file("idle.csv", idle(2000))
   expect merchants(tab) == ["Superstore"]
   expect figures(tab) == ["80 of 100 affected", "800 of 2,000 unaffected", "+40.0", "Strong"]
-  expect merchants(open_bank(contents: idle(1000))).is_empty()
+  expect merchants(open_tab_with_file("idle.csv", idle(1000))).is_empty()
   expect tab.has_text(css(".story"), choosing)
 }
 

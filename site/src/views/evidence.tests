@@ -1,9 +1,9 @@
 import test_tabs { css, open_tab }
-import ../tests/support/bank { file_of }
 import ../cards { Card }
 import ../cases
+import ../tests/support/files { file_of }
 import ../tests/support/model
-import ../tests/support/reading { open_eighteen_cards, open_file }
+import ../tests/support/reading { open_eighteen_cards, open_tab_with_file }
 
 with test_tabs
 
@@ -93,10 +93,9 @@ test "under a terminal filter, a statement marks only the visits to that termina
 }
 
 test "a card's visits within an hour share a mark, and are all in the sentence" {
-  tab = open_eighteen_cards()
   visits = List.filled_by(120, i => "A,2025-03-04 1{i / 60}:{(i % 60).zero_pad(2)},M,R,Web,1,No")
   others: List<Text> = ["A,2025-03-05 10:00,M,R,Web,1,Yes", "B,2025-03-05 10:00,N,R,Web,1,No"]
-  open_file(tab, "busy.csv", file_of(visits + others))
+  tab = open_tab_with_file("busy.csv", file_of(visits + others))
   expect tab.has_text(css(".audit"), "Less 1 from the first fraud on, and 119 repeats")
   expect ["counted", "repeat", "too_late"].map(role => tab.count(css(".timeline .{role}")))
     == [1, 2, 1]

@@ -1,9 +1,11 @@
 import csv
-import test_tabs { BrowserTab, css, open_tab }
-import ../tests/support/bank { bank, bank_rows, bank_with, early_rows, file_of }
+import test_tabs { css, open_tab }
+import ../tests/support/files { file_of }
 import ../tests/support/reading {
-  accept, download, download_cards, findings_shown, open_bank, open_eighteen_cards, open_file, rows,
+  accept, download, download_cards, findings_shown, open_eighteen_cards, open_file,
+  open_tab_with_file, rows,
 }
+import ../tests/support/samples { bank, bank_rows, bank_with, early_rows }
 
 with test_tabs
 
@@ -22,7 +24,7 @@ test "bank.csv reads the same in any order, and with rows that are too early" {
     (with_columns_moved(), 0),
     (file_of(bank_rows + early_rows), 3),
   )
-  tab = open_bank(contents: contents)
+  tab = open_tab_with_file("bank.csv", contents)
   expect tab.texts(css(".story h2, .story p")) == [
     "3 cards were misused. Where did they leak?",
     "bank.csv also has 4 unaffected cards. Its 13 weeks are Dec 23, 2024 to Mar 23, 2025, with 14 rows used and {left_out} left out.",
@@ -39,7 +41,7 @@ test "bank.csv reads the same in any order, and with rows that are too early" {
 }
 
 test "her finding reorders the list, and the download has her names and dates" {
-  tab = open_bank()
+  tab = open_tab_with_file("bank.csv", bank())
   accept(tab)
   expect tab.texts(css(".leads .merchant, .leads .gap"))
     == ["Ace Parking", "+100.0", "Deli 9", "+100.0"]
@@ -54,7 +56,7 @@ test "her finding reorders the list, and the download has her names and dates" {
 }
 
 test "her findings come back for the same contents, and her file lasts until a reload" {
-  tab = open_bank()
+  tab = open_tab_with_file("bank.csv", bank())
   accept(tab)
   tab.type("Case", "Eighteen cards")
   expect findings_shown(tab).is_empty()
@@ -71,7 +73,7 @@ test "her findings come back for the same contents, and her file lasts until a r
 }
 
 test "a file that's refused changes nothing, and she's told why" {
-  tab = open_bank()
+  tab = open_tab_with_file("bank.csv", bank())
   accept(tab)
   before = (tab.texts(css(".story, .leads")), tab.stored(:unsent, "findings"))
   (contents, reason) = each(
@@ -105,7 +107,7 @@ fn two_groups(size: Int) -> Text {
 
 test "the labels allow for her two merchants, and not for the town's 44" {
   (size, label) = each((9, "Strong"), (6, "Possible"), (5, "Chance"))
-  tab = open_bank(contents: two_groups(size))
+  tab = open_tab_with_file("two_groups.csv", two_groups(size))
   expect rows(tab) == ["Kwik Gas | Mar 3 – Mar 9 | 100.0% | 0.0% | +100.0"]
   expect tab.texts(css(".strength")) == [label, label]
   expect tab.count(css(".dot.strong")) == Int(label == "Strong")

@@ -1,10 +1,9 @@
 // Ways for the page tests to read the page back.
 import csv
 import test_tabs { BrowserTab, becomes_true, css, open_tab, wait }
-import ./bank { bank }
-import ./model
 import ../../quarter { DateWindow }
 import ../../town
+import ./model
 
 // The cards of this case are written out in practice.stet.
 pub fn open_eighteen_cards() -> BrowserTab { open_tab("/?case=5") }
@@ -15,9 +14,9 @@ pub fn open_file(tab: BrowserTab, name: Str, contents: [u8]) {
   wait(1s)
 }
 
-pub fn open_bank(contents: Str = bank()) -> BrowserTab {
+pub fn open_tab_with_file(name: Str, contents: [u8]) -> BrowserTab {
   tab = open_eighteen_cards()
-  open_file(tab, "bank.csv", contents)
+  open_file(tab, name, contents)
   tab
 }
 
