@@ -1,9 +1,12 @@
-import test_tabs { BrowserTab, css, open_tab, wait }
+import test_tabs { css, open_tab, wait }
 import ./cases
 import ./tests/support/model
 import ./tests/support/reading {
   accept, accept_for, as_shown, dossier, findings_shown, merchants, open_eighteen_cards,
   open_with_suds_and_gull_point, rows,
+}
+import ./tests/support/saved {
+  notebook_of_cases, save_unheard, saved_boathouse, saved_gull_point, saved_in_town, saved_pumps,
 }
 
 with test_tabs
@@ -203,15 +206,6 @@ test "the dossier closes when another tab explains the last card" {
   expect dossier(first).is_empty()
 }
 
-const saved_gull_point = `{"shop":"gull_fuel","window":{"first":2,"last":3}}`
-const saved_pumps = `{"shop":"gull_fuel","window":{"first":2,"last":3},"terminal":"pump"}`
-const saved_boathouse = `{"shop":"boathouse","window":{"first":6,"last":7}}`
-
-// Saves findings for the eighteen cards as another tab would, a moment before this one hears of it.
-fn save_unheard(tab: BrowserTab, suspects: [Str]) {
-  tab.store(:unsent, "findings", `{"accepted":[[5,[` + suspects.join(",") + "]]]}", is_heard: false)
-}
-
 test "accepting and reopening keep a finding that this tab hasn't yet heard of" {
   tab = open_eighteen_cards()
   save_unheard(tab, [saved_boathouse])
@@ -238,7 +232,7 @@ const nothing_undone = "Another tab has changed this case’s findings, so nothi
 test "Undo changes nothing, and says so, if another tab has changed the findings since the Reopen" {
   tab = open_with_suds_and_gull_point()
   tab.click(reopen_suds)
-  changes: List<(List<Str>, List<Text>)> = [
+  changes: List<(List<Text>, List<Text>)> = [
     ([], []),
     ([saved_boathouse], boathouse),
     ([saved_gull_point, saved_boathouse], gull_point + boathouse),
@@ -289,11 +283,7 @@ test "Reopen keeps a finding that differs only in its terminal" {
 
 test "saved text that can't be read is ignored" {
   tab = open_eighteen_cards()
-  tab.store(
-    :unsent,
-    "findings",
-    `{"accepted":{"5":[{"shop":"crumb","window":{"first":9,"last":2}}]}}`,
-  )
+  tab.store(:unsent, "findings", `{"accepted":{"5":[` + saved_in_town("crumb", 9, 2) + "]}}")
   tab.reload()
   expect merchants(tab).size == 3
 }
@@ -305,10 +295,10 @@ test "saved findings are read, unless one has weeks or a shop that can't be" {
   expect findings_shown(tab) == gull_point
 
   impossible = each(
-    `{"shop":"crumb","window":{"first":9,"last":2}}`,
-    `{"shop":"crumb","window":{"first":2,"last":6}}`,
-    `{"shop":"crumb","window":{"first":12,"last":13}}`,
-    `{"shop":"nowhere","window":{"first":2,"last":3}}`,
+    saved_in_town("crumb", 9, 2),
+    saved_in_town("crumb", 2, 6),
+    saved_in_town("crumb", 12, 13),
+    saved_in_town("nowhere", 2, 3),
   )
   save_unheard(tab, [saved_gull_point, impossible])
   tab.reload()
@@ -319,15 +309,15 @@ const unreadable = "Your saved findings can’t be read, so they’ve been left 
 
 test "she's told when one bad finding has cost her those of another case" {
   tab = open_eighteen_cards()
-  bad = `{"shop":"nowhere","window":{"first":2,"last":3}}`
-  tab.store(:unsent, "findings", `{"accepted":[[5,[` + saved_gull_point + "]],[1,[{bad}]]]}")
+  bad = saved_in_town("nowhere", 2, 3)
+  tab.store(:unsent, "findings", notebook_of_cases([(5, [saved_gull_point]), (1, [bad])]))
   tab.reload()
   expect findings_shown(tab).is_empty() and tab.is_visible(unreadable)
 }
 
 test "wherever saved text is cut or damaged, she has her finding or is told that she hasn't" {
   set_time_limit(120s)
-  whole = `{"accepted":[[5,[` + saved_gull_point + "]]]}"
+  whole = notebook_of_cases([(5, [saved_gull_point])])
   at = each(1, 13, 20, 30, 55, whole.size)
   tab = open_eighteen_cards()
   tab.store(each(:unsent, :local), "findings", whole[..at] + each("", "9" + whole[at..]))
@@ -378,7 +368,7 @@ test "a finding is saved where it outlasts a crash" {
 
 test "findings that an earlier version saved are kept, and stay reopened once she reopens them" {
   tab = open_eighteen_cards()
-  tab.store(:local, "findings", `{"accepted":[[5,[` + saved_gull_point + "]]]}")
+  tab.store(:local, "findings", notebook_of_cases([(5, [saved_gull_point])]))
   tab.type("Case", "The autumn wave")
   tab.reload()
   accept(tab)

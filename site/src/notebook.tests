@@ -17,3 +17,6 @@ test "a file whose last finding is reopened leaves nothing behind" {
   expect saved.accept(case, kwik_gas) and saved.reopen(case.key, kwik_gas) is not none
   expect saved == Saved {}
 }
+
+// Either kind of finding may be missing from the saved text.
+expect json.decode<Saved>(`{}`) == Saved {}

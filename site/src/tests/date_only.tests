@@ -1,7 +1,9 @@
 // Working a file in which some rows have a date and no time of day.
 import test_tabs { BrowserTab, css }
 import ./support/files { file_of, rows_with }
-import ./support/reading { accept_for, download_cards, open_tab_with_file, rows }
+import ./support/reading {
+  accept_for, download_cards, open_statement, open_tab_with_file, rows, statement_rows,
+}
 
 with test_tabs
 
@@ -22,9 +24,8 @@ fn open_days(lines: [Text]) -> BrowserTab { open_tab_with_file("days.csv", file_
 
 // Returns the statement's first sentences, and then a line for each row.
 fn statement_of(tab: BrowserTab, card: Str) -> List<Text> {
-  tab.click(css(`.tile[aria-label="Card ` + card + `"]`))
-  tab.texts(css(".standing"))
-    + tab.texts(css(".purchases tbody td")).chunks(5).map(cells => cells.join("|"))
+  open_statement(tab, card)
+  tab.texts(css(".standing")) + statement_rows(tab)
 }
 
 const kwik_gas_alone: List<Text> = ["Kwik Gas | Mar 3 – Mar 9 | 100.0% | 0.0% | +100.0"]

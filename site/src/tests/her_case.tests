@@ -2,26 +2,22 @@
 import test_tabs { css, wait }
 import ./support/files { file_of }
 import ./support/reading {
-  accept, download_rows, findings_shown, merchants, open_eighteen_cards, open_file,
-  open_tab_with_file,
+  accept, download_rows, findings_shown, merchants, open_eighteen_cards, open_file, open_statement,
+  open_tab_with_file, statement_rows,
 }
 import ./support/samples { bank, bank_with }
+import ./support/saved { notebook_of_file, saved_in_file }
 
 with test_tabs
 
 // This is the SHA-256 of bank.csv, from another program.
 const digest = "30e0da5566501f62f735764924b876f64ca6cad8b92f394a5304a08e52f35f9b"
 
-fn saved_with(shop: Int) -> Text {
-  suspect = `{"shop":` + "{shop}" + `,"window":{"first":10,"last":11}}`
-  `{"accepted":[],"accepted_in_files":{"` + digest + `":[` + suspect + "]}}"
-}
-
 test "nothing of her file is saved but its hash, and nothing is in the address" {
   tab = open_tab_with_file("bank.csv", bank())
   accept(tab)
   expect tab.address() == "/?case=file" and tab.title() == "Common Purchase Point Finder"
-  expect tab.stored(:unsent, "findings") == saved_with(4)
+  expect tab.stored(:unsent, "findings") == notebook_of_file(digest, [saved_in_file(4, 10, 11)])
   areas: List<test_tabs.TabStorageArea> = [:local, :session, :device, :tab, :unsent]
   expect areas.flat_map(area => tab.stored_keys(area)) == ["findings"]
 }
@@ -29,7 +25,7 @@ test "nothing of her file is saved but its hash, and nothing is in the address" 
 test "a saved finding at a merchant that her file lacks is left out, and she's told" {
   shop = each(4, 5)
   tab = open_tab_with_file("bank.csv", bank())
-  tab.store(:unsent, "findings", saved_with(shop))
+  tab.store(:unsent, "findings", notebook_of_file(digest, [saved_in_file(shop, 10, 11)]))
   wait(1s)
   expect tab.count(css(".finding")) == Int(shop == 4) and merchants(tab).size == 2 + Int(shop == 5)
   expect tab.has_text(css(".bar"), "can’t be read") == (shop == 5)
@@ -70,10 +66,10 @@ test "the dossier and a statement have her names and dates" {
   expect tab.texts(css(".evidence tbody td:is(:first-child, :last-child)"))
     == ["007", "Mar 22", "A7", "Mar 20"]
   expect tab.texts(css(".day small")) == ["Mar 17"] and tab.count(css(".dot")) == 5
-  tab.click(css(`.tile[aria-label="Card 007"]`))
+  open_statement(tab, "007")
   expect tab.texts(css(".statement h2, .standing"))
     == ["Card 007, with 3 purchases", "First misused on Mar 22, 08:15. Still unexplained."]
-  expect tab.texts(css(".purchases tbody td")).chunks(5).map(cells => cells.join("|")) == [
+  expect statement_rows(tab) == [
     "Kwik Gas|Mar 11, 18:30|Fuel pump|$20.00|Counts",
     "Bean, Inc.|Mar 22, 08:15|Counter|$3.00|Too late to count",
     "Gift Hub|Mar 22, 08:15|Web|$250.00|Fraud",
@@ -105,7 +101,7 @@ test "a pick, a filter, a statement and an Undo don't follow her to another case
   expect merchants(tab).size == 3 and tab.texts(css(".dossier h2")) == ["Kwik Gas"]
   expect not tab.is_visible("Undo")
 
-  tab.click(css(`.tile[aria-label="Card A7"]`))
+  open_statement(tab, "A7")
   tab.back()
   expect findings_shown(tab)[0] == "Boathouse Grill"
   tab.forward()

@@ -8,6 +8,7 @@ import ./support/reading {
   open_tab_with_file, open_with_suds_and_gull_point, rows,
 }
 import ./support/samples { towns_rows }
+import ./support/saved { notebook_of_file, saved_in_file }
 
 with test_tabs
 
@@ -70,10 +71,9 @@ test "saved findings that leave no unaffected card are kept, and the empty list 
   file = file_of(towns_rows() + misuse("X", 0, 4) + buy("X", 0, 4, "Cafe", "2025-02-18"))
   tab = open_tab_with_file("towns.csv", file)
   tab.click(css(".merchant", text: "Cafe"))
-  week = `"window":{"first":6,"last":6}`
-  both = `[{"shop":1,` + week + `},{"shop":3,` + week + "}]"
+  both = [saved_in_file(1, 6, 6), saved_in_file(3, 6, 6)]
   digest = codec.hex(sha256.sha256(file))
-  tab.store(:unsent, "findings", `{"accepted_in_files":{"` + digest + `":` + both + "}}")
+  tab.store(:unsent, "findings", notebook_of_file(digest, both))
   wait(1s)
   expect findings_shown(tab) == [
     "East Mart", "Feb 3 – Feb 9", "130 set aside", "870 more at risk",

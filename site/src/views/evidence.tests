@@ -3,7 +3,9 @@ import ../cards { Card }
 import ../cases
 import ../tests/support/files { file_of }
 import ../tests/support/model
-import ../tests/support/reading { open_eighteen_cards, open_tab_with_file }
+import ../tests/support/reading {
+  open_eighteen_cards, open_statement, open_tab_with_file, statement_rows,
+}
 
 with test_tabs
 
@@ -85,11 +87,9 @@ test "under a terminal filter, a statement marks only the visits to that termina
   victim = kiosk_victims().first_where(used_the_counter) else panic("some victim used both")
   tab = open_tab("/?case=2")
   tab.click("Kiosk")
-  tab.click(css(`.tile[aria-label="Card ` + victim.number + `"]`))
-  marked = tab.texts(css(".purchases tbody td"))
-    .chunks(5)
-    .filter(cells => cells[4] == "Counts" or cells[4] == "Repeat")
-  expect marked.size == kiosk_visits(victim) and marked.all(cells => cells[2] == "Kiosk")
+  open_statement(tab, victim.number)
+  marked = statement_rows(tab).filter(row => row.ends_with("|Counts") or row.ends_with("|Repeat"))
+  expect marked.size == kiosk_visits(victim) and marked.all(row => row.contains("|Kiosk|"))
 }
 
 test "a card's visits within an hour share a mark, and are all in the sentence" {

@@ -1,5 +1,5 @@
 import test_tabs { css }
-import ../tests/support/reading { accept, open_eighteen_cards }
+import ../tests/support/reading { accept, open_eighteen_cards, open_statement, statement_rows }
 
 with test_tabs
 
@@ -7,7 +7,7 @@ test "a card's statement marks the one purchase that counts" {
   tab = open_eighteen_cards()
   tab.click(css(`.evidence [aria-label="Card 1001"]`))
   expect tab.texts(css(".standing")) == ["First misused on Dec 8, 12:00. Still unexplained."]
-  expect tab.texts(css(".purchases tbody td")).chunks(5).map(cells => cells.join("|")) == [
+  expect statement_rows(tab) == [
     "Colossal Superstore|Oct 17, 12:00|Counter|$42.00|",
     "Gull Point Fuel|Oct 19, 12:00|Fuel pump|$45.00|Counts",
     "Suds Car Wash|Oct 20, 12:00|Kiosk|$11.00|",
@@ -22,7 +22,7 @@ test "a card's statement marks the one purchase that counts" {
 test "a card that's been set aside is read against its finding" {
   tab = open_eighteen_cards()
   accept(tab)
-  tab.click(css(`.tile[aria-label="Card 1003"]`))
+  open_statement(tab, "1003")
   expect tab.has_text(css(".standing"), "Explained by Gull Point Fuel, Oct 19 – Nov 1.")
   expect tab.texts(css(".note")) == ["Counts", "Fraud", "Too late to count"]
 }
@@ -31,7 +31,7 @@ test "a card is read against its own finding, when that isn't the first" {
   tab = open_eighteen_cards()
   accept(tab)
   accept(tab)
-  tab.click(css(`.tile[aria-label="Card 1005"]`))
+  open_statement(tab, "1005")
   expect tab.has_text(css(".standing"), "Explained by Boathouse Grill, Nov 16 – Nov 29.")
   expect tab.texts(css(".note")) == ["Counts", "Fraud", "Too late to count"]
 }
@@ -40,7 +40,7 @@ test "going back to another case closes the statement for good" {
   tab = open_eighteen_cards()
   tab.type("Case", "The rumor")
   tab.back()
-  tab.click(css(`.tile[aria-label="Card 1003"]`))
+  open_statement(tab, "1003")
   expect tab.count(css(".statement")) == 1
   tab.forward()
   tab.back()

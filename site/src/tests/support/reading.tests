@@ -75,6 +75,16 @@ pub fn findings_shown(tab: BrowserTab) -> List<Text> {
   tab.texts(css(".finding strong, .finding small"))
 }
 
+pub fn open_statement(tab: BrowserTab, card: Str) {
+  tab.click(css(`.tile[aria-label="Card ` + card + `"]`))
+}
+
+// Returns a line for each row of the open statement, with its merchant, time, terminal, amount and
+// note.
+pub fn statement_rows(tab: BrowserTab) -> List<Text> {
+  tab.texts(css(".purchases tbody td")).chunks(5).map(cells => cells.join("|"))
+}
+
 // A browser starts only ten downloads in a second or so, and the rest wait their turn.
 pub fn download(tab: BrowserTab, button: Str) -> Text {
   earlier = tab.downloads().size
