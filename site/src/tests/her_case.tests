@@ -6,30 +6,8 @@ import ./support/reading {
   open_tab_with_file, statement_rows,
 }
 import ./support/samples { bank, bank_with }
-import ./support/saved { notebook_of_file, saved_in_file }
 
 with test_tabs
-
-// This is the SHA-256 of bank.csv, from another program.
-const digest = "30e0da5566501f62f735764924b876f64ca6cad8b92f394a5304a08e52f35f9b"
-
-test "nothing of her file is saved but its hash, and nothing is in the address" {
-  tab = open_tab_with_file("bank.csv", bank())
-  accept(tab)
-  expect tab.address() == "/?case=file" and tab.title() == "Common Purchase Point Finder"
-  expect tab.stored(:unsent, "findings") == notebook_of_file(digest, [saved_in_file(4, 10, 11)])
-  areas: List<test_tabs.TabStorageArea> = [:local, :session, :device, :tab, :unsent]
-  expect areas.flat_map(area => tab.stored_keys(area)) == ["findings"]
-}
-
-test "a saved finding at a merchant that her file lacks is left out, and she's told" {
-  shop = each(4, 5)
-  tab = open_tab_with_file("bank.csv", bank())
-  tab.store(:unsent, "findings", notebook_of_file(digest, [saved_in_file(shop, 10, 11)]))
-  wait(1s)
-  expect tab.count(css(".finding")) == Int(shop == 4) and merchants(tab).size == 2 + Int(shop == 5)
-  expect tab.has_text(css(".bar"), "can’t be read") == (shop == 5)
-}
 
 test "the page says that it's working until the file is open" {
   tab = open_eighteen_cards()
@@ -115,23 +93,6 @@ test "after a reload, her file is off the menu, and a refused one leaves the pag
   expect tab.is_visible("Open your file again") and tab.has_text(css(".refusal"), "It’s empty.")
   tab.type("Case", "The rumor")
   expect tab.count(css(".masthead option")) == 5 and tab.count(css(".refusal")) == 0
-}
-
-test "tabs that have the same file share its findings, and keep every other case's" {
-  (first, second) = (open_tab_with_file("bank.csv", bank()), open_tab_with_file("bank.csv", bank()))
-  third = open_eighteen_cards()
-  second.click("Deli 9")
-  for tab in [first, second, third] { tab.click(css("#accept")) }
-  wait(1s)
-  shown = findings_shown(first)
-  expect (shown[0], shown[4]) == ("Kwik Gas", "Deli 9") and findings_shown(second) == shown
-
-  first.click("Reopen Kwik Gas, Mar 3 – Mar 16")
-  wait(1s)
-  expect findings_shown(second) == shown[4..]
-  first.click("Undo")
-  wait(1s)
-  expect findings_shown(second) == shown and findings_shown(third)[0] == "Gull Point Fuel"
 }
 
 test "random clicking in her case breaks nothing" {

@@ -106,3 +106,20 @@ pub fn figures(tab: BrowserTab) -> List<Text> {
     css(".sum :is(.affected, .unaffected) small, .sum p:last-child strong, .advice .strength")
   )
 }
+
+// What `findings_shown` gives for the usual findings among the eighteen cards.
+pub const gull_point: List<Text> = [
+  "Gull Point Fuel", "Oct 19 – Nov 1", "4 set aside", "2 more at risk",
+]
+
+pub const boathouse: List<Text> = [
+  "Boathouse Grill", "Nov 16 – Nov 29", "2 set aside", "1 more at risk",
+]
+
+pub const suds_and_gull_point: List<Text> = [
+  "Suds Car Wash", "Oct 19 – Oct 25", "3 set aside", "1 more at risk",
+  "Gull Point Fuel", "Oct 19 – Nov 1", "1 set aside", "2 more at risk",
+]
+
+pub const reopen_suds = "Reopen Suds Car Wash, Oct 19 – Oct 25"
+pub const nothing_undone = "Another tab has changed this case’s findings, so nothing was undone."
