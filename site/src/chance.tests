@@ -93,8 +93,8 @@ test "following the strong leads finds each written case's leaks, and nothing el
   expect solve(cases.open(4)).is_empty()
 }
 
-// This is a sample, and no promise. In about one random case in a hundred, a leak is too faint to
-// be called strong.
+// This is a sample, and no promise. In a few random cases a leak is too faint to be called Strong,
+// and README.md says how many.
 test "it finds the leaks of twenty random cases too" {
   case = cases.open(each(100..120))
   expect Set.of(solve(case)) == Set.of(case.true_sources().map(source => Shop.all[source.shop]))

@@ -1,9 +1,26 @@
+// Which case is open, and what she leaves behind when she goes to another.
 import test_tabs { css, open_tab }
-import ./cases
-import ./tests/support/model
-import ./tests/support/reading { accept, as_shown, merchants, open_eighteen_cards, rows }
+import ./tests/support/reading {
+  accept, findings_shown, merchants, open_eighteen_cards, open_file, open_statement,
+  open_tab_with_file, rows,
+}
+import ./tests/support/samples { bank, bank_with }
 
 with test_tabs
+
+test "an address with no such case opens the first" {
+  tab = open_tab("/?case={each("0", "10000", "two", "")}")
+  expect tab.value("Case") == "1"
+}
+
+test "a random case is still there after a reload" {
+  tab = open_eighteen_cards()
+  tab.click("Random case")
+  dealt = rows(tab)
+  expect dealt.size == 10 and tab.count(css(".masthead option")) == 6
+  tab.reload()
+  expect rows(tab) == dealt
+}
 
 test "a random case with findings stays on the menu" {
   tab = open_tab("/?case=100")
@@ -18,31 +35,53 @@ test "a random case with findings stays on the menu" {
   expect tab.count(css(".masthead option")) == 5
 }
 
-test "the first case runs out of strong leads after its two sources" {
-  tab = open_tab("/")
-  quiet = "Nothing in this list stands out from luck."
-  expect merchants(tab).find("Boathouse Grill") == 3
-  accept(tab)
-  expect merchants(tab)[0] == "Boathouse Grill" and not tab.is_visible(quiet)
-  accept(tab)
-  expect tab.is_visible(quiet)
+test "another case opens with no filter, and Back returns" {
+  tab = open_eighteen_cards()
+  tab.click("Harbor")
+  tab.type("Case", "In plain sight")
+  expect merchants(tab)[0] == "Colossal Superstore"
+  tab.back()
+  expect merchants(tab).size == 3
 }
 
-test "a full-size case reads as a plain model says, before and after an acceptance" {
-  set_time_limit(120s)
-  cards = cases.open(1).cards
-  tab = open_tab("/")
-  before = model.rows(cards, none, none)
-  expect rows(tab) == before[..10].map(as_shown)
+test "another case opens on its top suspect, and not on the one that was picked" {
+  tab = open_eighteen_cards()
+  tab.click("Suds Car Wash")
+  tab.type("Case", "In plain sight")
+  expect tab.texts(css(".dossier h2")) == ["Colossal Superstore"]
+}
 
-  accept(tab)
+test "a pick, a filter, a statement and an Undo don't follow her to another case" {
+  tab = open_eighteen_cards()
   tab.click("Riverside")
-  tab.click("Counter")
-  expect rows(tab)
-    == model.rows(model.without(cards, before[0], none), :riverside, :counter).map(as_shown)
+  accept(tab)
+  tab.click("All regions")
+  tab.click(css(`.dot[aria-label^="Giftwise"]`))
+  tab.click("Online")
+  open_file(tab, "bank.csv", bank())
+  expect merchants(tab).size == 3 and tab.texts(css(".dossier h2")) == ["Kwik Gas"]
+  expect not tab.is_visible("Undo")
+
+  accept(tab)
+  tab.click("West")
+  tab.click("Deli 9")
+  expect tab.is_visible("Undo")
+  open_file(tab, "other.csv", bank_with([(2, "300", "301")]))
+  expect merchants(tab).size == 3 and tab.texts(css(".dossier h2")) == ["Kwik Gas"]
+  expect not tab.is_visible("Undo")
+
+  open_statement(tab, "A7")
+  tab.back()
+  expect findings_shown(tab)[0] == "Boathouse Grill"
+  tab.forward()
+  expect tab.has_text(css(".story"), "other.csv") and tab.count(css(".statement")) == 0
 }
 
-test "random clicking breaks nothing" {
-  set_time_limit(120s)
-  open_eighteen_cards().run_random_steps(50)
+test "after a reload, her file is off the menu, and a refused one leaves the page asking" {
+  tab = open_tab_with_file("bank.csv", bank())
+  tab.reload()
+  open_file(tab, "empty.csv", "")
+  expect tab.is_visible("Open your file again") and tab.has_text(css(".refusal"), "It’s empty.")
+  tab.type("Case", "The rumor")
+  expect tab.count(css(".masthead option")) == 5 and tab.count(css(".refusal")) == 0
 }

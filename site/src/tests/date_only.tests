@@ -2,7 +2,8 @@
 import test_tabs { BrowserTab, css }
 import ./support/files { file_of, rows_with }
 import ./support/reading {
-  accept_for, download_cards, open_statement, open_tab_with_file, rows, statement_rows,
+  accept_for, download_cards, how_to_choose_cards, open_statement, open_tab_with_file, rows,
+  statement_rows,
 }
 
 with test_tabs
@@ -41,7 +42,7 @@ test "days.csv opens, and leaves out a card whose fraud is dated before the week
   expect tab.texts(css(".story h2, .story p")) == [
     "2 cards were misused. Where did they leak?",
     "days.csv also has 3 unaffected cards. Its 13 weeks are Dec 23, 2024 to Mar 23, 2025, with 9 rows used and {left_out} left out.",
-    "Choose unaffected cards that are used about as much as the misused ones, or busy shops will look guilty.",
+    how_to_choose_cards,
   ]
   expect rows(tab) == kwik_gas_alone
   expect tab.texts(css(".sum small"))[..2] == ["2 of 2 affected", "0 of 3 unaffected"]

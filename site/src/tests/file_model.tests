@@ -1,5 +1,5 @@
-// A slow, plain ranking of a file's lines, which is written from the ticket, and calls none of the
-// code that it checks.
+// A slow, plain ranking of a file's lines, which is written from README.md's rules, and calls none
+// of the code that it checks.
 import random
 import time
 import ../cases

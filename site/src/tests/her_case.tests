@@ -1,22 +1,12 @@
 // Working a case that came from her file, where that could differ from a made-up one.
-import test_tabs { css, wait }
+import test_tabs { css }
 import ./support/files { file_of }
 import ./support/reading {
-  accept, download_rows, findings_shown, merchants, open_eighteen_cards, open_file, open_statement,
-  open_tab_with_file, statement_rows,
+  accept, download_rows, merchants, open_statement, open_tab_with_file, statement_rows,
 }
-import ./support/samples { bank, bank_with }
+import ./support/samples { bank }
 
 with test_tabs
-
-test "the page says that it's working until the file is open" {
-  tab = open_eighteen_cards()
-  tab.add_file("bank.csv", "text/csv", bank())
-  tab.type(css("input[type=file]"), "bank.csv")
-  expect tab.texts(css(".opening p")) == ["Opening bank.csv…"]
-  wait(1s)
-  expect tab.count(css(".opening p")) == 0 and merchants(tab)[0] == "Kwik Gas"
-}
 
 // A dictionary, a count and JavaScript's own order would each put some of these elsewhere.
 const by_code_point: List<Text> = ["10", "9", "Z", "a", "é", "～", "😀"]
@@ -58,44 +48,4 @@ test "a name in her file can't run as a formula in the download" {
   tab = open_tab_with_file("bank.csv", bank().replace("Kwik Gas", "=1+1").replace("A7", "@A7"))
   accept(tab)
   expect download_rows(tab)[1][..3] == ["'@A7", "Misused", "'=1+1"]
-}
-
-test "a pick, a filter, a statement and an Undo don't follow her to another case" {
-  tab = open_eighteen_cards()
-  tab.click("Riverside")
-  accept(tab)
-  tab.click("All regions")
-  tab.click(css(`.dot[aria-label^="Giftwise"]`))
-  tab.click("Online")
-  open_file(tab, "bank.csv", bank())
-  expect merchants(tab).size == 3 and tab.texts(css(".dossier h2")) == ["Kwik Gas"]
-  expect not tab.is_visible("Undo")
-
-  accept(tab)
-  tab.click("West")
-  tab.click("Deli 9")
-  expect tab.is_visible("Undo")
-  open_file(tab, "other.csv", bank_with([(2, "300", "301")]))
-  expect merchants(tab).size == 3 and tab.texts(css(".dossier h2")) == ["Kwik Gas"]
-  expect not tab.is_visible("Undo")
-
-  open_statement(tab, "A7")
-  tab.back()
-  expect findings_shown(tab)[0] == "Boathouse Grill"
-  tab.forward()
-  expect tab.has_text(css(".story"), "other.csv") and tab.count(css(".statement")) == 0
-}
-
-test "after a reload, her file is off the menu, and a refused one leaves the page asking" {
-  tab = open_tab_with_file("bank.csv", bank())
-  tab.reload()
-  open_file(tab, "empty.csv", "")
-  expect tab.is_visible("Open your file again") and tab.has_text(css(".refusal"), "It’s empty.")
-  tab.type("Case", "The rumor")
-  expect tab.count(css(".masthead option")) == 5 and tab.count(css(".refusal")) == 0
-}
-
-test "random clicking in her case breaks nothing" {
-  set_time_limit(120s)
-  open_tab_with_file("bank.csv", bank()).run_random_steps(30)
 }

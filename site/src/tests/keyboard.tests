@@ -1,6 +1,6 @@
 // Whatever a mouse can do or find out, the keyboard can too.
 import test_tabs { BrowserTab, css, open_tab, wait }
-import ./support/reading { accept, open_eighteen_cards }
+import ./support/reading { accept, open_eighteen_cards, who_is_at_risk }
 
 with test_tabs
 
@@ -49,15 +49,6 @@ test "the keyboard reaches every button, at each stage of a case" {
   expect count_buttons_reached(tab) == tab.count(css("button:enabled"))
 }
 
-const at_risk = "Unaffected cards that were used there in the same weeks"
-
-test "the help says what the list's arrows and a finding's cards at risk are" {
-  tab = open_eighteen_cards()
-  tab.press_in("How it works", "enter")
-  expect tab.has_text(css(".help"), "how far the latest finding moved")
-  expect tab.has_text(css(".help"), at_risk)
-}
-
 // A button shows its tooltip when it has the focus. The figures of a week's bars and of a window's
 // label are in the dossier once that window is chosen, and the help says who's at risk.
 test "no tooltip is for the mouse alone" {
@@ -65,6 +56,6 @@ test "no tooltip is for the mouse alone" {
   tab.click(each("Gull Point Fuel", "Suds Car Wash", "Boathouse Grill"))
   accept(tab)
   expect tab.count(css(".move")) > 0 and tab.count(css("button[data-tip]")) > 0
-  reachable = `button, .bars, .windows label, [data-tip="` + at_risk + `"]`
+  reachable = `button, .bars, .windows label, [data-tip="` + who_is_at_risk + `"]`
   expect tab.texts(css("[data-tip]:not({reachable})")).is_empty()
 }

@@ -1,11 +1,31 @@
-// Her file may have far more regions and misused cards than a made-up case, and far longer names.
-import test_tabs { css }
+// That the page fits, from a phone to a wide screen, however crowded it is.
+import test_tabs { css, open_tab, wait }
 import time
 import ./support/files { file_of }
 import ./support/reading { accept, merchants, open_tab_with_file }
 
 with test_tabs
 
+test "nothing scrolls sideways, from a phone to a wide screen" {
+  tab = open_tab("/?case=3")
+  tab.click(css("#accept"))
+  for width in [360, 720, 1060, 1500] {
+    tab.resize(width, 800)
+    expect not tab.overflows_horizontally(css("html"))
+    expect tab.bounding_box(css(".leads table")).width
+      <= tab.bounding_box(css(".leads > header")).width + 20.0
+  }
+}
+
+test "on a phone, picking a suspect scrolls to its figures" {
+  tab = open_tab("/")
+  tab.resize(390, 800)
+  tab.click("Suds Car Wash")
+  wait(1s)
+  expect 0.0 < tab.bounding_box(css(".sum")).y < 500.0
+}
+
+// Her file may have far more regions and misused cards than a made-up case, and far longer names.
 const long = "A_NAME_THAT_GOES_ON_AND_ON_WITH_NO_SPACE_AT_WHICH_TO_WRAP_IT"
 
 // Half of the 300 misused cards are first misused on one day, and the rest over all 13 weeks.

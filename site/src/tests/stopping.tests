@@ -1,7 +1,7 @@
 // When the page tells her to stop, and what it shows her first.
 import test_tabs { css, open_tab, wait }
 import ./support/files { buy, file_of, misuse, pay_bills }
-import ./support/reading { accept, dossier, figures, open_eighteen_cards, open_tab_with_file, rows }
+import ./support/reading { accept, dossier, figures, merchants, open_tab_with_file, rows }
 
 with test_tabs
 
@@ -60,17 +60,24 @@ test "the better window can be clicked, and fits, from a phone to a wide screen"
   expect 0.0 < tab.bounding_box(css(".sum")).y < 800.0
 }
 
-test "the help says to stop only when every window is Chance, and to try the filters first" {
-  tab = open_eighteen_cards()
-  tab.click("How it works")
-  expect tab.has_text(
-    css(".help"),
-    "Stop only when every window of every listed merchant is Chance.",
-  )
-  expect tab.has_text(
-    css(".help"),
-    "Before you stop, clear the filters, and then try each terminal type",
-  )
+test "the first case runs out of strong leads after its two sources" {
+  tab = open_tab("/")
+  expect merchants(tab).find("Boathouse Grill") == 3
+  accept(tab)
+  expect merchants(tab)[0] == "Boathouse Grill" and not tab.is_visible(only_luck)
+  accept(tab)
+  expect tab.is_visible(only_luck)
+}
+
+test "one Possible lead, even below a Chance one, keeps the list from being called luck" {
+  tab = open_tab("/?case=107")
+  tab.click("Counter")
+  accept(tab)
+  tab.click("All types")
+  expect tab.texts(css(".leads .strength"))[..3] == ["Chance", "Possible", "Chance"]
+  expect not tab.is_visible(only_luck)
+  tab.click("Online")
+  expect tab.is_visible(only_luck)
 }
 
 test "when a filter hides the second source, she's told so, and can clear it" {

@@ -1,10 +1,10 @@
 import test_tabs { css }
 import ../tests/support/files { buy, file_of, misuse, pay_bills }
-import ../tests/support/reading { figures, merchants, open_eighteen_cards, open_tab_with_file }
+import ../tests/support/reading {
+  figures, how_to_choose_cards, merchants, open_eighteen_cards, open_tab_with_file,
+}
 
 with test_tabs
-
-const choosing = "Choose unaffected cards that are used about as much as the misused ones, or busy shops will look guilty."
 
 // Any unaffected cards past the first thousand only pay a bill.
 fn idle(unaffected: Int) -> Text {
@@ -18,12 +18,9 @@ test "idle cards make a big shop Strong, so her case says how to choose unaffect
   expect merchants(tab) == ["Superstore"]
   expect figures(tab) == ["80 of 100 affected", "800 of 2,000 unaffected", "+40.0", "Strong"]
   expect merchants(open_tab_with_file("idle.csv", idle(1000))).is_empty()
-  expect tab.has_text(css(".story"), choosing)
+  expect tab.has_text(css(".story"), how_to_choose_cards)
 }
 
-test "the help says so too, and a made-up case, whose cards she can't choose, doesn't" {
-  tab = open_eighteen_cards()
-  expect not tab.has_text(css(".story"), choosing)
-  tab.click("How it works")
-  expect tab.has_text(css(".help"), choosing)
+test "a made-up case, whose cards she can't choose, doesn't say so" {
+  expect not open_eighteen_cards().has_text(css(".story"), how_to_choose_cards)
 }

@@ -1,6 +1,6 @@
 import test_tabs { css, open_tab }
 import ../quarter
-import ../tests/support/reading { accept, merchants, open_eighteen_cards }
+import ../tests/support/reading { accept, merchants, open_eighteen_cards, rows }
 import ../town
 
 with test_tabs
@@ -52,16 +52,11 @@ test "the rumor's giant is only chance, and a kiosk's leak sharpens under its fi
   expect merchants(tab)[0] == "Colossal Superstore" and sharp > blurred + 10.0
 }
 
-test "one Possible lead, even below a Chance one, keeps the list from being called luck" {
-  quiet = "Nothing in this list stands out from luck."
-  tab = open_tab("/?case=107")
-  tab.click("Counter")
-  accept(tab)
-  tab.click("All types")
-  expect tab.texts(css(".leads .strength"))[..3] == ["Chance", "Possible", "Chance"]
-  expect not tab.is_visible(quiet)
-  tab.click("Online")
-  expect tab.is_visible(quiet)
+test "sorting by another column keeps each row's figures together" {
+  tab = open_eighteen_cards()
+  ranked = rows(tab)
+  tab.click("Merchant")
+  expect rows(tab) == [ranked[2], ranked[0], ranked[1]]
 }
 
 test "the list sorts by date, by the affected share and by gap" {
@@ -81,4 +76,59 @@ test "the list sorts by date, by the affected share and by gap" {
       .map(text => { text.replace("%", "").to_float() else panic("it's a number") })
     expect figures.size == 9 and figures.is_sorted_by(it => it)
   }
+}
+
+test "the filters narrow the list, and can be cleared" {
+  tab = open_eighteen_cards()
+  tab.click("Harbor")
+  expect merchants(tab) == ["Gull Point Fuel", "Suds Car Wash"]
+  tab.click("Fuel pump")
+  expect rows(tab) == ["Gull Point Fuel | Oct 19 – Nov 1 | 66.7% | 8.3% | +58.3"]
+  tab.click("Counter")
+  expect merchants(tab).is_empty()
+  tab.click("Clear the filters")
+  expect merchants(tab).size == 3
+}
+
+test "a new filter shows the top of the list, and not the page that was open" {
+  tab = open_tab("/")
+  tab.click(css(`.leads [aria-label="Page 2"]`))
+  expect tab.texts(css(".rank"))[0] == "11"
+  tab.click("Counter")
+  expect tab.texts(css(".rank"))[0] == "1"
+}
+
+test "a search keeps each merchant's rank, and an acceptance brings back the whole list" {
+  tab = open_eighteen_cards()
+  tab.type("Find a merchant", "suds")
+  expect merchants(tab) == ["Suds Car Wash"] and tab.texts(css(".rank")) == ["2"]
+  tab.click("Suds Car Wash")
+  tab.click(css("#accept"))
+  expect merchants(tab) == ["Boathouse Grill", "Gull Point Fuel"]
+}
+
+test "when a filter hides the merchant that she searched for, clearing it finds that merchant" {
+  tab = open_eighteen_cards()
+  tab.click("Harbor")
+  tab.type("Find a merchant", "boat")
+  expect merchants(tab).is_empty() and tab.is_visible("No merchant on this list has that name.")
+  tab.click(css(".leads button", showing: "Clear"))
+  expect merchants(tab) == ["Boathouse Grill"]
+}
+
+test "an empty list offers to clear the filters just when one is on, and that clears them all" {
+  set_time_limit(120s)
+  (region, terminal) = (each("All regions", "Harbor", "Online"), each("All types", "Counter"))
+  search = each("", "boat", "colossal")
+  tab = open_eighteen_cards()
+  tab.click(region)
+  tab.click(terminal)
+  tab.type("Find a merchant", search)
+  clear = css(".leads button", showing: "Clear")
+  is_filtered = region != "All regions" or terminal != "All types"
+  expect tab.is_visible(clear) == (is_filtered and merchants(tab).is_empty())
+  if not tab.is_visible(clear) { return }
+  tab.click(clear)
+  expect tab.texts(css(`.filters [aria-pressed="true"]`)) == ["All regions", "All types"]
+  expect tab.value("Find a merchant") == search
 }

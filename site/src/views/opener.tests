@@ -1,9 +1,9 @@
 import csv
-import test_tabs { css, open_tab }
+import test_tabs { css, open_tab, wait }
 import ../tests/support/files { file_of }
 import ../tests/support/reading {
-  accept, download, download_cards, findings_shown, open_eighteen_cards, open_file,
-  open_tab_with_file, rows,
+  accept, download, download_cards, findings_shown, how_to_choose_cards, merchants,
+  open_eighteen_cards, open_file, open_tab_with_file, rows,
 }
 import ../tests/support/samples { bank, bank_rows, bank_with, early_rows }
 
@@ -28,7 +28,7 @@ test "bank.csv reads the same in any order, and with rows that are too early" {
   expect tab.texts(css(".story h2, .story p")) == [
     "3 cards were misused. Where did they leak?",
     "bank.csv also has 4 unaffected cards. Its 13 weeks are Dec 23, 2024 to Mar 23, 2025, with 14 rows used and {left_out} left out.",
-    "Choose unaffected cards that are used about as much as the misused ones, or busy shops will look guilty.",
+    how_to_choose_cards,
   ]
   expect tab.texts(css(`[aria-label="Region"] button`)) == ["All regions", "East", "Online", "West"]
   expect rows(tab) == [
@@ -70,6 +70,15 @@ test "her findings come back for the same contents, and her file lasts until a r
   open_file(tab, "bank.csv", bank_with([(2, "300", "301")]))
   expect findings_shown(tab).is_empty() and rows(tab).size == 3
   expect tab.texts(css(".masthead option"))[5..] == ["bank.csv"]
+}
+
+test "the page says that it's working until the file is open" {
+  tab = open_eighteen_cards()
+  tab.add_file("bank.csv", "text/csv", bank())
+  tab.type(css("input[type=file]"), "bank.csv")
+  expect tab.texts(css(".opening p")) == ["Opening bank.csv…"]
+  wait(1s)
+  expect tab.count(css(".opening p")) == 0 and merchants(tab)[0] == "Kwik Gas"
 }
 
 test "a file that's refused changes nothing, and she's told why" {

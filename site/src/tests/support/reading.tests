@@ -123,3 +123,7 @@ pub const suds_and_gull_point: List<Text> = [
 
 pub const reopen_suds = "Reopen Suds Car Wash, Oct 19 – Oct 25"
 pub const nothing_undone = "Another tab has changed this case’s findings, so nothing was undone."
+
+// The help says each of these too.
+pub const who_is_at_risk = "Unaffected cards that were used there in the same weeks"
+pub const how_to_choose_cards = "Choose unaffected cards that are used about as much as the misused ones, or busy shops will look guilty."
