@@ -77,6 +77,23 @@ test "a pick, a filter, a statement and an Undo don't follow her to another case
   expect tab.has_text(css(".story"), "other.csv") and tab.count(css(".statement")) == 0
 }
 
+test "with no file open, her case's address asks for one, and the menu says so until she leaves" {
+  written: List<Text> = [
+    "The autumn wave", "In plain sight", "A bad quarter", "The rumor", "Eighteen cards",
+  ]
+  tab = open_tab("/?case=file")
+  expect tab.is_visible("Open your file again") and tab.count(css(".leads")) == 0
+  expect tab.texts(css(".masthead option")) == written + ["No file open"]
+  expect tab.value("Case") == "file"
+
+  tab.type("Case", "Eighteen cards")
+  expect merchants(tab).size == 3 and not tab.is_visible("Open your file again")
+  expect tab.texts(css(".masthead option")) == written
+
+  tab.back()
+  expect tab.is_visible("Open your file again") and tab.count(css(".leads")) == 0
+}
+
 test "after a reload, her file is off the menu, and a refused one leaves the page asking" {
   tab = open_tab_with_file("bank.csv", bank())
   tab.reload()

@@ -5,7 +5,7 @@ import ./support/reading {
   accept, dossier, download_rows, figures, findings_shown, gull_point, merchants,
   open_eighteen_cards, open_tab_with_file, open_with_suds_and_gull_point, rows,
 }
-import ./support/samples { towns_rows }
+import ./support/samples { one_rows, towns_rows }
 import ./support/saved { save_unheard, saved_gull_point, saved_pumps }
 
 with test_tabs
@@ -83,6 +83,19 @@ test "the page says why the unaffected total fell, and counts a card that two fi
   expect tab.texts(notes) == said
   tab.click("Undo")
   expect tab.count(notes) == 0 and open_with_suds_and_gull_point().texts(notes) == said
+}
+
+test "one misused card and one card at risk are each spoken of in the singular" {
+  tab = open_tab_with_file("one.csv", file_of(one_rows))
+  expect tab.texts(css(".story h2")) == ["1 card was misused. Where did it leak?"]
+  expect rows(tab) == ["Deli | Mar 3 – Mar 9 | 100.0% | 50.0% | +50.0"]
+  expect tab.texts(css(".leads .strength")) == ["Chance"]
+
+  accept(tab)
+  expect tab.texts(css(".set-aside, .leads .empty")) == [
+    "1 card at risk is set aside too, which leaves 1 of the 2 unaffected cards to compare.",
+    "Every misused card has been explained.",
+  ]
 }
 
 test "accepting one town's leak doesn't make the other town's shop a suspect" {

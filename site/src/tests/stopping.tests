@@ -1,7 +1,9 @@
 // When the page tells her to stop, and what it shows her first.
 import test_tabs { css, open_tab, wait }
 import ./support/files { buy, file_of, misuse, pay_bills }
-import ./support/reading { accept, dossier, figures, merchants, open_tab_with_file, rows }
+import ./support/reading {
+  accept, accept_for, dossier, figures, findings_shown, merchants, open_tab_with_file, rows,
+}
 
 with test_tabs
 
@@ -31,6 +33,17 @@ test "a row that's listed as Chance names its better window, which one click ope
   expect dossier(tab)[..2] == ["Mart", "East · Feb 3 – Feb 9"]
   expect figures(tab)
     == ["{early_cards} of 100 affected", "0 of 1,000 unaffected", "+{early_cards}.0", label]
+}
+
+test "the better window can be accepted, and what's left is then only luck" {
+  tab = open_tab_with_file("mart.csv", mart(10))
+  tab.click(css(".stronger", text: "Feb 3 – Feb 9 is Strong"))
+  accept(tab)
+  expect findings_shown(tab) == ["Mart", "Feb 3 – Feb 9", "10 set aside", "0 more at risk"]
+  expect not tab.has_text(css(".leads"), "at risk")
+  expect rows(tab) == ["Mart | Feb 10 – Feb 16 | 45.6% | 40.0% | +5.6"]
+  expect figures(tab) == ["41 of 90 affected", "400 of 1,000 unaffected", "+5.6", "Chance"]
+  expect tab.is_visible(only_luck)
 }
 
 test "the best label is named before the widest gap, and then the shortest and earliest window" {
@@ -95,4 +108,19 @@ test "when a filter hides the second source, she's told so, and can clear it" {
   accept(tab)
   tab.click("Fuel pump")
   expect not tab.is_visible(strong_outside) and not tab.is_visible("Clear the filters")
+}
+
+test "when a filter hides both a Strong lead and the name that she typed, one button clears it" {
+  tab = open_tab("/")
+  tab.click("Fuel pump")
+  accept_for(tab, "Gull Point Fuel", "Oct 19 – Nov 8")
+  tab.type("Find a merchant", "boat")
+  expect tab.is_visible(strong_outside)
+    and tab.is_visible("No merchant on this list has that name.")
+  expect tab.count("Clear the filters") == 1
+
+  tab.click("Clear the filters")
+  expect tab.value("Find a merchant") == "boat"
+  expect rows(tab) == ["Boathouse Grill | Nov 16 – Nov 29 | 55.9% | 6.1% | +49.8"]
+  expect tab.texts(css(".leads .strength")) == ["Strong"]
 }

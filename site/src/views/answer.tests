@@ -84,6 +84,16 @@ test "of two leaks whose weeks differ, the marks say which is unfinished" {
   expect read_answer(tab) == ["You found only part of a leak.", weeks_differ, in_part]
 }
 
+test "wider weeks at just one of a leak's terminals find only part of it" {
+  tab = open_tab("/?case=3")
+  tab.click("Counter")
+  accept_for(tab, "Starlite Cinema", "Nov 16 – Dec 6")
+  expect read_answer(tab) == ["A leak got away.", "Missed", "Missed", in_part]
+  tab.click("Reveal the answer")
+  expect tab.texts(css(".answer strong"))
+    == ["Clock Tower ATM", "Pawprint Pet Supply", "Starlite Cinema"]
+}
+
 test "a leak that got away comes before one that she found in part" {
   tab = open_eighteen_cards()
   accept_for(tab, "Boathouse Grill", "Nov 23 – Nov 29")

@@ -1,11 +1,13 @@
 import test_tabs { css, open_tab }
 import ../cases
+import ../tests/support/files { file_of }
 import ../tests/support/helpers { suspect }
 import ../tests/support/model
 import ../tests/support/reading {
   accept, accept_for, download_cards, download_rows, findings_shown, open_eighteen_cards,
-  open_with_suds_and_gull_point,
+  open_tab_with_file, open_with_suds_and_gull_point,
 }
+import ../tests/support/samples { one_rows }
 
 with test_tabs
 
@@ -86,4 +88,13 @@ test "a full-size download has every card that a plain model lists, in order of 
     model.download(cases.open(1).cards, [suspect(:gull_fuel, 2, 4), suspect(:boathouse, 6, 7)])
   expect expected.size > 200
   expect download_rows(tab) == expected
+}
+
+test "the download is named after her file, up to the last dot if there's one" {
+  (name, download_name) =
+    each(("q1.final.csv", "q1.final-cards.csv"), ("export", "export-cards.csv"))
+  tab = open_tab_with_file(name, file_of(one_rows))
+  accept(tab)
+  _ = download_cards(tab)
+  expect tab.downloads().map(file => file.name) == [download_name]
 }

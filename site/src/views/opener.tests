@@ -5,7 +5,7 @@ import ../tests/support/reading {
   accept, download, download_cards, findings_shown, how_to_choose_cards, merchants,
   open_eighteen_cards, open_file, open_tab_with_file, rows,
 }
-import ../tests/support/samples { bank, bank_rows, bank_with, early_rows }
+import ../tests/support/samples { bank, bank_rows, bank_with, early_rows, one_rows }
 
 with test_tabs
 
@@ -103,6 +103,20 @@ test "a file that's refused changes nothing, and she's told why" {
   expect findings_shown(tab) == kwik_gas and tab.is_visible("Undo")
   tab.click(css(".refusal button"))
   expect tab.count(css(".refusal")) == 0
+}
+
+test "a refusal quotes forty characters of a long cell, and gives each of a row's faults in order" {
+  bad: List<Text> = [
+    "C,2025-03-04 10:00 Eastern Standard Time (US),Cafe,East,Counter,10,No",
+    "C,10:00,,East,Counter,10,No",
+  ]
+  tab = open_tab_with_file("one.csv", file_of(one_rows + bad))
+  forms = "isn’t a real date like 2025-03-04, or date and time like 2025-03-04 10:00."
+  expect tab.texts(css(".refusal p, .refusal li")) == [
+    "one.csv wasn’t opened. It has 2 bad rows.",
+    "Line 6: Time “2025-03-04 10:00 Eastern Standard Time (…” {forms}",
+    "Line 7: Time “10:00” {forms} Merchant is empty.",
+  ]
 }
 
 // Each misused card buys at Kwik Gas, and each unaffected one at Gift Hub.

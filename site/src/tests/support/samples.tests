@@ -38,3 +38,11 @@ pub fn towns_rows() -> List<Text> {
     + misuse("E", 0, 129)
     + misuse("W", 0, 29)
 }
+
+// In one.csv, A buys at Deli and is misused, B buys there too, and C buys at Cafe.
+pub const one_rows: List<Text> = [
+  "A,2025-03-04,Deli,East,Counter,10,No",
+  "A,2025-03-20,Gift Hub,Online,Web,10,Yes",
+  "B,2025-03-04,Deli,East,Counter,10,No",
+  "C,2025-03-04,Cafe,East,Counter,10,No",
+]
