@@ -5,7 +5,7 @@ limits site
   may connect to self
 
   // The ranking has to find a leak from the purchases alone.
-  only site/src/views/answer may use site/src/cases.Case.true_sources
+  only site/src/views/answer may use site/src/cases.MadeUp.true_sources
 
   // Her purchases are never saved or sent. The notebook saves findings, and the desk names the case
   // in the address.

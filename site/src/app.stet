@@ -15,9 +15,9 @@ view Page() {
   <Masthead/>
   <main>
     <OpeningNotice/>
-    if desk.needs_file { <AskForFile/> } else { <Workspace/> }
+    if desk.opened is none { <AskForFile/> } else { <Workspace/> }
   </main>
-  <StatementDialog/>
+  if desk.opened is not none { <StatementDialog/> }
   <toasts.ToastList/>
   <tooltips.Tooltips/>
 }

@@ -15,32 +15,51 @@ const last_number = 9999
 
 pub type CaseNumber = Int where 1 <= it <= last_number
 
-// What a case's findings are saved under. For a file, that's a hash of its contents.
-pub type CaseKey = made_up(CaseNumber) | file(digest: Text)
-
-pub data FileSummary { name: Text, used: Int, left_out: Int }
-
 pub type Case {
-  pub readonly key: CaseKey,
-  pub readonly file: FileSummary? = none,
+  pub readonly origin: Origin,
   pub readonly setting: Setting,
   pub readonly cards: List<Card>,
-  sources: List<Suspect> = [],
 }
 
+pub type Origin = made_up(MadeUp) | file(FileSummary)
+
+pub type MadeUp { pub readonly number: CaseNumber, sources: List<Suspect> }
+
 // Where the details really leaked. package.stet lets only the answer ask.
-pub fn Case.true_sources(self) -> [Suspect] { @sources }
+pub fn MadeUp.true_sources(self) -> [Suspect] { @sources }
+
+// `digest` is a hash of the file's contents, and `used` and `left_out` count its rows.
+pub data FileSummary { name: Text, digest: Text, used: Int, left_out: Int }
+
+// What a case's findings are saved under. A file's name is no part of it.
+pub type CaseKey = made_up(CaseNumber) | file(digest: Text)
+
+pub fn Case.key(self) -> CaseKey {
+  match @origin {
+    :made_up(made_up) => :made_up(made_up.number)
+    :file(file) => :file(digest: file.digest)
+  }
+}
+
+// What it's called on the menu.
+pub fn Case.title(self) -> Text {
+  match @origin {
+    :made_up(made_up) => title(made_up.number)
+    :file(file) => file.name
+  }
+}
 
 // How the names of its downloads begin.
 pub fn Case.file_stem(self) -> Text {
-  if @key is :made_up(number) { return "case-{number}" }
-  name = @file?.name else ""
-  name[..name.find_last('.') else name.size]
+  match @origin {
+    :made_up(made_up) => "case-{made_up.number}"
+    :file(file) => file.name.cut_last('.').0
+  }
 }
 
 // A made-up card is known by its last four digits.
 pub fn Case.card_label(self, number: Str) -> Text {
-  if @key is :made_up(_) { "•• {number}" } else { number }
+  if @origin is :made_up(_) { "•• {number}" } else { number }
 }
 
 // The first few cases are written by hand, and the rest are drawn at random.
@@ -81,12 +100,7 @@ pub fn open(number: CaseNumber) -> Case {
       leak(:starlite, 7, 8, 0.4),
     ])
     some(:rumor) => simulate(number, 0.1, [])
-    some(:by_hand) => Case {
-      key: :made_up(number),
-      setting: town_setting,
-      cards: practice.make_cards(),
-      sources: practice.sources,
-    }
+    some(:by_hand) => in_town(number, practice.make_cards(), practice.sources)
     none => {
       leaks = draw_leaks(number)
       simulate(number, if leaks.is_empty() { 0.1 } else { 0.025 }, leaks)
@@ -96,25 +110,18 @@ pub fn open(number: CaseNumber) -> Case {
 
 pub fn open_file(name: Str, contents: [u8]) -> Case {
   taken = intake.take_in(purchase_file.read(contents))
-  Case {
-    key: :file(digest: codec.hex(sha256.sha256(contents))),
-    file: FileSummary { name, used: taken.used, left_out: taken.left_out },
-    setting: taken.setting,
-    cards: taken.cards,
-  }
+  digest = codec.hex(sha256.sha256(contents))
+  summary = FileSummary { name, digest, used: taken.used, left_out: taken.left_out }
+  Case { origin: :file(summary), setting: taken.setting, cards: taken.cards }
 }
 
-// Stands in for her file after a reload, until she opens it again.
-pub const unopened = Case { key: :file(digest: ""), setting: town_setting, cards: [] }
+fn in_town(number: CaseNumber, take cards: List<Card>, take sources: List<Suspect>) -> Case {
+  Case { origin: :made_up(MadeUp { number, sources }), setting: town_setting, cards }
+}
 
 fn simulate(number: CaseNumber, stray_rate: F64, leaks: List<Leak>) -> Case {
   cards = simulation.make_cards(number, Plot { leaks, stray_rate })
-  Case {
-    key: :made_up(number),
-    setting: town_setting,
-    cards,
-    sources: leaks.map(leak => leak.source),
-  }
+  in_town(number, cards, leaks.map(leak => leak.source))
 }
 
 fn leak(shop: Shop, first: Week, last: Week, misuse_rate: F64, terminal: Terminal? = none) -> Leak {

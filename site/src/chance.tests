@@ -97,5 +97,6 @@ test "following the strong leads finds each written case's leaks, and nothing el
 // and README.md says how many.
 test "it finds the leaks of twenty random cases too" {
   case = cases.open(each(100..120))
-  expect Set.of(solve(case)) == Set.of(case.true_sources().map(source => Shop.all[source.shop]))
+  :made_up(made_up) = case.origin else panic("it has a number")
+  expect Set.of(solve(case)) == Set.of(made_up.true_sources().map(source => Shop.all[source.shop]))
 }

@@ -30,22 +30,19 @@ pub var her_case: Case? = none
 pub const her_address = "file"
 
 live address = router.query("case") else ""
+live is_at_her_address = @address == her_address
 
-pub live number: CaseNumber? = if @address == her_address {
-  none
-} else {
-  cases.read_number(@address) else 1
-}
+// An address that names no case opens the first.
+live addressed_number: CaseNumber = cases.read_number(@address) else 1
 
-pub live needs_file = @number is none and @her_case is none
+// The case that's open. There's none if the address names her file and she hasn't opened one.
+pub live opened: Case? = if @is_at_her_address { @her_case } else { cases.open(@addressed_number) }
 
-pub live case = if @number is some(number) {
-  cases.open(number)
-} else {
-  @her_case else cases.unopened
-}
+// Whatever belongs to one case starts afresh when this changes.
+pub live key = @opened?.key()
 
-pub live key = @case.key
+// A live value is worked out only when it's read, and only an open case's views read those below.
+pub live case = @opened else panic("a case's views are drawn only while it's open")
 pub live calendar = @case.setting.calendar
 pub live merchants = @case.setting.merchants
 
@@ -56,7 +53,7 @@ pub live affected_count = @case.cards.count(card => card.is_affected())
 pub live unaffected_count = @case.cards.size - @affected_count
 
 // Only an edit by hand could give her file a finding at a merchant that it doesn't have.
-live saved = notebook.accepted_in(@key)
+live saved = notebook.accepted_in(@case.key())
 pub live accepted = @saved.filter(suspect => suspect.shop < @merchants.size)
 pub live has_lost_findings = notebook.is_unreadable or @accepted.size < @saved.size
 
@@ -112,9 +109,9 @@ pub fn open_case(number: CaseNumber) { router.push("?case={number}") }
 
 pub fn return_to_her_case() { router.push("?case={her_address}") }
 
-pub fn open_her_case(take opened: Case) {
-  @her_case = opened
-  if @number is not none { return_to_her_case() }
+pub fn open_her_case(take hers: Case) {
+  @her_case = hers
+  if not @is_at_her_address { return_to_her_case() }
 }
 
 pub fn open_random_case() { open_case(cases.draw_number()) }
@@ -152,7 +149,7 @@ pub action reopen(suspect: Suspect) {
   skip if running
 
   offer_undo.stop()
-  if notebook.reopen(@key, suspect) is some(reopening) {
+  if notebook.reopen(@case.key(), suspect) is some(reopening) {
     offer_undo(:reopened(suspect.shop, reopening))
   }
 
@@ -165,7 +162,7 @@ action offer_undo(decision: Decision) {
 
   if not await toasts.show_with_button(decision.notice(), "Undo") { return }
   match decision {
-    :accepted(score) => _ = notebook.reopen(@key, score.suspect)
+    :accepted(score) => _ = notebook.reopen(@case.key(), score.suspect)
     :reopened(_, reopening) => if not notebook.undo(reopening) {
       toasts.show(
         "Another tab has changed this case’s findings, so nothing was undone.",

@@ -1,7 +1,7 @@
 // Which case is open, and what she leaves behind when she goes to another.
-import test_tabs { css, open_tab }
+import test_tabs { css, open_tab, wait }
 import ./tests/support/reading {
-  accept, findings_shown, merchants, open_eighteen_cards, open_file, open_statement,
+  accept, findings_shown, gull_point, merchants, open_eighteen_cards, open_file, open_statement,
   open_tab_with_file, rows,
 }
 import ./tests/support/samples { bank, bank_with }
@@ -89,9 +89,21 @@ test "with no file open, her case's address asks for one, and the menu says so u
   tab.type("Case", "Eighteen cards")
   expect merchants(tab).size == 3 and not tab.is_visible("Open your file again")
   expect tab.texts(css(".masthead option")) == written
+}
+
+test "she can go back to no file from the middle of a case, and return to its findings" {
+  tab = open_tab("/?case=file")
+  tab.type("Case", "Eighteen cards")
+  tab.click("Harbor")
+  accept(tab)
+  tab.click(each(css(`.tile[aria-label="Card 1001"]`), css("button", text: "Reveal the answer")))
+  expect tab.count(css("dialog")) == 1
 
   tab.back()
-  expect tab.is_visible("Open your file again") and tab.count(css(".leads")) == 0
+  wait(20s)
+  expect tab.is_visible("Open your file again") and tab.count(css("dialog, .toast")) == 0
+  tab.forward()
+  expect findings_shown(tab) == gull_point and tab.count(css("dialog")) == 0
 }
 
 test "after a reload, her file is off the menu, and a refused one leaves the page asking" {

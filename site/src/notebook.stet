@@ -77,21 +77,21 @@ fn Saved.put(edit self, key: CaseKey, accepted: List<Suspect>) {
 }
 
 fn Saved.accept(edit self, case: Case, suspect: Suspect) -> Bool {
-  spec before = old @accepted_in(case.key)
+  spec before = old @accepted_in(case.key())
   claim result == (tally(findings.remaining(case.cards, before), suspect).gap() > 0)
   claim if result {
-    @accepted_in(case.key) == before + [suspect]
+    @accepted_in(case.key()) == before + [suspect]
   } else {
     identical(self, old self)
   }
 
   claim every other: CaseKey {
-    if other != case.key { @accepted_in(other) == old @accepted_in(other) }
+    if other != case.key() { @accepted_in(other) == old @accepted_in(other) }
   }
 
-  var accepted = @accepted_in(case.key)
+  var accepted = @accepted_in(case.key())
   if not findings.accept(edit accepted, suspect, case.cards) { return false }
-  @put(case.key, accepted)
+  @put(case.key(), accepted)
   true
 }
 

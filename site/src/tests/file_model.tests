@@ -90,7 +90,8 @@ test "a file drawn at random opens and ranks as the plain model says" (seed: Int
   }
 
   expect can_compare
-  expect (case.file?.used, case.file?.left_out) == (used.size, lines.size - used.size)
+  :file(file) = case.origin else panic("it came from a file")
+  expect (file.used, file.left_out) == (used.size, lines.size - used.size)
   merchants = case.setting.merchants
   terminal: Terminal? = if only_web { :web } else { none }
   ranked = rank(case.cards, merchants, Filter { terminal }).map(lead => Standing {

@@ -1,11 +1,12 @@
 // A dialog that gives away where the details really leaked.
 import widgets/dialog
+import ../cases { MadeUp }
 import ../desk
 import ../verdict { Mark }
 import ../words
 
-pub view Answer(on.close) {
-  marks = verdict.mark(desk.case.true_sources(), desk.accepted)
+pub view Answer(made_up: MadeUp, on.close) {
+  marks = verdict.mark(made_up.true_sources(), desk.accepted)
 
   <dialog.Dialog class="answer" aria-label="The answer" on.close={on.close()}>
     <h2>{verdict.headline(marks)}</h2>

@@ -12,21 +12,21 @@ pub view Briefing() {
       <h2>
         "{desk.affected_count.with_noun("card was", "cards were")} misused. " <em>{question()}</em>
       </h2>
-      if desk.number is some(number) {
-        <p>
-          "The bank has 13 weeks of made-up purchases for them, and for {unaffected}. {cases.brief(number)}"
+      match desk.case.origin {
+        :made_up(made_up) => <p>
+          "The bank has 13 weeks of made-up purchases for them, and for {unaffected}. {cases.brief(made_up.number)}"
         </p>
-      }
-      if desk.case.file is some(file) {
-        <p>
-          <strong>{file.name}</strong>
-          " also has {unaffected}. Its 13 weeks are {desk.calendar.span()}, with "
-          "{file.used.with_noun("row", "rows")} used and {file.left_out.with_commas()} left out."
-        </p>
-        <p>
-          "Choose unaffected cards that are used about as much as the misused ones, or busy shops "
-          "will look guilty."
-        </p>
+        :file(file) => {
+          <p>
+            <strong>{file.name}</strong>
+            " also has {unaffected}. Its 13 weeks are {desk.calendar.span()}, with "
+            "{file.used.with_noun("row", "rows")} used and {file.left_out.with_commas()} left out."
+          </p>
+          <p>
+            "Choose unaffected cards that are used about as much as the misused ones, or busy shops "
+            "will look guilty."
+          </p>
+        }
       }
     </div>
     <WaveChart/>

@@ -30,12 +30,14 @@ pub view FindingsBar() {
       <button disabled={desk.found.is_empty()} on.click={offer_cards()}>
         <Icon name={icons.download}/>"Download cards"
       </button>
-      if desk.number is not none {
+      if desk.case.origin is :made_up(_) {
         <button on.click={offer_purchases()}><Icon name={icons.sheet}/>"Download purchases"</button>
         <button on.click={@shows_answer = true}><Icon name={icons.eye}/>"Reveal the answer"</button>
       }
     </div>
-    if @shows_answer { <Answer on.close={@shows_answer = false}/> }
+    if @shows_answer and desk.case.origin is :made_up(made_up) {
+      <Answer made_up={made_up} on.close={@shows_answer = false}/>
+    }
   </div>
 }
 

@@ -10,20 +10,9 @@ const written_cases: List<CaseNumber> = List.filled_by(Story.all.size, i => i + 
 pub view Masthead() {
   var shows_help = false
 
-  // A random case stays on the menu for as long as it has findings.
-  live numbers = Set.of(written_cases + notebook.started_cases + [desk.number else 1]).keys()
-  live chosen = if desk.number is some(number) { "{number}" } else { desk.her_address }
-
   <header class="masthead">
     <h1><Icon name={icons.scan_search}/>"Common Purchase Point Finder"</h1>
-    <select aria-label="Case" value={@chosen} on.change={choose(value)}>
-      for number in @numbers {
-        <option value="{number}">{cases.title(number)}</option>
-      }
-      if desk.her_case is not none or desk.needs_file {
-        <option value={desk.her_address}>{desk.her_case?.file?.name else "No file open"}</option>
-      }
-    </select>
+    <CaseMenu/>
     <OpenButton/>
     <button class="ghost" on.click={desk.open_random_case()}>
       <Icon name={icons.dices}/>"Random case"
@@ -33,6 +22,32 @@ pub view Masthead() {
     </button>
   </header>
   if @shows_help { <Help on.close={@shows_help = false}/> }
+}
+
+view CaseMenu() {
+  live open_number = if desk.opened?.origin is some(:made_up(made_up)) {
+    some(made_up.number)
+  } else {
+    none
+  }
+
+  live chosen = if @open_number is some(number) { "{number}" } else { desk.her_address }
+
+  <select aria-label="Case" value={@chosen} on.change={choose(value)}>
+    for number in on_the_menu(@open_number) {
+      <option value="{number}">{cases.title(number)}</option>
+    }
+    if desk.her_case is not none or desk.opened is none {
+      <option value={desk.her_address}>{desk.her_case?.title() else "No file open"}</option>
+    }
+  </select>
+}
+
+// A random case is on the menu while it's open, and for as long as it has findings.
+fn on_the_menu(open_number: CaseNumber?) -> List<CaseNumber> {
+  var numbers = Set.of(written_cases + notebook.started_cases)
+  if open_number is some(number) { _ = numbers.add(number) }
+  numbers.keys()
 }
 
 fn choose(value: Str) {
