@@ -4,11 +4,11 @@ import ./quarter { minutes_a_week }
 import ./setting { ShopIndex, Terminal }
 import ./town { Shop }
 
-pub type Outcome = found | one_terminal | other_weeks | missed | innocent
+// A leak that some finding overlaps gets one of the first four, as `outcome_of_match` says.
+pub type Outcome = found | one_terminal | other_weeks | in_part | missed | innocent
 
-// `suspect` is a true source, unless the outcome is `innocent`. `is_left_open` says that the
-// findings leave out some of what leaked there, which an outcome of `other_weeks` doesn't settle.
-pub data Mark { suspect: Suspect, outcome: Outcome, is_left_open: Bool = false }
+// `suspect` is a true source, unless the outcome is `innocent`.
+pub data Mark { suspect: Suspect, outcome: Outcome }
 
 // Only a made-up case has an answer, so its shops are the town's.
 fn has_terminal(shop: ShopIndex, terminal: Terminal) -> Bool {
@@ -30,14 +30,16 @@ pub fn mark(sources: [Suspect], accepted: [Suspect]) -> List<Mark> {
             accepted.any(suspect => overlaps(suspect, source) and suspect.covers(terminal))
           }
         }
-      :other_weeks =>
+      :other_weeks | :in_part =>
         accepted.any(suspect => overlaps(suspect, source) and suspect.window != source.window)
       :innocent => false
     }
   }
 
   claim every i, source in sources {
-    result[i].is_left_open == not is_wholly_found(source, accepted)
+    if result[i].outcome != :missed {
+      (result[i].outcome is :found | :other_weeks) == is_wholly_found(source, accepted)
+    }
   }
 
   claim result[sources.size..]
@@ -46,12 +48,7 @@ pub fn mark(sources: [Suspect], accepted: [Suspect]) -> List<Mark> {
       .map(suspect => Mark { suspect, outcome: :innocent })
 
   innocent = accepted.filter(suspect => not sources.any(source => overlaps(suspect, source)))
-  leaks = sources.map(source => Mark {
-    suspect: source,
-    outcome: outcome_for(source, accepted),
-    is_left_open: not is_wholly_found(source, accepted),
-  })
-
+  leaks = sources.map(source => Mark { suspect: source, outcome: outcome_for(source, accepted) })
   leaks + innocent.map(suspect => Mark { suspect, outcome: :innocent })
 }
 
@@ -78,11 +75,16 @@ fn outcome_for(source: Suspect, accepted: [Suspect]) -> Outcome {
 
   matches = accepted.filter(suspect => overlaps(suspect, source))
   if matches.is_empty() { return :missed }
-  if matches.any(suspect => suspect.window != source.window) { return :other_weeks }
-  leaking =
-    Terminal.all.filter(terminal => has_terminal(source.shop, terminal) and source.covers(terminal))
-  is_whole = leaking.all(terminal => matches.any(suspect => suspect.covers(terminal)))
-  if is_whole { :found } else { :one_terminal }
+  has_same_weeks = matches.all(suspect => suspect.window == source.window)
+  outcome_of_match(has_same_weeks, is_wholly_found(source, accepted))
+}
+
+// If her weeks are the leak's own, all that she can have left out is a terminal.
+table outcome_of_match(has_same_weeks: Bool, is_whole: Bool) -> Outcome {
+  true  | true  => :found
+  true  | false => :one_terminal
+  false | true  => :other_weeks
+  false | false => :in_part
 }
 
 // Whether the findings together cover each of the leak's weeks, at each terminal that leaked.
@@ -129,13 +131,20 @@ fn overlaps(a: Suspect, b: Suspect) -> Bool {
 }
 
 pub fn headline(marks: [Mark]) -> Str {
-  claim if result.starts_with("You found every leak") { marks.all(it => not it.is_left_open) }
+  // `praise_leaves_nothing_out` needs this. It's about how a headline begins, and the prover can't
+  // get that from `full_marks_are_earned`, which is about whole headlines.
+  claim if result.starts_with("You found every leak") {
+    marks.all(it => it.outcome is :found | :other_weeks | :innocent)
+  }
 
   blamed_wrongly = marks.any(it => it.outcome == :innocent)
   if marks.is_empty() { return "There was no leak, and you blamed nobody." }
   if marks.all(it => it.outcome == :innocent) { return "There was no leak." }
   if marks.any(it => it.outcome == :missed) { return "A leak got away." }
-  if marks.any(it => it.is_left_open) { return "You found only part of a leak." }
+  if marks.any(it => it.outcome is :one_terminal | :in_part) {
+    return "You found only part of a leak."
+  }
+
   if blamed_wrongly {
     "You found every leak, but blamed too much."
   } else {

@@ -7,8 +7,9 @@ fn outcomes(accepted: [Suspect]) -> List<Outcome> { mark([pumps], accepted).map(
 test "a source is found by its shop and weeks, with or without its terminal" {
   expect outcomes([pumps]) == [:found]
   expect outcomes([suspect(:gull_fuel, 2, 4)]) == [:found]
-  expect outcomes([suspect(:gull_fuel, 4, 6)]) == [:other_weeks]
-  expect outcomes([suspect(:gull_fuel, 0, 2)]) == [:other_weeks]
+  expect outcomes([suspect(:gull_fuel, 4, 6)]) == [:in_part]
+  expect outcomes([suspect(:gull_fuel, 0, 2)]) == [:in_part]
+  expect outcomes([suspect(:gull_fuel, 1, 4)]) == [:other_weeks]
 }
 
 test "a leak in a whole shop takes each type of terminal that the shop has" {

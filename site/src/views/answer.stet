@@ -2,7 +2,7 @@
 import widgets/dialog
 import ../cases { MadeUp }
 import ../desk
-import ../verdict { Mark }
+import ../verdict { Outcome }
 import ../words
 
 pub view Answer(made_up: MadeUp, on.close) {
@@ -19,7 +19,7 @@ pub view Answer(made_up: MadeUp, on.close) {
                 {words.scope(mark.suspect, desk.calendar)}
               </small>
             </div>
-            <OutcomeBadge mark={mark}/>
+            <OutcomeBadge outcome={mark.outcome}/>
           </li>
         }
       </ul>
@@ -34,11 +34,11 @@ pub view Answer(made_up: MadeUp, on.close) {
   </dialog.Dialog>
 }
 
-view OutcomeBadge(mark: Mark) {
-  match mark.outcome {
+view OutcomeBadge(outcome: Outcome) {
+  match outcome {
     :found => <span class="badge success">"Found"</span>
     :one_terminal => <span class="badge warning">"Found, but at only one terminal"</span>
-    :other_weeks if mark.is_left_open => <span class="badge warning">"Found only in part"</span>
+    :in_part => <span class="badge warning">"Found only in part"</span>
     :other_weeks => <span class="badge warning">"Found, but your weeks differ"</span>
     :missed => <span class="badge danger">"Missed"</span>
     :innocent => <span class="badge">"Wrongly blamed"</span>
