@@ -62,7 +62,7 @@ hgroup, .story, .finding, .alert, .toast { overflow-wrap: anywhere; }
 .affected { --group: var(--affected); }
 .unaffected { --group: var(--unaffected); }
 
-/* So does each finding. */
+/* So does each finding. src/views/colors.stet gives these out. */
 .source-0 { --group: light-dark(#1c7c6d, #4cc4b0); }
 .source-1 { --group: light-dark(#6b4fbb, #ab94f5); }
 .source-2 { --group: light-dark(#b07d0a, #e8b93e); }

@@ -1,7 +1,7 @@
 // What the labels of all the windows say about going on. A row's own label judges only its widest
 // gap, and a narrower one may be harder to put down to luck.
 import ./cards { Card, Suspect }
-import ./chance { Strength, strength }
+import ./chance { Strength, grade, strength }
 import ./quarter { DateWindow }
 import ./ranking { Filter, Lead, rank }
 import ./setting { Merchant }
@@ -30,11 +30,11 @@ pub fn stronger_window(lead: Lead, merchant_count: Size) -> Score? {
     }
   }
 
-  best = try lead.scores.min_by(
-    score => (Int(strength(score.tally, merchant_count)), -score.tally.gap())
+  best = try lead.scores.max_by(
+    score => (grade(strength(score.tally, merchant_count)), score.tally.gap())
   )
   is_stronger =
-    Int(strength(best.tally, merchant_count)) < Int(strength(lead.best.tally, merchant_count))
+    grade(strength(best.tally, merchant_count)) > grade(strength(lead.best.tally, merchant_count))
   if is_stronger { best } else { none }
 }
 

@@ -8,6 +8,13 @@ pub table Strength | label: Str | meaning: Str {
   chance           | "Chance"   | "With so many shops and weeks to try, luck alone could make a gap like this."
 }
 
+// A better label has a higher grade.
+pub table grade(strength: Strength) -> Int {
+  :strong   => 2
+  :possible => 1
+  :chance   => 0
+}
+
 // Some shop always looks odd in some window, so a gap is judged against the whole search. That
 // doesn't shrink with a filter, or trying filters would make luck look like evidence.
 pub fn strength(tally: Tally, merchant_count: Size) -> Strength {

@@ -60,6 +60,9 @@ pub live has_lost_findings = notebook.is_unreadable or @accepted.size < @saved.s
 pub live found = findings.findings(@case.cards, @accepted)
 pub live remaining = findings.remaining(@case.cards, @accepted)
 pub live unexplained_count = @remaining.count(card => card.is_affected())
+
+// A card that's at risk under several findings counts once here.
+pub live at_risk_count = @unaffected_count - @not_at_risk_count
 pub live not_at_risk_count = @remaining.size - @unexplained_count
 
 live listing = advice.rank_and_advise(@remaining, @merchants, @filter)

@@ -16,12 +16,13 @@ pub fn explains(suspect: Suspect, card: Card) -> Bool {
   card.is_affected() and card.points_to(suspect)
 }
 
+// An unaffected card that points to an accepted suspect is at risk.
 spec fn is_at_risk(suspect: Suspect, card: Card) -> Bool {
   not card.is_affected() and card.points_to(suspect)
 }
 
-// Returns the position of the accepted suspect that set the card aside, which is the first to
-// explain it. So no card is credited to two.
+// Returns the position of the first accepted suspect that explains the card, so no card is credited
+// to two. An unaffected card has none, even if it's set aside as at risk.
 pub fn explained_by(accepted: [Suspect], card: Card) -> Int? {
   claim match result {
     none => not accepted.any(suspect => explains(suspect, card))
@@ -111,9 +112,10 @@ spec fn after_undo(cards: [Card], before: List<Suspect>, suspect: Suspect) -> Li
   accepted
 }
 
-// `explained` are the numbers of the cards that an accepted suspect set aside. `exposed` are those
-// of the unaffected cards that it took, whose details may have leaked too.
-pub data Finding { suspect: Suspect, explained: List<Text>, exposed: List<Text> }
+// An accepted suspect, and the numbers of the cards that it sets aside. `explained` are the misused
+// ones that no earlier finding explains. `at_risk` are all the unaffected ones that count for it,
+// whose details may have leaked too.
+pub data Finding { suspect: Suspect, explained: List<Text>, at_risk: List<Text> }
 
 // A misused card is credited to the earliest finding that explains it.
 spec fn is_credited(card: Card, accepted: [Suspect], at: Int) -> Bool {
@@ -136,7 +138,7 @@ pub fn findings(cards: [Card], accepted: [Suspect]) -> List<Finding> {
 
   // An unaffected card is at risk under every finding that took it, whatever the others took.
   claim every at, finding in result {
-    finding.exposed == cards.filter(card => is_at_risk(accepted[at], card)).map(card => card.number)
+    finding.at_risk == cards.filter(card => is_at_risk(accepted[at], card)).map(card => card.number)
   }
 
   var explained = List.filled(accepted.size, List<Text>())
@@ -147,7 +149,7 @@ pub fn findings(cards: [Card], accepted: [Suspect]) -> List<Finding> {
   List.filled_by(accepted.size, at => Finding {
     suspect: accepted[at],
     explained: explained[at],
-    exposed: numbers(cards, card => not card.is_affected() and card.points_to(accepted[at])),
+    at_risk: numbers(cards, card => not card.is_affected() and card.points_to(accepted[at])),
   })
 }
 
@@ -175,7 +177,7 @@ proof fn accounted_for_so_far(cards: [Card], accepted: [Suspect], count: Int) {
   }
 }
 
-// A finding sets aside as many cards as its Accept button said that it would.
+// A finding explains as many misused cards as its Accept button offered to set aside.
 pub proof fn a_finding_has_the_cards_that_were_offered(
   cards: [Card],
   accepted: [Suspect],

@@ -20,8 +20,8 @@ test "only the cards that were there before any fraud on them are set aside" {
 
 test "a card that two suspects explain goes to the earlier, and to the other if that's reopened" {
   expect findings(six_cards(), [bakery, bookshop]) == [
-    Finding { suspect: bakery, explained: ["1", "2"], exposed: ["5"] },
-    Finding { suspect: bookshop, explained: ["3"], exposed: [] },
+    Finding { suspect: bakery, explained: ["1", "2"], at_risk: ["5"] },
+    Finding { suspect: bookshop, explained: ["3"], at_risk: [] },
   ]
   expect findings(six_cards(), [bookshop])[0].explained == ["2", "3"]
 }
@@ -43,5 +43,5 @@ test "reopening takes back one finding, and keeps those that differ in shop, wee
 
 test "an unaffected card that two findings took is at risk under both" {
   cards = six_cards() + [Card("7", [bought(:crumb, 3), bought(:quill, 5)])]
-  expect findings(cards, [bakery, bookshop]).map(finding => finding.exposed) == [["5", "7"], ["7"]]
+  expect findings(cards, [bakery, bookshop]).map(finding => finding.at_risk) == [["5", "7"], ["7"]]
 }

@@ -7,6 +7,7 @@ import ../purchase_file
 import ../report
 import ../words
 import ./answer { Answer }
+import ./colors
 
 pub view FindingsBar() {
   var shows_answer = false
@@ -54,7 +55,7 @@ fn offer_purchases() {
 view FindingCard(at: Int, finding: Finding) {
   suspect = finding.suspect
 
-  <li class="finding source-{at % 5}">
+  <li class="finding {colors.of_finding(at)}">
     <div>
       <strong>{desk.label(suspect.shop)}</strong>
       <small>{words.scope(suspect, desk.calendar)}</small>
@@ -62,7 +63,7 @@ view FindingCard(at: Int, finding: Finding) {
     <div>
       <strong>"{finding.explained.size} set aside"</strong>
       <small data-tip="Unaffected cards that were used there in the same weeks">
-        "{finding.exposed.size} more at risk"
+        "{finding.at_risk.size} more at risk"
       </small>
     </div>
     <button

@@ -93,11 +93,9 @@ pub view LeadTable() {
 }
 
 view SetAside() {
-  at_risk = desk.unaffected_count - desk.not_at_risk_count
-
-  if at_risk > 0 {
+  if desk.at_risk_count > 0 {
     <p class="set-aside">
-      "{at_risk.with_noun("card at risk is", "cards at risk are")} set aside too, which leaves "
+      "{desk.at_risk_count.with_noun("card at risk is", "cards at risk are")} set aside too, which leaves "
       "{desk.not_at_risk_count.with_commas()} of the {desk.unaffected_count.with_noun("unaffected card", "unaffected cards")} to compare."
     </p>
   }

@@ -36,7 +36,7 @@ pub view StatementDialog() {
   </dialog.Dialog>
 }
 
-// A card that's been set aside is read against the finding that explains it.
+// A card that a finding explains is read against that finding.
 fn subject(card: Card) -> Suspect? {
   if findings.explained_by(desk.accepted, card) is some(at) { return desk.accepted[at] }
   desk.open_score?.suspect

@@ -2,6 +2,7 @@
 import widgets/list_keys
 import ../desk
 import ../wave { Tile }
+import ./colors
 import ./statement
 
 // A day with more tiles than this has them side by side, or they'd be too thin to see.
@@ -73,7 +74,7 @@ view CardTile(tile: Tile, is_tab_stop: Bool, on.focus) {
   <button
     tabindex={if is_tab_stop { 0 } else { -1 }}
     class={match tile.standing {
-      :set_aside(at) => "plain tile source-{at % 5}"
+      :set_aside(at) => "plain tile {colors.of_finding(at)}"
       :suspected => "plain tile affected"
       :unexplained => "plain tile unexplained"
     }}
