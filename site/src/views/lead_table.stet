@@ -67,19 +67,9 @@ pub view LeadTable() {
       <data_table.Search table={@table} label="Find a merchant" class="search"/>
     </header>
     <SetAside/>
-    if desk.advised == :strong_outside_the_filter {
-      <div class="alert warning outside">
-        <p>"Nothing here is Strong, but something is Strong outside the filter."</p>
-        <button class="small" on.click={desk.clear_filter()}>"Clear the filters"</button>
-      </div>
-    }
-    // The table's own message would offer to clear filters that it knows nothing about.
-    if @table.total == 0 {
-      <NoLeads/>
-    } else {
-      if desk.advised == :only_luck {
-        <p class="alert">"Nothing in this list stands out from luck."</p>
-      }
+    <Notices is_empty={@table.total == 0}/>
+    // An empty table's own message would offer to clear filters that it knows nothing about.
+    if @table.total != 0 {
       <data_table.Table table={@table} label="Ranked suspects" cards={false}>
         view cell(row, field) {
           if desk.leads.get(row.rank - 1) is some(lead) {
@@ -101,7 +91,23 @@ view SetAside() {
   }
 }
 
-view NoLeads() {
+// If two notices show, the upper one has the button that clears the filters.
+view Notices(is_empty: Bool) {
+  if desk.advised == :strong_outside_the_filter {
+    <div class="alert warning outside">
+      <p>"Nothing here is Strong, but something is Strong outside the filter."</p>
+      <ClearFilters class="small"/>
+    </div>
+    if is_empty { <NoLeads/> }
+  } else if is_empty {
+    <NoLeads><ClearFilters/></NoLeads>
+  } else if desk.advised == :only_luck {
+    <p class="alert">"Nothing in this list stands out from luck."</p>
+  }
+}
+
+// Says why the list is empty. Its children show only while both groups have cards left to compare.
+view NoLeads(children: view()) {
   <div class="empty">
     if desk.unexplained_count == 0 {
       <p>"Every misused card has been explained."</p>
@@ -116,11 +122,15 @@ view NoLeads() {
       } else {
         <p>"No merchant on this list has that name."</p>
       }
-      if desk.filter != (Filter {}) and desk.advised != :strong_outside_the_filter {
-        <button on.click={desk.clear_filter()}>"Clear the filters"</button>
-      }
+      children()
     }
   </div>
+}
+
+view ClearFilters(...button) {
+  if desk.filter != (Filter {}) {
+    <button ... on.click={desk.clear_filter()}>"Clear the filters"</button>
+  }
 }
 
 view Cell(rank: Int, lead: Lead, field: Str) {
