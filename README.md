@@ -227,8 +227,8 @@ Everything is in site/src, with each file's tests beside it. Tests that span sev
 tests/, and what tests share is in tests/support/. The plain models are in model.tests,
 file_model.tests and advice_model.tests, and the random sessions are in session.tests.
 
-- **The rules** have no vars or views: quarter, setting, cards, tally, ranking, findings, audit,
-  chance, advice, wave, verdict and report.
+- **The rules** have no vars or views: quarter, setting, cards, tally, scan, ranking, findings,
+  audit, chance, advice, wave, verdict and report.
 - **A case** comes from cases. A made-up one is from town, simulation and practice, and hers is from
   purchase_file and intake.
 - **The state** is in desk, and what's saved is in notebook. **The views** are in views/.

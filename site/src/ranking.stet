@@ -1,8 +1,9 @@
 // The ranked list: each shop in its most suspicious weeks, with the widest gap first.
 import ./cards { Card, Suspect }
 import ./quarter { DateWindow }
+import ./scan { scan }
 import ./setting { Merchant, ShopIndex, Terminal }
-import ./tally { Score, scan, scores, tally }
+import ./tally { Score, scores, tally }
 
 // A region narrows the shops, and a terminal narrows the purchases too. Neither takes a card out of
 // its group.
