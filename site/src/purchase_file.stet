@@ -5,6 +5,7 @@ import unicode
 import ./cards { Card }
 import ./quarter { WallTime, wall_time }
 import ./setting { Setting, Terminal }
+import ./spreadsheet
 
 // Chromium can't hold a text of 512 MiB.
 const max_megabytes = 500
@@ -15,14 +16,15 @@ const max_merchants = 500
 const max_regions = 30
 const bad_rows_described = 5
 
-table Column | heading: Str {
-  card       | "Card"
-  time       | "Time"
-  merchant   | "Merchant"
-  region     | "Region"
-  terminal   | "Terminal"
-  amount     | "Amount"
-  fraud      | "Fraud"
+// `wanted` is how a refusal describes the cells that a column takes.
+table Column | heading: Str | wanted: Str {
+  card       | "Card"       | "text"
+  time       | "Time"       | "a real date like 2025-03-04, or date and time like 2025-03-04 10:00"
+  merchant   | "Merchant"   | "text"
+  region     | "Region"     | "text"
+  terminal   | "Terminal"   | "Counter, Kiosk, Fuel pump, ATM or Web"
+  amount     | "Amount"     | "dollars like 45 or 45.00"
+  fraud      | "Fraud"      | "Yes or No"
 }
 
 // A row with only a date is `at` the start of its day.
@@ -123,47 +125,68 @@ fn Layout.read_row(self, cells: [Text]) -> Row {
     fail BadRow { faults: "It has {count}, but the heading has {@width}." }
   }
 
-  values = @positions.map(at => unicode.trim(cells[at]))
-  parse_row(values) else fail BadRow {
-    faults: Column.all.filter_map(column => column.fault(values[Int(column)])).join(" "),
-  }
+  var reader = CellReader { values: @positions.map(at => unicode.trim(cells[at])) }
+  reader.read_all() else fail BadRow { faults: reader.faults.join(" ") }
 }
 
-fn parse_row(values: [Str]) -> Row? {
-  [card, at, merchant, region, terminal, amount, fraud] = values else return none
-  if values.any(value => value.is_empty()) { return none }
+// A row's `values` are in the order of Column.
+data CellReader { values: List<Str>, faults: List<Text> = [] }
+
+// Every cell is read, even after a bad one, so that she's told of all the row's faults.
+fn CellReader.read_all(edit self) -> Row? {
+  card = @read(:card, parse_name)
+  when = @read(:time, parse_time)
+  merchant = @read(:merchant, parse_name)
+  region = @read(:region, parse_name)
+  terminal = @read(:terminal, parse_terminal)
+  cents = @read(:amount, parse_cents)
+  is_fraud = @read(:fraud, parse_fraud)
+
+  When { at, has_time } = try when
   Row {
-    card,
-    at: try parse_time(at),
-    has_time: at.has(':'),
-    merchant,
-    region,
-    terminal: try parse_terminal(terminal),
-    cents: try parse_cents(amount),
-    is_fraud: try parse_fraud(fraud),
+    card: try card,
+    at,
+    has_time,
+    merchant: try merchant,
+    region: try region,
+    terminal: try terminal,
+    cents: try cents,
+    is_fraud: try is_fraud,
   }
 }
 
-fn Column.fault(self, value: Str) -> Text? {
-  if value.is_empty() { return "{@heading} is empty." }
-  wanted = match self {
-    :time if parse_time(value) is none =>
-      "a real date like 2025-03-04, or date and time like 2025-03-04 10:00"
-    :terminal if parse_terminal(value) is none => "Counter, Kiosk, Fuel pump, ATM or Web"
-    :amount if parse_cents(value) is none => "dollars like 45 or 45.00"
-    :fraud if parse_fraud(value) is none => "Yes or No"
-    else => return none
+// Returns none if the cell is bad, and adds why to `faults`.
+fn CellReader.read<T>(edit self, column: Column, parse: fn(Str) -> T?) -> T? {
+  value = @values[Int(column)]
+  if value.is_empty() {
+    @faults.push("{column.heading} is empty.")
+    return none
   }
 
+  parsed = parse(value)
+  if parsed is none {
+    @faults.push("{column.heading} “{excerpt(value)}” isn’t {column.wanted}.")
+  }
+
+  parsed
+}
+
+fn excerpt(value: Str) -> Text {
   start = value.first_chars(40)
-  "{@heading} “{start}{if start == value { "" } else { "…" }}” isn’t {wanted}."
+  if start == value { start } else { "{start}…" }
 }
 
-fn parse_time(text: Str) -> WallTime? {
-  (date, some(clock)) = text.cut(' ') else return wall_time(try time.Date.parse(text))
+fn parse_name(text: Str) -> Text? { text }
+
+data When { at: WallTime, has_time: Bool }
+
+fn parse_time(text: Str) -> When? {
+  (date_text, clock_text) = text.cut(' ')
+  date = try time.Date.parse(date_text)
+  clock = clock_text else return When { at: wall_time(date), has_time: false }
   if clock.has('.') { return none }
   of_day = try time.TimeOfDay.parse(clock)
-  wall_time(try time.Date.parse(date), minute_of_day: Int(of_day.hour) * 60 + of_day.minute)
+  When { at: wall_time(date, minute_of_day: Int(of_day.hour) * 60 + of_day.minute), has_time: true }
 }
 
 fn parse_terminal(text: Str) -> Terminal? {
@@ -224,6 +247,5 @@ pub fn write(cards: [Card], setting: Setting) -> Text {
     }
   }
 
-  // Without this mark, Excel garbles a name such as Otter Café.
-  "\u{feff}{sheet.take_text()}"
+  spreadsheet.finish(sheet)
 }

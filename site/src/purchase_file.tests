@@ -71,9 +71,9 @@ test parse_cents {
 }
 
 test parse_time {
-  "2025-03-22 00:00"       => 29_043_360
-  "2025-03-22 23:59:59"    => 29_044_799
-  "1969-12-31 23:59"       => -1
+  "2025-03-22 00:00"       => When { at: 29_043_360, has_time: true }
+  "2025-03-22 23:59:59"    => When { at: 29_044_799, has_time: true }
+  "1969-12-31 23:59"       => When { at: -1, has_time: true }
   "2025-02-29 10:00"       => none
   "2025-03-22 24:00"       => none
   "2025-03-22 10:60"       => none
@@ -81,7 +81,7 @@ test parse_time {
   "2025-03-22 10:00:00.5"  => none
   "2025-03-22 10:00Z"      => none
   "2025-03-22 10:00+01:00" => none
-  "2025-03-22"             => 29_043_360
+  "2025-03-22"             => When { at: 29_043_360, has_time: false }
   "2025-02-29"             => none
   "2025-3-22"              => none
   "20250322"               => none

@@ -2,6 +2,7 @@
 import csv
 import ./cards { Card, Suspect }
 import ./setting { Setting }
+import ./spreadsheet
 import ./words
 
 // `under` is the position of the earliest finding that the card counts for, and `also_at` are the
@@ -13,9 +14,7 @@ pub fn as_csv(cards: [Card], accepted: [Suspect], setting: Setting) -> Text {
   var sheet = csv.Writer.for_people(',', [:words])
   sheet.write_row(["Card", "Status", "Merchant", "From", "To", "Terminal", "Also at"])
   for row in rows(cards, accepted) { sheet.write_row(row.cells(accepted, setting)) }
-
-  // Without this mark, Excel garbles a name such as Otter Café.
-  "\u{feff}{sheet.take_text()}"
+  spreadsheet.finish(sheet)
 }
 
 fn rows(cards: [Card], accepted: [Suspect]) -> List<Row> {
