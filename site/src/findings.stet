@@ -188,6 +188,7 @@ pub proof fn a_finding_has_the_cards_that_were_offered(
   claim findings(cards, accepted)[at].explained.size
     == tally(remaining(cards, accepted[..at]), accepted[at]).affected.visitors
 
+  // Both sides count the cards that are credited to this finding.
   prove findings(cards, accepted)[at].explained.size
     == cards.count(card => is_credited(card, accepted, at))
   prove every card in cards {
