@@ -41,7 +41,8 @@ pub live opened: Case? = if @is_at_her_address { @her_case } else { cases.open(@
 // Whatever belongs to one case starts afresh when this changes.
 pub live key = @opened?.key()
 
-// A live value is worked out only when it's read, and only an open case's views read those below.
+// A live value is worked out only when it's read. So a view that's drawn with no case open has to
+// read `opened`, and not this or anything that follows from it.
 pub live case = @opened else panic("a case's views are drawn only while it's open")
 pub live calendar = @case.setting.calendar
 pub live merchants = @case.setting.merchants
